@@ -1,0 +1,3 @@
+# Examiners on One Scale
+
+A relay for practice speaking tests, written in Stet. SPEC.md says what it's for.

@@ -1,0 +1,66 @@
+// Scenes about dialing in and hanging up.
+import server/scenarios { checkpoint, send_sigterm, wait, write_bytes, write_file }
+import ./scenes { dial_in, hello, receive, roster, roster_line, send, token_of, with_server }
+
+with scenarios
+
+test "the roster says who a caller is" {
+  with_server(() => {
+    expect hello("sam") == "WELCOME sam student"
+    expect hello("eve") == "WELCOME eve examiner"
+    expect hello("max") == "WELCOME max manager"
+    expect hello("stranger") == "BYE denied"
+    expect send("sam", "BYE") == "BYE goodbye"
+  })
+}
+
+test "nothing is done before a caller signs in, or after a line that isn't a request" {
+  with_server(() => {
+    reply = write_bytes("stranger", "PING\nHELLO {token_of("sam")}\n", 1s)
+    expect reply.bytes() == "BYE bad_line\n" and reply.is_closed()
+
+    dial_in(["sam"])
+    expect send("sam", each("SING", "PING 1", "x".repeat(9_000)) + "\nPING") == "BYE bad_line"
+  })
+}
+
+test "a second call by the same caller replaces the first" {
+  with_server(() => {
+    dial_in(["sam"])
+    expect send("again", "HELLO {token_of("sam")}") == "WELCOME sam student"
+    expect receive("sam") == "BYE replaced"
+    expect send("again", "PING") == "OK"
+  })
+}
+
+test "a change to the roster applies to calls that are open" {
+  with_server(() => {
+    dial_in(["sam", "eve", "eli"])
+    write_file("roster", roster_line("eve", 1) + roster_line("eli", 2) + roster_line("new", 1))
+    wait(3s)
+    expect send("sam", "PING") == "BYE denied"
+    expect send("eve", "PING") == "BYE denied"
+    expect send("eli", "PING") == "OK"
+    expect hello("new") == "WELCOME new student"
+  })
+}
+
+test "a student's token doesn't make them the examiner of the same name" {
+  with_server(() => {
+    write_file("roster", roster() + "sam 2 another-0123456789abcdef\n")
+    wait(3s)
+    expect hello("sam") == "BYE denied"
+  })
+}
+
+test "a caller may wait in silence, and a shutdown doesn't wait for them" {
+  with_server(() => {
+    dial_in(["sam"])
+    wait(1h)
+    since = checkpoint()
+    send_sigterm()
+    expect since.exit_codes() == [0]
+    expect checkpoint().at - since.at < 1000
+    expect receive("sam") == "BYE shutdown"
+  })
+}

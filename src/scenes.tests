@@ -1,0 +1,39 @@
+// Helpers for scenes, which run the real main on a simulated network, disk and clock.
+import server/scenarios { write_bytes }
+import ./main
+
+pub fn token_of(name: Str) -> Text { "{name}-0123456789abcdef" }
+
+pub fn roster_line(name: Str, role: Int) -> Text { "{name} {role} {token_of(name)}\n" }
+
+// The students' names begin with S, the examiners' with E, and the manager's with M.
+pub fn roster() -> Text {
+  students = ["sam", "sue", "sid"].map(name => roster_line(name, 1))
+  examiners = ["eve", "eli", "emma", "ed"].map(name => roster_line(name, 2))
+  students.join("") + examiners.join("") + roster_line("max", 3)
+}
+
+pub fn with_server(scene: fn()) {
+  scenarios.run(
+    main.main,
+    settings: ["--listen", "127.0.0.1:8090", "--roster", "roster"],
+    files: [("roster", roster().bytes)],
+    scene,
+  )
+}
+
+// Sends a line on the named connection, and returns what arrives, without its last line break.
+pub fn send(connection: Str, line: Str) -> Text { exchange(connection, "{line}\n") }
+
+pub fn receive(connection: Str) -> Text { exchange(connection, "") }
+
+fn exchange(connection: Str, text: Str) -> Text {
+  write_bytes(connection, text, 1s).bytes().utf8_lossy().trim_end()
+}
+
+// Each caller's connection has their name.
+pub fn hello(name: Str) -> Text { send(name, "HELLO {token_of(name)}") }
+
+pub fn dial_in(names: [Str]) {
+  for name in names { expect hello(name).starts_with("WELCOME {name} ") }
+}

@@ -1,0 +1,78 @@
+// Handles one connection: it signs the caller in, and then reads their lines and sends their
+// outbox.
+import net
+import shared_state
+import tasks
+import server/listener
+import ./protocol
+import ./relay { Call, Cutoff, Shared }
+import ./roster { Pass }
+
+const max_hello_size = 512
+const max_line_size = 8 << 10
+
+pub const options: listener.Options = listener.Options {
+  idle_timeout: 30s,
+  read_timeout: 30s,
+  shutdown_timeout: 4s,
+  files_per_connection: 0,
+  limits: tasks.Limits { cpu: :per_slice(10s), memory: 16 << 20 },
+}
+
+// Why the relay ends a call of its own accord. The caller gets "BYE" and the case's name.
+type Farewell = goodbye | bad_line | denied
+
+// However the connection ends, even in a panic, this is dropped and the call is hung up.
+unique type OpenCall { call: Call } cleanup hang_up(call)
+
+fn hang_up(call: Call) {
+  shared_state.change(Shared, (state, _) => state.hang_up(call))
+}
+
+pub fn handle_connection(edit connection: listener.Connection) {
+  connection.mark_idle()
+  hello = connection.read_line(max_hello_size)
+  token = protocol.parse_hello(hello) else return connection.send("BYE bad_line\n")
+  pass = roster.sign_in(connection.socket, token) catch denial {
+    return connection.send("BYE {denial.name}\n")
+  }
+
+  // A caller may wait in silence. TCP keepalive drops a dead one.
+  connection.idle_timeout = forever
+  reason = serve_call(edit connection, pass).name catch Cutoff(cutoff) { cutoff.name }
+  connection.send("BYE {reason}\n")
+}
+
+fn serve_call(edit connection: listener.Connection, pass: Pass) -> Farewell {
+  open = OpenCall {
+    call: shared_state.change(Shared, (state, tx) => state.dial_in(edit tx, pass.caller)),
+  }
+
+  loop {
+    if not pass.is_listed(connection.socket) { return :denied }
+    connection.send(shared_state.change(Shared, (state, _) => state.empty_outbox(open.call)))
+
+    connection.mark_idle()
+    line = connection.read_line_or(
+      max_line_size,
+      relay.wake_key(open.call.name),
+      () => shared_state.read(Shared, state => state.needs_attention(open.call)),
+    ) else continue
+
+    request = protocol.parse(line) else return :bad_line
+    if not (pass.is_listed(connection.socket) and pass.has_same_role()) { return :denied }
+    match request {
+      :ping => connection.send("OK\n")
+      :bye => return :goodbye
+    }
+  }
+}
+
+pub fn send_goodbye(socket: net.Conn, reason: listener.EndReason) {
+  match reason {
+    :full => _ = Net.write(socket, "BYE full\n")
+    :draining => _ = Net.write(socket, "BYE shutdown\n")
+    :too_long => _ = Net.write(socket, "BYE bad_line\n")
+    :idle | :stopped(_) | :closed | :aborted => {}
+  }
+}
