@@ -1,6 +1,8 @@
-// The lines that callers send. README.md describes them.
+// The lines that callers send and receive. README.md describes them.
+import ./switchboard { Event }
+import ./terms { InterviewId }
 
-pub type Request = ping | bye
+pub type Request = ping | bye | ready | cancel | end(InterviewId)
 
 // Returns the token in a connection's first line.
 pub fn parse_hello(line: [u8]) -> Str? { (try line.utf8()).strip_prefix("HELLO ") }
@@ -10,6 +12,16 @@ pub fn parse(line: [u8]) -> Request? {
   match (try line.utf8()).words().list() {
     ["PING"] => :ping
     ["BYE"] => :bye
+    ["READY"] => :ready
+    ["CANCEL"] => :cancel
+    ["END", id] => :end(try id.parse_digits(10))
     else => none
+  }
+}
+
+pub fn event_line(event: Event) -> Text {
+  match event {
+    :interview(id, partner) => "INTERVIEW {id} {partner}"
+    :ended(id) => "ENDED {id}"
   }
 }

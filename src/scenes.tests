@@ -37,3 +37,10 @@ pub fn hello(name: Str) -> Text { send(name, "HELLO {token_of(name)}") }
 pub fn dial_in(names: [Str]) {
   for name in names { expect hello(name).starts_with("WELCOME {name} ") }
 }
+
+// Puts the examiner in line and then the student, which has to begin the interview with this id.
+pub fn begin(id: Int, student: Str, examiner: Str) {
+  expect send(examiner, "READY") == "OK"
+  expect send(student, "READY") == "OK\nINTERVIEW {id} {examiner}"
+  expect receive(examiner) == "INTERVIEW {id} {student}"
+}

@@ -4,9 +4,10 @@ import net
 import shared_state
 import tasks
 import server/listener
-import ./protocol
+import ./protocol { Request }
 import ./relay { Call, Cutoff, Shared }
 import ./roster { Pass }
+import ./terms { Refusal }
 
 const max_hello_size = 512
 const max_line_size = 8 << 10
@@ -26,7 +27,7 @@ type Farewell = goodbye | bad_line | denied
 unique type OpenCall { call: Call } cleanup hang_up(call)
 
 fn hang_up(call: Call) {
-  shared_state.change(Shared, (state, _) => state.hang_up(call))
+  shared_state.change(Shared, (state, tx) => state.hang_up(edit tx, call))
 }
 
 pub fn handle_connection(edit connection: listener.Connection) {
@@ -55,17 +56,27 @@ fn serve_call(edit connection: listener.Connection, pass: Pass) -> Farewell {
     connection.mark_idle()
     line = connection.read_line_or(
       max_line_size,
-      relay.wake_key(open.call.name),
+      relay.wake_key(pass.caller.name),
       () => shared_state.read(Shared, state => state.needs_attention(open.call)),
     ) else continue
 
     request = protocol.parse(line) else return :bad_line
     if not (pass.is_listed(connection.socket) and pass.has_same_role()) { return :denied }
-    match request {
-      :ping => connection.send("OK\n")
-      :bye => return :goodbye
-    }
+    if request is :bye { return :goodbye }
+    reply = respond(open.call, request) catch Refusal(refusal) { "ERR {refusal.name}\n" }
+    connection.send(reply)
   }
+}
+
+fn respond(call: Call, request: Request) -> Text {
+  match request {
+    :ping | :bye => {}
+    :ready => shared_state.change(Shared, (state, tx) => state.join(edit tx, call))
+    :cancel => shared_state.change(Shared, (state, _) => state.cancel(call))
+    :end(id) => shared_state.change(Shared, (state, tx) => state.end(edit tx, call, id))
+  }
+
+  "OK\n"
 }
 
 pub fn send_goodbye(socket: net.Conn, reason: listener.EndReason) {
