@@ -1,21 +1,45 @@
 // The lines that callers send and receive. README.md describes them.
+import codec
 import ./switchboard { Event }
-import ./terms { InterviewId }
+import ./terms { InterviewId, Role }
 
-pub type Request = ping | bye | ready | cancel | end(InterviewId)
+// Sound stays in base64, since it's only passed on.
+pub type Speech = words(Text) | sound(Text)
+
+pub type Request = ping | bye | ready | cancel | speak(InterviewId, Speech) | end(InterviewId)
 
 // Returns the token in a connection's first line.
 pub fn parse_hello(line: [u8]) -> Str? { (try line.utf8()).strip_prefix("HELLO ") }
 
 // Returns none if the line isn't a request.
 pub fn parse(line: [u8]) -> Request? {
-  match (try line.utf8()).words().list() {
+  text = try line.utf8()
+  if text.strip_prefix("SAY ") is some(rest) { return parse_say(rest) }
+  match text.words().list() {
     ["PING"] => :ping
     ["BYE"] => :bye
     ["READY"] => :ready
     ["CANCEL"] => :cancel
+    ["VOICE", id, sound] if codec.from_base64(sound) is not none =>
+      :speak(try id.parse_digits(10), :sound(sound))
     ["END", id] => :end(try id.parse_digits(10))
     else => none
+  }
+}
+
+fn parse_say(arguments: Str) -> Request? {
+  (id, rest) = arguments.cut(' ')
+  words = try rest
+
+  // With a control character, such as CR, words could pass for a line from the relay.
+  if words.char_list().any(char => char.is_unsafe_to_print()) { return none }
+  :speak(try id.parse_digits(10), :words(words))
+}
+
+pub fn speech_line(id: InterviewId, speaker: Role, speech: Speech) -> Text {
+  match speech {
+    :words(words) => "SAY {id} {speaker.name} {words}"
+    :sound(sound) => "VOICE {id} {speaker.name} {sound}"
   }
 }
 

@@ -2,10 +2,11 @@
 // outbox that only their own task sends from, so a slow caller holds up nobody else.
 import shared_state { Queue, SharedState, Table, Tx, Visitor }
 import tasks
-import ./protocol
+import ./protocol { Speech }
 import ./switchboard { Notice, Switchboard }
 import ./terms { Caller, InterviewId, Name }
 
+pub const max_outbox_size = 512 << 10  // A caller who falls further behind is cut off.
 const line_changed = tasks.Notify.new()
 
 pub shared port Shared = SharedState<Relay>
@@ -14,9 +15,14 @@ pub shared port Shared = SharedState<Relay>
 pub data Call { caller: Caller, number: Int }
 
 // Why a call is over, though its connection may still be open.
-pub type Cutoff = replaced
+pub type Cutoff = replaced | too_slow
 
-data Line { call_number: Int, outbox: Queue<Text> = Queue() }
+data Line {
+  call_number: Int,
+  outbox: Queue<Text> = Queue(),
+  outbox_size: Size = 0,  // in bytes
+  is_too_slow: Bool = false,
+}
 
 pub type Relay {
   lines: Table<Name, Line> = Table(),
@@ -60,7 +66,9 @@ fn Relay.leave_board(edit self, edit tx: Tx, name: Name) {
 }
 
 fn Relay.cutoff(self, call: Call) -> Cutoff? {
-  if @lines.get(call.caller.name)?.call_number == call.number { none } else { :replaced }
+  line = @lines.get(call.caller.name) else return :replaced
+  if line.call_number != call.number { return :replaced }
+  if line.is_too_slow { :too_slow } else { none }
 }
 
 fn Relay.check_connected(self, call: Call) {
@@ -79,6 +87,21 @@ pub fn Relay.cancel(edit self, call: Call) {
   @board.edit_value(board => board.cancel(call.caller.name))
 }
 
+pub fn Relay.speak(edit self, edit tx: Tx, call: Call, id: InterviewId, speech: Speech) {
+  @check_connected(call)
+  text = protocol.speech_line(id, call.caller.role, speech)
+  audience = @board.audience(call.caller.name, id)
+  for name in audience { @post(edit tx, name, text) }
+  for name in audience { @cut_off_if_behind(edit tx, name) }
+}
+
+// The caller's own task may be stuck in a send, so they're taken off the board here.
+fn Relay.cut_off_if_behind(edit self, edit tx: Tx, name: Name) {
+  if @lines.at(name).outbox_size <= max_outbox_size { return }
+  @lines.at_to_edit(name).is_too_slow = true
+  @leave_board(edit tx, name)
+}
+
 pub fn Relay.end(edit self, edit tx: Tx, call: Call, id: InterviewId) {
   @check_connected(call)
   @announce(edit tx, @board.edit_value(board => board.end(call.caller.name, id)))
@@ -94,6 +117,7 @@ fn Relay.announce(edit self, edit tx: Tx, notices: [Notice]) {
 fn Relay.post(edit self, edit tx: Tx, name: Name, text: Str) {
   edit line = @lines.get_to_edit(name) else return
   line.outbox.push_back("{text}\n")
+  line.outbox_size += text.size + 1
   tx.wake_all(wake_key(name))
 }
 
@@ -106,5 +130,6 @@ pub fn Relay.empty_outbox(edit self, call: Call) -> Text {
   edit line = @lines.at_to_edit(call.caller.name)
   var text = ""
   while line.outbox.pop_front() is some(next) { text.add(next) }
+  line.outbox_size = 0
   text
 }

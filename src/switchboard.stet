@@ -72,6 +72,12 @@ fn Switchboard.spoken_in(self, name: Name, id: InterviewId) -> Interview fails R
   fail Refusal.not_speaking
 }
 
+// Returns who is to hear what the speaker says in this interview.
+pub fn Switchboard.audience(self, speaker: Name, id: InterviewId) -> List<Name> fails Refusal {
+  interview = @spoken_in(speaker, id)
+  [if speaker == interview.student { interview.examiner } else { interview.student }]
+}
+
 // Either the student or the examiner can end an interview.
 pub fn Switchboard.end(edit self, name: Name, id: InterviewId) -> List<Notice> fails Refusal {
   @finish(@spoken_in(name, id))

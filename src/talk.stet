@@ -1,6 +1,7 @@
 // Handles one connection: it signs the caller in, and then reads their lines and sends their
 // outbox.
 import net
+import rate_limit { Bucket, BucketLimit }
 import shared_state
 import tasks
 import server/listener
@@ -12,11 +13,17 @@ import ./terms { Refusal }
 const max_hello_size = 512
 const max_line_size = 8 << 10
 
+// A caller who sends more bytes than this is slowed down, so that they can't flood their listeners'
+// outboxes. Each line also costs `line_overhead`, which limits the number of short ones.
+const pace = BucketLimit { n: 64 << 10, per: 1s, burst: 128 << 10 }
+const line_overhead = 128
+
 pub const options: listener.Options = listener.Options {
   idle_timeout: 30s,
   read_timeout: 30s,
   shutdown_timeout: 4s,
   files_per_connection: 0,
+  memory_per_connection: 3 * relay.max_outbox_size,
   limits: tasks.Limits { cpu: :per_slice(10s), memory: 16 << 20 },
 }
 
@@ -49,6 +56,7 @@ fn serve_call(edit connection: listener.Connection, pass: Pass) -> Farewell {
     call: shared_state.change(Shared, (state, tx) => state.dial_in(edit tx, pass.caller)),
   }
 
+  var allowance = Bucket.full(pace, Clock.monotonic())
   loop {
     if not pass.is_listed(connection.socket) { return :denied }
     connection.send(shared_state.change(Shared, (state, _) => state.empty_outbox(open.call)))
@@ -61,10 +69,24 @@ fn serve_call(edit connection: listener.Connection, pass: Pass) -> Farewell {
     ) else continue
 
     request = protocol.parse(line) else return :bad_line
-    if not (pass.is_listed(connection.socket) and pass.has_same_role()) { return :denied }
+    keep_to_pace(edit connection, edit allowance, line.size + line_overhead)
+    if not pass.is_listed(connection.socket) { return :denied }
+    if request is not :speak(_, _) and not pass.has_same_role() { return :denied }
     if request is :bye { return :goodbye }
     reply = respond(open.call, request) catch Refusal(refusal) { "ERR {refusal.name}\n" }
     connection.send(reply)
+  }
+}
+
+fn keep_to_pace(edit connection: listener.Connection, edit allowance: Bucket, cost: Int) {
+  loop {
+    decision = allowance.try_take_many(pace, Clock.monotonic(), cost) catch _ {
+      panic("the longest line fits in a burst")
+    }
+
+    :wait(delay) = decision else return
+    connection.flush()
+    if tasks.sleep(delay) is not :woke { fail listener.EndReason.aborted }
   }
 }
 
@@ -73,6 +95,10 @@ fn respond(call: Call, request: Request) -> Text {
     :ping | :bye => {}
     :ready => shared_state.change(Shared, (state, tx) => state.join(edit tx, call))
     :cancel => shared_state.change(Shared, (state, _) => state.cancel(call))
+    :speak(id, speech) => {
+      shared_state.change(Shared, (state, tx) => state.speak(edit tx, call, id, speech))
+      return ""
+    }
     :end(id) => shared_state.change(Shared, (state, tx) => state.end(edit tx, call, id))
   }
 

@@ -1,0 +1,20 @@
+test parse {
+  "SAY 7 two  spaces "       => :speak(7, :words("two  spaces "))
+  "VOICE 7 AAEC"             => :speak(7, :sound("AAEC"))
+  "END 7"                    => :end(7)
+  ""                         => none
+  "SAY hello there"          => none
+  "SAY 7"                    => none
+  "SAY 7 a\rENDED 7"         => none
+  "VOICE 7 AA\rENDED"        => none
+  "VOICE 7 A*C"              => none
+  "END -7"                   => none
+  "END 99999999999999999999" => none
+}
+
+// Persian spelling and some emoji need these joiners.
+expect parse("SAY 7 a\u{200c}b\u{200d}c") == :speak(7, :words("a\u{200c}b\u{200d}c"))
+
+test "no line makes the parser panic" (first: [u8], second: [u8]) {
+  _ = parse(concat([each("", "SAY ", "SAY 1 ", "VOICE 1 "), first, " ", second]))
+}
