@@ -1,4 +1,4 @@
-// relay --listen HOST:PORT --roster FILE
+// relay --listen HOST:PORT --roster FILE [--data DIR]
 //
 // A relay for practice speaking tests. README.md has the protocol.
 
@@ -8,15 +8,18 @@ import system
 import tasks
 import server/config
 import server/listener
+import server/saved_state
+import ./gradebook { database }
 import ./relay
 import ./talk
 
 data Options is cli.Cli {
   listen: net.Address,  // where callers dial in
   roster: cli.File,     // the file that lists each caller's name, role and token
+  data: cli.File?,      // the folder that holds the marks (data by default)
 }
 
-fn serve(address: net.Address, roster: Path) {
+fn serve(address: net.Address, background: concurrent fn()) {
   has_listened = listener.serve(
     address.host,
     address.port,
@@ -24,17 +27,22 @@ fn serve(address: net.Address, roster: Path) {
     port => Console.line("listening on {address.line_with_port(port)}"),
     connection => talk.handle_connection(edit connection),
     talk.send_goodbye,
-    background: () => config.reload_tokens(roster, 1s),
+    background,
   )
   if not has_listened { tasks.quit(1) }
 }
 
-// The exit code is 2 for a bad option or roster, and 1 for any other failure.
+// The exit code is 2 for a bad option or roster, 3 if the data is in use, 4 if it's damaged, and 1
+// for any other failure.
 fn main() {
   system.private_file_modes()  // so that this machine's other users can't read what it saves
   options = cli.read<Options>("relay")
-  var tokens = config.LiveTokensState.new(config.tokens_from_file(options.roster.path()))
-  with config.LiveTokens = edit tokens, relay.Shared = relay.new() {
-    serve(options.listen, options.roster.path())
+  roster = options.roster.path()
+  var tokens = config.LiveTokensState.new(config.tokens_from_file(roster))
+  data: Path = options.data?.path() else "data"
+  with config.LiveTokens = edit tokens, saved_state.Store = database.open_in(data) {
+    with relay.Shared = relay.new(database.state().last_id()) {
+      database.upkeep().run(() => serve(options.listen, () => config.reload_tokens(roster, 1s)))
+    }
   }
 }

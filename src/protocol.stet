@@ -1,12 +1,20 @@
 // The lines that callers send and receive. README.md describes them.
 import codec
 import ./switchboard { Event }
-import ./terms { InterviewId, Role }
+import ./terms { InterviewId, Mark, Role }
 
 // Sound stays in base64, since it's only passed on.
 pub type Speech = words(Text) | sound(Text)
 
-pub type Request = ping | bye | ready | cancel | speak(InterviewId, Speech) | end(InterviewId)
+pub type Request =
+  | ping
+  | bye
+  | ready
+  | cancel
+  | speak(InterviewId, Speech)
+  | end(InterviewId)
+  | mark(InterviewId, Mark?)  // A mistyped mark is refused, and doesn't end the call.
+  | skip(InterviewId)
 
 // Returns the token in a connection's first line.
 pub fn parse_hello(line: [u8]) -> Str? { (try line.utf8()).strip_prefix("HELLO ") }
@@ -23,9 +31,13 @@ pub fn parse(line: [u8]) -> Request? {
     ["VOICE", id, sound] if codec.from_base64(sound) is not none =>
       :speak(try id.parse_digits(10), :sound(sound))
     ["END", id] => :end(try id.parse_digits(10))
+    ["MARK", id, mark] => :mark(try id.parse_digits(10), parse_mark(mark))
+    ["SKIP", id] => :skip(try id.parse_digits(10))
     else => none
   }
 }
+
+fn parse_mark(word: Str) -> Mark? { Mark.of(try word.parse_digits(10)) }
 
 fn parse_say(arguments: Str) -> Request? {
   (id, rest) = arguments.cut(' ')
@@ -47,5 +59,7 @@ pub fn event_line(event: Event) -> Text {
   match event {
     :interview(id, partner) => "INTERVIEW {id} {partner}"
     :ended(id) => "ENDED {id}"
+    :assess(id, student) => "ASSESS {id} {student}"
+    :unmarked(id) => "UNMARKED {id}"
   }
 }

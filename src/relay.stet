@@ -3,8 +3,8 @@
 import shared_state { Queue, SharedState, Table, Tx, Visitor }
 import tasks
 import ./protocol { Speech }
-import ./switchboard { Notice, Switchboard }
-import ./terms { Caller, InterviewId, Name }
+import ./switchboard { Interview, Notice, Switchboard }
+import ./terms { Caller, InterviewId, Name, Refusal }
 
 pub const max_outbox_size = 512 << 10  // A caller who falls further behind is cut off.
 const line_changed = tasks.Notify.new()
@@ -29,7 +29,7 @@ pub type Relay {
   call_count: Int = 0,
 
   // This is frozen so that only the changes that edit it have to copy it.
-  board: Frozen<Switchboard> = Frozen.of(Switchboard(0)),
+  board: Frozen<Switchboard>,
 }
 
 fn Line.visit_tables(edit self, edit visitor: Visitor) { @outbox.visit(edit visitor) }
@@ -38,7 +38,9 @@ fn Relay.visit_tables(edit self, edit visitor: Visitor) {
   @lines.visit_with_rows(edit visitor, Line.visit_tables)
 }
 
-pub fn new() -> SharedState<Relay> { shared_state.new(Relay {}, Relay.visit_tables) }
+pub fn new(last_id: InterviewId) -> SharedState<Relay> {
+  shared_state.new(Relay { board: Frozen.of(Switchboard(last_id)) }, Relay.visit_tables)
+}
 
 // What a caller's task waits on.
 pub fn wake_key(name: Str) -> tasks.Notify { line_changed.derive_from_text(name) }
@@ -51,6 +53,7 @@ pub fn Relay.dial_in(edit self, edit tx: Tx, caller: Caller) -> Call {
   @call_count += 1
   @lines.put(caller.name, Line { call_number: @call_count })
   @post(edit tx, caller.name, "WELCOME {caller.name} {caller.role.name}")
+  @announce(edit tx, @board.reminders(caller.name))
   Call { caller, number: @call_count }
 }
 
@@ -105,6 +108,21 @@ fn Relay.cut_off_if_behind(edit self, edit tx: Tx, name: Name) {
 pub fn Relay.end(edit self, edit tx: Tx, call: Call, id: InterviewId) {
   @check_connected(call)
   @announce(edit tx, @board.edit_value(board => board.end(call.caller.name, id)))
+}
+
+pub fn Relay.mark_due(self, call: Call, id: InterviewId) -> Interview {
+  @check_connected(call)
+  @board.mark_due(call.caller.name, id) else fail Refusal.no_mark_due
+}
+
+// The mark has been saved, so this goes ahead even if the examiner's call is over.
+pub fn Relay.settle(edit self, examiner: Name, interview: Interview) {
+  @board.edit_value(board => board.settle(examiner, interview.id))
+}
+
+pub fn Relay.skip(edit self, edit tx: Tx, call: Call, id: InterviewId) {
+  @check_connected(call)
+  @announce(edit tx, @board.edit_value(board => board.skip(call.caller.name, id)))
 }
 
 // ## Outboxes

@@ -39,7 +39,7 @@ test "an interview ends when the student says so, hangs up or dials in again" {
       else => expect send("again", "HELLO {token_of("sam")}") == "WELCOME sam student"
     }
 
-    expect receive("eve") == "ENDED 1"
+    expect receive("eve") == "ENDED 1\nASSESS 1 sam"
   })
 }
 

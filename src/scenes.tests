@@ -44,3 +44,9 @@ pub fn begin(id: Int, student: Str, examiner: Str) {
   expect send(student, "READY") == "OK\nINTERVIEW {id} {examiner}"
   expect receive(examiner) == "INTERVIEW {id} {student}"
 }
+
+// The examiner ends the interview, and then owes its mark.
+pub fn end(id: Int, student: Str, examiner: Str) {
+  expect send(examiner, "END {id}") == "OK\nENDED {id}\nASSESS {id} {student}"
+  expect receive(student) == "ENDED {id}"
+}

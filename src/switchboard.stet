@@ -9,8 +9,14 @@ pub type Activity =
   | waiting  // a student who is in line
   | ready    // an examiner who is in line
   | speaking(Interview)
+  | marking(Interview)  // an examiner who owes the mark, even if they've hung up
 
-pub type Event = interview(id: InterviewId, partner: Name) | ended(id: InterviewId)
+pub type Event =
+  | interview(id: InterviewId, partner: Name)
+  | ended(id: InterviewId)
+  | assess(id: InterviewId, student: Name)
+  | unmarked(id: InterviewId)
+
 pub data Notice { to: Name, event: Event }
 
 // The map's order is the order in which callers got in line.
@@ -85,20 +91,47 @@ pub fn Switchboard.end(edit self, name: Name, id: InterviewId) -> List<Notice> f
 
 fn Switchboard.finish(edit self, interview: Interview) -> List<Notice> {
   @release(interview.student)
-  @release(interview.examiner)
+  @activities[interview.examiner] = :marking(interview)
   [
     Notice { to: interview.student, event: :ended(interview.id) },
     Notice { to: interview.examiner, event: :ended(interview.id) },
+    Notice { to: interview.examiner, event: :assess(interview.id, interview.student) },
   ]
 }
 
+// ## Marks
+// The marks themselves never come here.
+
+pub fn Switchboard.mark_due(self, name: Name, id: InterviewId) -> Interview? {
+  if @activities.get(name) is some(:marking(interview)) and interview.id == id { return interview }
+  none
+}
+
+// Call this once the mark has been saved. It may no longer be due by then.
+pub fn Switchboard.settle(edit self, name: Name, id: InterviewId) {
+  if @mark_due(name, id) is not none { @release(name) }
+}
+
+// An examiner may give no mark, as when the line dropped in the first minute.
+pub fn Switchboard.skip(edit self, name: Name, id: InterviewId) -> List<Notice> fails Refusal {
+  interview = @mark_due(name, id) else fail Refusal.no_mark_due
+  @release(name)
+  [Notice { to: interview.student, event: :unmarked(id) }]
+}
+
 // ## Connections
+
+// Returns what a caller has to be told when they dial in again.
+pub fn Switchboard.reminders(self, name: Name) -> List<Notice> {
+  some(:marking(interview)) = @activities.get(name) else return []
+  [Notice { to: name, event: :assess(interview.id, interview.student) }]
+}
 
 pub fn Switchboard.hang_up(edit self, name: Name) -> List<Notice> {
   match @activities.get(name) {
     some(:speaking(interview)) => return @finish(interview)
     some(:waiting | :ready) => @release(name)
-    none => {}
+    some(:marking(_)) | none => {}
   }
 
   []

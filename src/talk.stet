@@ -1,14 +1,17 @@
 // Handles one connection: it signs the caller in, and then reads their lines and sends their
 // outbox.
+import error
 import net
 import rate_limit { Bucket, BucketLimit }
 import shared_state
 import tasks
 import server/listener
+import server/rules
+import ./gradebook { database, FirstMark }
 import ./protocol { Request }
 import ./relay { Call, Cutoff, Shared }
 import ./roster { Pass }
-import ./terms { Refusal }
+import ./terms { InterviewId, Mark, Refusal }
 
 const max_hello_size = 512
 const max_line_size = 8 << 10
@@ -100,9 +103,26 @@ fn respond(call: Call, request: Request) -> Text {
       return ""
     }
     :end(id) => shared_state.change(Shared, (state, tx) => state.end(edit tx, call, id))
+    :mark(id, mark) => give_mark(call, id, mark else fail Refusal.bad_mark)
+    :skip(id) => shared_state.change(Shared, (state, tx) => state.skip(edit tx, call, id))
   }
 
   "OK\n"
+}
+
+// The mark stays due until it's on disk, so the examiner can send it again after any failure.
+fn give_mark(call: Call, id: InterviewId, mark: Mark) {
+  interview = shared_state.read(Shared, state => state.mark_due(call, id))
+  row = FirstMark { student: interview.student, examiner: interview.examiner, mark }
+  database.change(
+    rules.no_caller(),
+    (book, _) => book.add_first_mark(id, row),
+  ) catch error.Error(e) {
+    Log.line("can't save a mark: {e}")
+    fail Refusal.try_again
+  }
+
+  shared_state.change(Shared, (state, _) => state.settle(call.caller.name, interview))
 }
 
 pub fn send_goodbye(socket: net.Conn, reason: listener.EndReason) {

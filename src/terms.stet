@@ -14,9 +14,16 @@ pub data Caller { name: Name, role: Role }
 // Interviews count from 1.
 pub type InterviewId = Int
 
+pub const max_mark = 100
+pub type Mark = Int where 0 <= it <= max_mark
+
 // Why a request was refused. The caller gets "ERR" and the case's name.
 pub type Refusal =
-  | forbidden     // The caller's role doesn't allow it.
-  | busy          // The caller is already in line or in an interview.
-  | not_in_line   // There's nothing to cancel.
-  | not_speaking  // The caller isn't the student or the examiner of that interview, or it's over.
+  | forbidden       // The caller's role doesn't allow it.
+  | busy            // The caller is already in line or in an interview, or owes a mark.
+  | not_in_line     // There's nothing to cancel.
+  | not_speaking    // The caller isn't the student or the examiner of that interview, or it's over.
+  | no_mark_due     // The caller doesn't owe a mark for that interview.
+  | bad_mark        // The mark isn't a whole number from 0 to 100.
+  | already_marked  // A different mark has been saved.
+  | try_again       // The mark may not have been saved.

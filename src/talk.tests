@@ -1,0 +1,65 @@
+// Scenes about marks.
+import server/scenarios { close, power_loss, set_disk_fault, start }
+import ./scenes { begin, dial_in, end, hello, receive, send, with_server }
+
+with scenarios
+
+// Runs the scene from the point at which Eve owes Sam the mark for interview 1.
+fn with_mark_due(scene: fn()) {
+  with_server(() => {
+    dial_in(["sam", "eve", "eli"])
+    begin(1, "sam", "eve")
+    expect send("eve", "MARK 1 60") == "ERR no_mark_due"
+    end(1, "sam", "eve")
+    scene()
+  })
+}
+
+test "only the examiner gives the mark, once, and before her next interview" {
+  with_mark_due(() => {
+    for other in ["sam", "eli"] { expect send(other, "MARK 1 99") == "ERR no_mark_due" }
+    for mark in ["101", "-1", "6.5"] { expect send("eve", "MARK 1 {mark}") == "ERR bad_mark" }
+    expect send("eve", "READY") == "ERR busy"
+    expect send("eve", "MARK 1 60") == "OK"
+    expect send("eve", "MARK 1 70") == "ERR no_mark_due"
+    expect send("eve", "READY") == "OK"
+  })
+}
+
+test "the student is told if the examiner gives no mark" {
+  with_mark_due(() => {
+    expect send("eve", "SKIP 1") == "OK"
+    expect receive("sam") == "UNMARKED 1"
+    expect send("eve", "MARK 1 60") == "ERR no_mark_due"
+  })
+}
+
+test "an examiner whose line drops is asked for the mark when she's back" {
+  with_server(() => {
+    dial_in(["sam", "eve"])
+    begin(1, "sam", "eve")
+    close("eve")
+    expect receive("sam") == "ENDED 1"
+    expect hello("eve") == "WELCOME eve examiner\nASSESS 1 sam"
+    expect send("eve", "MARK 1 60") == "OK"
+  })
+}
+
+test "a mark that can't be saved stays due" {
+  with_mark_due(() => {
+    set_disk_fault(:full)
+    expect send("eve", "MARK 1 60") == "ERR try_again"
+    set_disk_fault(:ok)
+    expect send("eve", "MARK 1 60") == "OK"
+  })
+}
+
+test "after a restart, a marked interview's id isn't used again" {
+  with_mark_due(() => {
+    expect send("eve", "MARK 1 60") == "OK"
+    power_loss()
+    start([])
+    dial_in(["sue", "ed"])
+    begin(2, "sue", "ed")
+  })
+}
