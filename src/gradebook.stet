@@ -38,3 +38,14 @@ pub fn Gradebook.add_first_mark(edit self, id: InterviewId, row: FirstMark) fail
 pub fn Gradebook.last_id(self) -> InterviewId {
   @first_marks.all().reversed().limit(1).keys().first() else 0
 }
+
+// Returns a student's last `count` marks, from oldest to newest.
+pub fn Gradebook.marks_of(
+  self,
+  student: Name,
+  before: InterviewId?,
+  count: Size,
+) -> List<(InterviewId, FirstMark)> {
+  newest_first = @first_marks.all_with_key(it => it.student, student).before(before).reversed()
+  newest_first.limit(count).to_list().reversed()
+}

@@ -1,5 +1,6 @@
 // The lines that callers send and receive. README.md describes them.
 import codec
+import ./results { Result }
 import ./switchboard { Event }
 import ./terms { InterviewId, Mark, Role }
 
@@ -15,6 +16,7 @@ pub type Request =
   | end(InterviewId)
   | mark(InterviewId, Mark?)  // A mistyped mark is refused, and doesn't end the call.
   | skip(InterviewId)
+  | results(before: InterviewId?)
 
 // Returns the token in a connection's first line.
 pub fn parse_hello(line: [u8]) -> Str? { (try line.utf8()).strip_prefix("HELLO ") }
@@ -33,6 +35,8 @@ pub fn parse(line: [u8]) -> Request? {
     ["END", id] => :end(try id.parse_digits(10))
     ["MARK", id, mark] => :mark(try id.parse_digits(10), parse_mark(mark))
     ["SKIP", id] => :skip(try id.parse_digits(10))
+    ["RESULTS"] => :results(none)
+    ["RESULTS", id] => :results(try id.parse_digits(10))
     else => none
   }
 }
@@ -62,4 +66,8 @@ pub fn event_line(event: Event) -> Text {
     :assess(id, student) => "ASSESS {id} {student}"
     :unmarked(id) => "UNMARKED {id}"
   }
+}
+
+pub fn result_line(result: Result) -> Text {
+  "RESULT {result.id} {result.examiner} raw {result.raw}"
 }

@@ -4,7 +4,7 @@ import shared_state { Queue, SharedState, Table, Tx, Visitor }
 import tasks
 import ./protocol { Speech }
 import ./switchboard { Interview, Notice, Switchboard }
-import ./terms { Caller, InterviewId, Name, Refusal }
+import ./terms { Caller, InterviewId, Name, Refusal, Role }
 
 pub const max_outbox_size = 512 << 10  // A caller who falls further behind is cut off.
 const line_changed = tasks.Notify.new()
@@ -17,10 +17,14 @@ pub data Call { caller: Caller, number: Int }
 // Why a call is over, though its connection may still be open.
 pub type Cutoff = replaced | too_slow
 
+pub data Mail { text: Text, has_new_results: Bool }
+
 data Line {
   call_number: Int,
+  role: Role,
   outbox: Queue<Text> = Queue(),
-  outbox_size: Size = 0,  // in bytes
+  outbox_size: Size = 0,          // in bytes
+  has_new_results: Bool = false,  // A student's own task reads these from the gradebook.
   is_too_slow: Bool = false,
 }
 
@@ -51,7 +55,8 @@ pub fn wake_key(name: Str) -> tasks.Notify { line_changed.derive_from_text(name)
 pub fn Relay.dial_in(edit self, edit tx: Tx, caller: Caller) -> Call {
   @leave_board(edit tx, caller.name)
   @call_count += 1
-  @lines.put(caller.name, Line { call_number: @call_count })
+  @lines.put(caller.name, Line { call_number: @call_count, role: caller.role })
+  @flag_results(edit tx, caller.name)
   @post(edit tx, caller.name, "WELCOME {caller.name} {caller.role.name}")
   @announce(edit tx, @board.reminders(caller.name))
   Call { caller, number: @call_count }
@@ -116,8 +121,9 @@ pub fn Relay.mark_due(self, call: Call, id: InterviewId) -> Interview {
 }
 
 // The mark has been saved, so this goes ahead even if the examiner's call is over.
-pub fn Relay.settle(edit self, examiner: Name, interview: Interview) {
+pub fn Relay.settle(edit self, edit tx: Tx, examiner: Name, interview: Interview) {
   @board.edit_value(board => board.settle(examiner, interview.id))
+  @flag_results(edit tx, interview.student)
 }
 
 pub fn Relay.skip(edit self, edit tx: Tx, call: Call, id: InterviewId) {
@@ -139,15 +145,24 @@ fn Relay.post(edit self, edit tx: Tx, name: Name, text: Str) {
   tx.wake_all(wake_key(name))
 }
 
-pub fn Relay.needs_attention(self, call: Call) -> Bool {
-  @cutoff(call) is not none or not @lines.at(call.caller.name).outbox.is_empty()
+// Does nothing unless a student of that name has a line.
+fn Relay.flag_results(edit self, edit tx: Tx, name: Name) {
+  edit line = @lines.get_to_edit(name) else return
+  line.has_new_results = line.role is :student
+  tx.wake_all(wake_key(name))
 }
 
-pub fn Relay.empty_outbox(edit self, call: Call) -> Text {
+pub fn Relay.needs_attention(self, call: Call) -> Bool {
+  if @cutoff(call) is not none { return true }
+  line = @lines.at(call.caller.name)
+  line.has_new_results or not line.outbox.is_empty()
+}
+
+pub fn Relay.collect_mail(edit self, call: Call) -> Mail {
   @check_connected(call)
   edit line = @lines.at_to_edit(call.caller.name)
   var text = ""
   while line.outbox.pop_front() is some(next) { text.add(next) }
   line.outbox_size = 0
-  text
+  Mail { text, has_new_results: replace(edit line.has_new_results, false) }
 }

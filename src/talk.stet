@@ -10,6 +10,7 @@ import server/rules
 import ./gradebook { database, FirstMark }
 import ./protocol { Request }
 import ./relay { Call, Cutoff, Shared }
+import ./results { Feed, Result }
 import ./roster { Pass }
 import ./terms { InterviewId, Mark, Refusal }
 
@@ -59,10 +60,10 @@ fn serve_call(edit connection: listener.Connection, pass: Pass) -> Farewell {
     call: shared_state.change(Shared, (state, tx) => state.dial_in(edit tx, pass.caller)),
   }
 
-  var allowance = Bucket.full(pace, Clock.monotonic())
+  var allowance = Bucket.full(pace, Clock.monotonic()), feed = Feed()
   loop {
     if not pass.is_listed(connection.socket) { return :denied }
-    connection.send(shared_state.change(Shared, (state, _) => state.empty_outbox(open.call)))
+    connection.send(collect_mail(open.call, edit feed))
 
     connection.mark_idle()
     line = connection.read_line_or(
@@ -79,6 +80,21 @@ fn serve_call(edit connection: listener.Connection, pass: Pass) -> Farewell {
     reply = respond(open.call, request) catch Refusal(refusal) { "ERR {refusal.name}\n" }
     connection.send(reply)
   }
+}
+
+fn collect_mail(call: Call, edit feed: Feed) -> Text {
+  mail = shared_state.change(Shared, (state, _) => state.collect_mail(call))
+  if not mail.has_new_results { return mail.text }
+  latest = read_results(call, none) catch _ { panic("only a student's line has results") }
+  mail.text + result_lines(feed.update(latest))
+}
+
+fn read_results(call: Call, before: InterviewId?) -> List<Result> {
+  results.page(database.state(), call.caller, before)
+}
+
+fn result_lines(list: [Result]) -> Text {
+  list.map(result => "{protocol.result_line(result)}\n").join("")
 }
 
 fn keep_to_pace(edit connection: listener.Connection, edit allowance: Bucket, cost: Int) {
@@ -105,6 +121,7 @@ fn respond(call: Call, request: Request) -> Text {
     :end(id) => shared_state.change(Shared, (state, tx) => state.end(edit tx, call, id))
     :mark(id, mark) => give_mark(call, id, mark else fail Refusal.bad_mark)
     :skip(id) => shared_state.change(Shared, (state, tx) => state.skip(edit tx, call, id))
+    :results(before) => return result_lines(read_results(call, before)) + "OK\n"
   }
 
   "OK\n"
@@ -122,7 +139,7 @@ fn give_mark(call: Call, id: InterviewId, mark: Mark) {
     fail Refusal.try_again
   }
 
-  shared_state.change(Shared, (state, _) => state.settle(call.caller.name, interview))
+  shared_state.change(Shared, (state, tx) => state.settle(edit tx, call.caller.name, interview))
 }
 
 pub fn send_goodbye(socket: net.Conn, reason: listener.EndReason) {

@@ -1,6 +1,6 @@
 // Scenes about marks.
 import server/scenarios { close, power_loss, set_disk_fault, start }
-import ./scenes { begin, dial_in, end, hello, receive, send, with_server }
+import ./scenes { begin, dial_in, end, hello, receive, send, token_of, with_server }
 
 with scenarios
 
@@ -61,5 +61,37 @@ test "after a restart, a marked interview's id isn't used again" {
     start([])
     dial_in(["sue", "ed"])
     begin(2, "sue", "ed")
+  })
+}
+
+test "a student gets their mark at once or when they next dial in, and nobody else can ask for it" {
+  with_mark_due(() => {
+    expect send("eve", "MARK 1 60") == "OK"
+    expect receive("sam") == "RESULT 1 eve raw 60"
+
+    begin(2, "sam", "eli")
+    end(2, "sam", "eli")
+    expect send("eli", "MARK 2 70") == "OK"
+    expect receive("sam") == "RESULT 2 eli raw 70"
+    expect send("sam", "RESULTS 2") == "RESULT 1 eve raw 60\nOK"
+
+    close("sam")
+    expect hello("sam") == "WELCOME sam student\nRESULT 1 eve raw 60\nRESULT 2 eli raw 70"
+    dial_in(["sue", "max"])
+    expect send("sue", "RESULTS") == "OK"
+    for other in ["eve", "max"] { expect send(other, "RESULTS") == "ERR forbidden" }
+  })
+}
+
+// This runs many times, with a crash, a power loss or a bad disk at each step in turn.
+test "whatever fails, a mark that was confirmed or shown is kept" {
+  with_mark_due(() => {
+    (reply, shown) = simulate(() => (send("eve", "MARK 1 60"), receive("sam")))
+    power_loss()
+    start([])
+    welcome = send("again", "HELLO {token_of("sam")}")
+    was_saved = welcome == "WELCOME sam student\nRESULT 1 eve raw 60"
+    was_dropped = welcome == "WELCOME sam student"
+    expect was_saved or (was_dropped and not reply.contains("OK") and not shown.contains("RESULT"))
   })
 }

@@ -1,0 +1,16 @@
+import ./gradebook { FirstMark }
+
+const sam = Caller { name: "sam", role: :student }
+
+test "a student can page back through all of their own results" {
+  var book = Gradebook()
+  for id in 1..=500 {
+    student = if id % 2 == 0 { "sam" } else { "samantha" }
+    book.add_first_mark(id, FirstMark { student, examiner: "eve", mark: 50 })
+  }
+
+  expect page(book, sam, none).map(result => result.id) == List.filled_by(100, i => 302 + 2 * i)
+  expect page(book, sam, 302).map(result => result.id) == List.filled_by(100, i => 102 + 2 * i)
+  expect page(book, sam, 102).size == 50
+  expect page(book, sam, 2).is_empty()
+}
