@@ -1,0 +1,42 @@
+fn fit_of(size: Size, links: [Link], gaps: [Int]) -> Fit {
+  Fit(chains.leaders(size, links), links, gaps)
+}
+
+fn is_near(a: F64, b: F64) -> Bool { (a - b).abs() < 1e-6 }
+
+test "the examiner who gives lower marks is the stricter, by the average gap" {
+  fit = fit_of(2, [(0, 1), (0, 1), (1, 0)], [10, 4, -1])
+  expect is_near(fit.strictness[1] - fit.strictness[0], 5.0)
+  expect is_near(fit.evidence(0, 1), 3.0)
+}
+
+test "gaps add up along a chain, and evidence thins out" {
+  fit = fit_of(4, [(0, 1), (1, 2), (2, 3)], [5, 5, -2])
+  expect is_near(fit.strictness[3] - fit.strictness[0], 8.0)
+  expect is_near(fit.evidence(0, 3), 1.0 / 3.0)
+}
+
+test "a ring of gaps that contradict each other shows nobody to be stricter" {
+  fit = fit_of(3, [(0, 1), (1, 2), (2, 0)], [6, 6, 6])
+  expect fit.strictness.all(value => is_near(value, fit.strictness[0]))
+  expect is_near(fit.evidence(0, 2), 1.5)
+}
+
+type Examiner = Int where 0 <= it < 7
+data Sample { a: Examiner, b: Examiner, gap: i8 }
+
+// That's the condition for the sum of squared errors to be least.
+test "each examiner's errors cancel out" (samples: List<Sample>) {
+  shared = samples.filter(sample => sample.a != sample.b)
+  links = shared.map(sample => (Size(sample.a), Size(sample.b)))
+  fit = fit_of(7, links, shared.map(sample => Int(sample.gap)))
+
+  var errors = List.filled(7, 0.0)
+  for sample in shared {
+    error = F64(sample.gap) - (fit.strictness[sample.b] - fit.strictness[sample.a])
+    errors[sample.a] += error
+    errors[sample.b] -= error
+  }
+
+  expect errors.all(error => is_near(error, 0.0))
+}
