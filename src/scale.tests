@@ -1,0 +1,78 @@
+// That many interviews, in each of which the first examiner gave `gap` points more.
+fn shared(count: Size, examiner: Str, second_marker: Str, gap: Int) -> List<SharedInterview> {
+  List.filled(count, SharedInterview { examiner, mark: 50 + gap, second_marker, second_mark: 50 })
+}
+
+test "four shared interviews are enough evidence, and three aren't" {
+  expect Scale([]).adjust("eve", 60) is none
+  expect Scale(shared(3, "eve", "eli", 10)).adjust("eve", 60) is none
+
+  scale = Scale(shared(2, "eve", "eli", 10) + shared(2, "eli", "eve", -10))
+  expect scale.adjust("eve", 60) == Adjusted { mark: 55, among: 2 }
+  expect scale.adjust("eli", 50) == Adjusted { mark: 55, among: 2 }
+  expect scale.adjust("ed", 50) is none
+  expect scale.compare("eli", "eve").shared == 4
+}
+
+test "an adjusted mark stays in range" {
+  scale = Scale(shared(4, "eve", "eli", 40))
+  expect scale.adjust("eve", 3)?.mark == 0 and scale.adjust("eli", 97)?.mark == 100
+}
+
+test "examiners who never met are put on one scale by a chain" {
+  scale = Scale(shared(4, "eve", "eli", 6) + shared(4, "eli", "ed", 6))
+  expect scale.adjust("eve", 66) == Adjusted { mark: 60, among: 3 }
+  expect scale.adjust("ed", 54) == Adjusted { mark: 60, among: 3 }
+}
+
+test "many thin chains add up to enough evidence" {
+  var everyone_once = List<SharedInterview>()
+  for b in 0..8 {
+    for a in 0..b { everyone_once += shared(1, "e{a}", "e{b}", 0) }
+  }
+
+  expect Scale(everyone_once).adjust("e0", 60) == Adjusted { mark: 60, among: 8 }
+  expect Scale(everyone_once[..21]).adjust("e0", 60) is none
+}
+
+test "one odd interview between two panels moves nobody's mark" {
+  panels = shared(9, "eve", "eli", 10) + shared(9, "ed", "emma", 2)
+  scale = Scale(panels + shared(1, "eve", "ed", 45))
+  expect scale.adjust("eve", 60) == Adjusted { mark: 55, among: 2 }
+  expect scale.adjust("ed", 60) == Adjusted { mark: 59, among: 2 }
+}
+
+type Examiner = Int where 0 <= it < 4
+type Repeats = Int where 1 <= it <= 5
+data Sample { a: Examiner, b: Examiner, mark: Mark, second_mark: Mark, repeats: Repeats }
+
+fn interviews_at(center: Str, samples: [Sample]) -> List<SharedInterview> {
+  samples.filter(sample => sample.a != sample.b).flat_map(sample => {
+    List.filled(sample.repeats, SharedInterview {
+      examiner: "{center}{sample.a}",
+      mark: sample.mark,
+      second_marker: "{center}{sample.b}",
+      second_mark: sample.second_mark,
+    })
+  })
+}
+
+test "marks by examiners with no chain to mine make no difference" (
+  ours: List<Sample>,
+  theirs: List<Sample>,
+  raw: Mark,
+) {
+  alone = Scale(interviews_at("north", ours))
+  together = Scale(interviews_at("south", theirs) + interviews_at("north", ours))
+  for at in 0..4 {
+    expect together.adjust("north{at}", raw) == alone.adjust("north{at}", raw)
+  }
+}
+
+test "more interviews never shrink a panel" (first: List<Sample>, later: List<Sample>) {
+  before = Scale(interviews_at("e", first))
+  after = Scale(interviews_at("e", first + later))
+  for at in 0..4 {
+    expect (after.adjust("e{at}", 50)?.among else 1) >= (before.adjust("e{at}", 50)?.among else 1)
+  }
+}
