@@ -1,19 +1,28 @@
+const interview = Interview { id: 7, student: "sam", examiner: "eve" }
 const sams_mark = FirstMark { student: "sam", examiner: "eve", mark: 60 }
 
-fn book_with_a_mark() -> Gradebook {
+fn book_with_marks() -> Gradebook {
   var book = Gradebook()
-  book.add_first_mark(7, sams_mark)
+  book.add_mark(interview, "eli", 50)
+  book.add_mark(interview, "eve", 60)
   book
 }
 
 test "a mark can be repeated, but not changed" {
-  var book = book_with_a_mark()
-  expect book.add_first_mark(7, sams_mark) succeeds
-  expect book.add_first_mark(7, FirstMark { ..sams_mark, mark: 61 }) fails :already_marked
+  var book = book_with_marks()
+  (examiner, mark) = each(("eve", 60), ("eli", 50))
+  expect book.add_mark(interview, examiner, mark) succeeds
+  expect book.add_mark(interview, examiner, mark + 1) fails :already_marked
+}
+
+test "an interview that has only its second mark still keeps its id" {
+  var book = book_with_marks()
+  book.add_mark(Interview { ..interview, id: 9 }, "eli", 50)
+  expect book.last_id() == 9
 }
 
 fn is_allowed(make_edit: fn(edit Gradebook)) -> Bool {
-  before = book_with_a_mark()
+  before = book_with_marks()
   var after = copy before, tx = saved_state.fake_tx("", Moment.epoch())
   make_edit(edit after)
   saved_state.run_rules(before, after, edit tx)
@@ -24,4 +33,5 @@ test "the store's rule refuses a change that edits or removes a mark" {
   expect is_allowed(book => book.first_marks.put(8, sams_mark))
   expect not is_allowed(book => book.first_marks.put(7, FirstMark { ..sams_mark, mark: 61 }))
   expect not is_allowed(book => book.first_marks.remove(7))
+  expect not is_allowed(book => book.second_marks.remove(7))
 }

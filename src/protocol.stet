@@ -62,6 +62,8 @@ pub fn speech_line(id: InterviewId, speaker: Role, speech: Speech) -> Text {
 pub fn event_line(event: Event) -> Text {
   match event {
     :interview(id, partner) => "INTERVIEW {id} {partner}"
+    :listen(id, student) => "LISTEN {id} {student}"
+    :recalled(id) => "RECALLED {id}"
     :ended(id) => "ENDED {id}"
     :assess(id, student) => "ASSESS {id} {student}"
     :unmarked(id) => "UNMARKED {id}"

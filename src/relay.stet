@@ -87,7 +87,11 @@ fn Relay.check_connected(self, call: Call) {
 
 pub fn Relay.join(edit self, edit tx: Tx, call: Call) {
   @check_connected(call)
-  @announce(edit tx, @board.edit_value(board => board.join(call.caller)))
+  notices = @board.edit_value(board => {
+    board.join(call.caller, (_, idle) => if idle.is_empty() { none } else { 0 })
+  })
+
+  @announce(edit tx, notices)
 }
 
 pub fn Relay.cancel(edit self, call: Call) {
@@ -123,7 +127,7 @@ pub fn Relay.mark_due(self, call: Call, id: InterviewId) -> Interview {
 // The mark has been saved, so this goes ahead even if the examiner's call is over.
 pub fn Relay.settle(edit self, edit tx: Tx, examiner: Name, interview: Interview) {
   @board.edit_value(board => board.settle(examiner, interview.id))
-  @flag_results(edit tx, interview.student)
+  if examiner == interview.examiner { @flag_results(edit tx, interview.student) }
 }
 
 pub fn Relay.skip(edit self, edit tx: Tx, call: Call, id: InterviewId) {

@@ -1,4 +1,4 @@
-import ./gradebook { FirstMark }
+import ./switchboard { Interview }
 
 const sam = Caller { name: "sam", role: :student }
 
@@ -6,7 +6,7 @@ test "a student can page back through all of their own results" {
   var book = Gradebook()
   for id in 1..=500 {
     student = if id % 2 == 0 { "sam" } else { "samantha" }
-    book.add_first_mark(id, FirstMark { student, examiner: "eve", mark: 50 })
+    book.add_mark(Interview { id, student, examiner: "eve" }, "eve", 50)
   }
 
   expect page(book, sam, none).map(result => result.id) == List.filled_by(100, i => 302 + 2 * i)

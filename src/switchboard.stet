@@ -1,23 +1,35 @@
 // Who is waiting, and who is in which interview. Nothing here waits or knows about connections:
 // each change returns the notices that are to be sent.
+//
+// Second marking is something that examiners do while they're in line. They keep their place, and
+// are recalled as soon as a student needs them, so it never makes a student wait.
 import ./terms { Caller, InterviewId, Name, Refusal }
 
 pub data Interview { id: InterviewId, student: Name, examiner: Name }
 
 // Everyone does one thing at a time. A caller who is doing nothing has no Activity.
 pub type Activity =
-  | waiting  // a student who is in line
-  | ready    // an examiner who is in line
+  | waiting      // a student who is in line
+  | ready(Duty)  // an examiner who is in line
   | speaking(Interview)
   | marking(Interview)  // an examiner who owes the mark, even if they've hung up
 
+// What an examiner who is in line does meanwhile.
+pub type Duty = idle | listening(Interview) | second_marking(Interview)
+
 pub type Event =
   | interview(id: InterviewId, partner: Name)
+  | listen(id: InterviewId, student: Name)
+  | recalled(id: InterviewId)
   | ended(id: InterviewId)
   | assess(id: InterviewId, student: Name)
   | unmarked(id: InterviewId)
 
 pub data Notice { to: Name, event: Event }
+
+// Given an interview's examiner and the idle ones, returns the position of its second marker, if
+// any.
+type Chooser = fn(Name, [Name]) -> Size?
 
 // The map's order is the order in which callers got in line.
 pub type Switchboard { activities: Map<Name, Activity> = Map(), last_id: InterviewId }
@@ -27,16 +39,19 @@ pub fn Switchboard.new(last_id: InterviewId) -> Switchboard { Switchboard { last
 // ## The line
 
 // Puts the caller in line, or straight into an interview if someone is waiting for them.
-pub fn Switchboard.join(edit self, caller: Caller) -> List<Notice> fails Refusal {
+pub fn Switchboard.join(edit self, caller: Caller, choose: Chooser) -> List<Notice> fails Refusal {
   if @activities.has(caller.name) { fail Refusal.busy }
   match caller.role {
     :student => {
-      if @first_doing(:ready) is some(examiner) { return @begin(caller.name, examiner) }
+      if @next_examiner() is some(examiner) { return @begin(caller.name, examiner, choose) }
       @activities[caller.name] = :waiting
     }
     :examiner => {
-      if @first_doing(:waiting) is some(student) { return @begin(student, caller.name) }
-      @activities[caller.name] = :ready
+      if @everyone(:waiting).first() is some(student) {
+        return @begin(student, caller.name, choose)
+      }
+
+      @activities[caller.name] = :ready(:idle)
     }
     :manager => fail Refusal.forbidden
   }
@@ -45,16 +60,34 @@ pub fn Switchboard.join(edit self, caller: Caller) -> List<Notice> fails Refusal
 }
 
 pub fn Switchboard.cancel(edit self, name: Name) fails Refusal {
-  if @activities.get(name) is not some(:waiting | :ready) { fail Refusal.not_in_line }
+  if @activities.get(name) is not some(:waiting | :ready(_)) { fail Refusal.not_in_line }
   @release(name)
 }
 
-fn Switchboard.first_doing(self, wanted: Activity) -> Name? {
+// Returns those who are doing just that, in the order that they got in line.
+fn Switchboard.everyone(self, wanted: Activity) -> List<Name> {
+  @activities.filter_map((name, activity) => if activity == wanted { name } else { none })
+}
+
+// Returns the first examiner in line among those who have least to lose by starting an interview.
+fn Switchboard.next_examiner(self) -> Name? {
+  var best: (Name, Duty)? = none
   for name, activity in @activities {
-    if activity == wanted { return name }
+    :ready(duty) = activity else continue
+    if best is some((_, best_duty)) and work_done(best_duty) <= work_done(duty) { continue }
+    best = (name, duty)
   }
 
-  none
+  best?.0
+}
+
+// Ranks duties by how far along they are. An interview with a higher id began later.
+fn work_done(duty: Duty) -> (Int, Int) {
+  match duty {
+    :idle => (0, 0)
+    :listening(interview) => (1, -interview.id)
+    :second_marking(_) => (2, 0)
+  }
 }
 
 // swap_remove would move the last caller in line ahead of the others.
@@ -62,15 +95,27 @@ fn Switchboard.release(edit self, name: Name) { @activities.retain((other, _) =>
 
 // ## Interviews
 
-fn Switchboard.begin(edit self, student: Name, examiner: Name) -> List<Notice> {
+fn Switchboard.begin(edit self, student: Name, examiner: Name, choose: Chooser) -> List<Notice> {
+  var notices = List<Notice>()
+  if @activities.get(examiner) is some(:ready(:listening(dropped) | :second_marking(dropped))) {
+    notices.push(Notice { to: examiner, event: :recalled(dropped.id) })
+  }
+
   @last_id += 1
   interview = Interview { id: @last_id, student, examiner }
   @activities[student] = :speaking(interview)
   @activities[examiner] = :speaking(interview)
-  [
-    Notice { to: student, event: :interview(interview.id, partner: examiner) },
-    Notice { to: examiner, event: :interview(interview.id, partner: student) },
-  ]
+  notices.push(Notice { to: student, event: :interview(interview.id, partner: examiner) })
+  notices.push(Notice { to: examiner, event: :interview(interview.id, partner: student) })
+
+  // A second marker has to hear all of an interview, so one is only attached here.
+  idle = @everyone(:ready(:idle))
+  if choose(examiner, idle) is some(at) {
+    @activities[idle[at]] = :ready(:listening(interview))
+    notices.push(Notice { to: idle[at], event: :listen(interview.id, student) })
+  }
+
+  notices
 }
 
 fn Switchboard.spoken_in(self, name: Name, id: InterviewId) -> Interview fails Refusal {
@@ -81,7 +126,8 @@ fn Switchboard.spoken_in(self, name: Name, id: InterviewId) -> Interview fails R
 // Returns who is to hear what the speaker says in this interview.
 pub fn Switchboard.audience(self, speaker: Name, id: InterviewId) -> List<Name> fails Refusal {
   interview = @spoken_in(speaker, id)
-  [if speaker == interview.student { interview.examiner } else { interview.student }]
+  partner = if speaker == interview.student { interview.examiner } else { interview.student }
+  @everyone(:ready(:listening(interview))) + [partner]
 }
 
 // Either the student or the examiner can end an interview.
@@ -90,33 +136,46 @@ pub fn Switchboard.end(edit self, name: Name, id: InterviewId) -> List<Notice> f
 }
 
 fn Switchboard.finish(edit self, interview: Interview) -> List<Notice> {
+  second_markers = @everyone(:ready(:listening(interview)))
   @release(interview.student)
   @activities[interview.examiner] = :marking(interview)
-  [
-    Notice { to: interview.student, event: :ended(interview.id) },
-    Notice { to: interview.examiner, event: :ended(interview.id) },
-    Notice { to: interview.examiner, event: :assess(interview.id, interview.student) },
-  ]
+  for name in second_markers { @activities[name] = :ready(:second_marking(interview)) }
+
+  var notices: List<Notice> = [Notice { to: interview.student, event: :ended(interview.id) }]
+  for name in second_markers + [interview.examiner] {
+    notices.push(Notice { to: name, event: :ended(interview.id) })
+    notices.push(Notice { to: name, event: :assess(interview.id, interview.student) })
+  }
+
+  notices
 }
 
 // ## Marks
 // The marks themselves never come here.
 
 pub fn Switchboard.mark_due(self, name: Name, id: InterviewId) -> Interview? {
-  if @activities.get(name) is some(:marking(interview)) and interview.id == id { return interview }
-  none
+  match @activities.get(name) {
+    some(:marking(interview) | :ready(:second_marking(interview))) if interview.id == id =>
+      interview
+    else => none
+  }
 }
 
 // Call this once the mark has been saved. It may no longer be due by then.
 pub fn Switchboard.settle(edit self, name: Name, id: InterviewId) {
-  if @mark_due(name, id) is not none { @release(name) }
+  interview = @mark_due(name, id) else return
+  if name == interview.examiner { @release(name) } else { @activities[name] = :ready(:idle) }
 }
 
 // An examiner may give no mark, as when the line dropped in the first minute.
 pub fn Switchboard.skip(edit self, name: Name, id: InterviewId) -> List<Notice> fails Refusal {
   interview = @mark_due(name, id) else fail Refusal.no_mark_due
-  @release(name)
-  [Notice { to: interview.student, event: :unmarked(id) }]
+  @settle(name, id)
+  if name == interview.examiner {
+    [Notice { to: interview.student, event: :unmarked(id) }]
+  } else {
+    []
+  }
 }
 
 // ## Connections
@@ -127,10 +186,11 @@ pub fn Switchboard.reminders(self, name: Name) -> List<Notice> {
   [Notice { to: name, event: :assess(interview.id, interview.student) }]
 }
 
+// A second marker who hangs up loses their turn to mark, since they might learn the first mark.
 pub fn Switchboard.hang_up(edit self, name: Name) -> List<Notice> {
   match @activities.get(name) {
     some(:speaking(interview)) => return @finish(interview)
-    some(:waiting | :ready) => @release(name)
+    some(:waiting | :ready(_)) => @release(name)
     some(:marking(_)) | none => {}
   }
 

@@ -7,7 +7,7 @@ import shared_state
 import tasks
 import server/listener
 import server/rules
-import ./gradebook { database, FirstMark }
+import ./gradebook { database }
 import ./protocol { Request }
 import ./relay { Call, Cutoff, Shared }
 import ./results { Feed, Result }
@@ -130,10 +130,9 @@ fn respond(call: Call, request: Request) -> Text {
 // The mark stays due until it's on disk, so the examiner can send it again after any failure.
 fn give_mark(call: Call, id: InterviewId, mark: Mark) {
   interview = shared_state.read(Shared, state => state.mark_due(call, id))
-  row = FirstMark { student: interview.student, examiner: interview.examiner, mark }
   database.change(
     rules.no_caller(),
-    (book, _) => book.add_first_mark(id, row),
+    (book, _) => book.add_mark(interview, call.caller.name, mark),
   ) catch error.Error(e) {
     Log.line("can't save a mark: {e}")
     fail Refusal.try_again

@@ -1,0 +1,109 @@
+// Scenes about second markers.
+import tasks
+import server/scenarios { close, set_disk_fault }
+import ./scenes { dial_in, end, hello, receive, send, with_server }
+
+// Runs the scene from the start of interview 1, between Sam and Eve, to which Eli is listening.
+fn with_second_marker(scene: fn()) {
+  with_server(() => {
+    dial_in(["sam", "sue", "eve", "eli", "ed"])
+    for examiner in ["eve", "eli"] { expect send(examiner, "READY") == "OK" }
+    expect send("sam", "READY") == "OK\nINTERVIEW 1 eve"
+    expect receive("eve") == "INTERVIEW 1 sam"
+    expect receive("eli") == "LISTEN 1 sam"
+    scene()
+  })
+}
+
+fn end_for_all() {
+  end(1, "sam", "eve")
+  expect receive("eli") == "ENDED 1\nASSESS 1 sam"
+}
+
+test "a second marker hears both sides, and is never heard" with scenarios {
+  with_second_marker(() => {
+    for request in ["SAY 1 Speak up", "VOICE 1 AAAA", "END 1"] {
+      expect send("eli", request) == "ERR not_speaking"
+    }
+
+    expect send("eve", "SAY 1 Hello") == ""
+    expect send("sam", "VOICE 1 BBBB") == "SAY 1 examiner Hello"
+    expect receive("eli") == "SAY 1 examiner Hello\nVOICE 1 student BBBB"
+
+    _ = send("eli", each("BYE", "CANCEL"))
+    expect receive("eve") == "VOICE 1 student BBBB"
+    expect send("sam", "SAY 1 Hi") == ""
+    expect receive("eli") == ""
+  })
+}
+
+test "the student's mark doesn't wait for the second marker, who never sees it" with scenarios {
+  with_second_marker(() => {
+    end_for_all()
+    expect send("eve", "MARK 1 60") == "OK"
+    expect receive("sam") == "RESULT 1 eve raw 60"
+    expect send("sam", "SAY 1 I got 60") == "ERR not_speaking"
+    expect send("eli", "RESULTS") == "ERR forbidden"
+    expect send("eli", each("MARK 1 50", "SKIP 1")) == "OK"
+    for name in ["sam", "eve"] { expect receive(name) == "" }
+  })
+}
+
+test "a second marker who hangs up can't come back and mark" with scenarios {
+  with_second_marker(() => {
+    end_for_all()
+    close("eli")
+    expect hello("eli") == "WELCOME eli examiner"
+    expect send("eli", "MARK 1 50") == "ERR no_mark_due"
+  })
+}
+
+test "a second marker is recalled when a student needs an examiner" with scenarios {
+  with_second_marker(() => {
+    if each(false, true) { end_for_all() }
+    expect send("sue", "READY") == "OK\nINTERVIEW 2 eli"
+    expect receive("eli") == "RECALLED 1\nINTERVIEW 2 sue"
+
+    // These were on their way when he was recalled.
+    expect send("eli", "SAY 1 Poor grammar\nMARK 1 50") == "ERR not_speaking\nERR no_mark_due"
+    for name in ["sam", "sue", "eve"] { expect receive(name) == "" }
+  })
+}
+
+test "a second marker isn't recalled while another examiner is idle" with scenarios {
+  with_second_marker(() => {
+    expect send("ed", "READY") == "OK"
+    expect send("sue", "READY") == "OK\nINTERVIEW 2 ed"
+    expect receive("eli") == ""
+  })
+}
+
+test "a student doesn't wait for a second mark to be saved" with scenarios {
+  with_second_marker(() => {
+    end_for_all()
+    set_disk_fault(:slow(3s))
+    expect send("eli", "MARK 1 50") == ""
+    expect send("sue", "READY") == "OK\nINTERVIEW 2 eli"
+    expect scenarios.becomes_true(20s, () => receive("eli").contains("INTERVIEW 2 sue"))
+    expect send("eli", "SAY 2 Hello") == ""
+    expect receive("sue") == "SAY 2 examiner Hello"
+  })
+}
+
+test "both marks and a new student may come at once" with scenarios {
+  with_second_marker(() => {
+    end_for_all()
+    (first, second, student) = simulate(only: [], () => {
+      tasks.all(
+        () => send("eve", "MARK 1 60"),
+        () => send("eli", "MARK 1 50"),
+        () => send("sue", "READY"),
+      )
+    })
+
+    expect first == "OK" and student == "OK\nINTERVIEW 2 eli"
+    expect second.contains("INTERVIEW 2 sue")
+    expect second.contains("OK") != second.contains("ERR no_mark_due")
+    expect receive("sam") == "RESULT 1 eve raw 60"
+  })
+}
