@@ -1,6 +1,7 @@
 // The marks, which are all that's saved.
 import server/saved_state
 import server/store
+import ./scale { SharedInterview }
 import ./switchboard { Interview }
 import ./terms { InterviewId, Mark, Name, Refusal }
 
@@ -63,4 +64,23 @@ pub fn Gradebook.marks_of(
 ) -> List<(InterviewId, FirstMark)> {
   newest_first = @first_marks.all_with_key(it => it.student, student).before(before).reversed()
   newest_first.limit(count).to_list().reversed()
+}
+
+pub fn Gradebook.mark_count(self) -> Int { @first_marks.size() + @second_marks.size() }
+
+// Returns the interviews that have both of their marks.
+pub fn Gradebook.shared_interviews(self) -> List<SharedInterview> {
+  var interviews = List<SharedInterview>()
+  for row in @second_marks.all() {
+    first = @first_marks.get(row.key()) else continue
+    second = row.value()
+    interviews.push(SharedInterview {
+      examiner: first.examiner,
+      mark: first.mark,
+      second_marker: second.examiner,
+      second_mark: second.mark,
+    })
+  }
+
+  interviews
 }

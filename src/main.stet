@@ -10,7 +10,9 @@ import server/config
 import server/listener
 import server/saved_state
 import ./gradebook { database }
+import ./refit
 import ./relay
+import ./scale { Scale }
 import ./talk
 
 data Options is cli.Cli {
@@ -41,8 +43,11 @@ fn main() {
   var tokens = config.LiveTokensState.new(config.tokens_from_file(roster))
   data: Path = options.data?.path() else "data"
   with config.LiveTokens = edit tokens, saved_state.Store = database.open_in(data) {
-    with relay.Shared = relay.new(database.state().last_id()) {
-      database.upkeep().run(() => serve(options.listen, () => config.reload_tokens(roster, 1s)))
+    scale = Scale(database.state().shared_interviews())
+    with relay.Shared = relay.new(database.state().last_id(), scale) {
+      database.upkeep().run(() => serve(options.listen, () => {
+        _ = tasks.all(refit.follow_gradebook, () => config.reload_tokens(roster, 1s))
+      }))
     }
   }
 }

@@ -71,5 +71,7 @@ pub fn event_line(event: Event) -> Text {
 }
 
 pub fn result_line(result: Result) -> Text {
-  "RESULT {result.id} {result.examiner} raw {result.raw}"
+  line = "RESULT {result.id} {result.examiner} raw {result.raw}"
+  adjusted = result.adjusted else return line
+  "{line} adjusted {adjusted.mark} among {adjusted.among}"
 }

@@ -3,6 +3,7 @@
 import shared_state { Queue, SharedState, Table, Tx, Visitor }
 import tasks
 import ./protocol { Speech }
+import ./scale { Scale }
 import ./switchboard { Interview, Notice, Switchboard }
 import ./terms { Caller, InterviewId, Name, Refusal, Role }
 
@@ -32,8 +33,9 @@ pub type Relay {
   lines: Table<Name, Line> = Table(),
   call_count: Int = 0,
 
-  // This is frozen so that only the changes that edit it have to copy it.
+  // These are frozen so that only the changes that edit them have to copy them.
   board: Frozen<Switchboard>,
+  scale: Frozen<Scale>,
 }
 
 fn Line.visit_tables(edit self, edit visitor: Visitor) { @outbox.visit(edit visitor) }
@@ -42,12 +44,25 @@ fn Relay.visit_tables(edit self, edit visitor: Visitor) {
   @lines.visit_with_rows(edit visitor, Line.visit_tables)
 }
 
-pub fn new(last_id: InterviewId) -> SharedState<Relay> {
-  shared_state.new(Relay { board: Frozen.of(Switchboard(last_id)) }, Relay.visit_tables)
+pub fn new(last_id: InterviewId, take scale: Scale) -> SharedState<Relay> {
+  relay = Relay { board: Frozen.of(Switchboard(last_id)), scale: Frozen.of(scale) }
+  shared_state.new(relay, Relay.visit_tables)
 }
 
 // What a caller's task waits on.
 pub fn wake_key(name: Str) -> tasks.Notify { line_changed.derive_from_text(name) }
+
+// ## The scale
+
+pub fn current_scale() -> Frozen<Scale> { shared_state.read(Shared, state => state.scale) }
+
+pub fn Relay.set_scale(edit self, edit tx: Tx, scale: Frozen<Scale>) {
+  if scale.merge_count() != @scale.merge_count() {
+    for name in @lines.keys() { @flag_results(edit tx, name) }
+  }
+
+  @scale = scale
+}
 
 // ## Lines
 

@@ -9,8 +9,11 @@ test "a student can page back through all of their own results" {
     book.add_mark(Interview { id, student, examiner: "eve" }, "eve", 50)
   }
 
-  expect page(book, sam, none).map(result => result.id) == List.filled_by(100, i => 302 + 2 * i)
-  expect page(book, sam, 302).map(result => result.id) == List.filled_by(100, i => 102 + 2 * i)
-  expect page(book, sam, 102).size == 50
-  expect page(book, sam, 2).is_empty()
+  scale = Scale([])
+  expect page(book, scale, sam, none).map(result => result.id)
+    == List.filled_by(100, i => 302 + 2 * i)
+  expect page(book, scale, sam, 302).map(result => result.id)
+    == List.filled_by(100, i => 102 + 2 * i)
+  expect page(book, scale, sam, 102).size == 50
+  expect page(book, scale, sam, 2).is_empty()
 }

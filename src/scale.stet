@@ -69,6 +69,11 @@ fn well_compared(chain_leaders: [Size], fit: Fit) -> List<Link> {
   pairs
 }
 
+pub fn Scale.interview_count(self) -> Size { @links.size }
+
+// This rises whenever a panel is formed or grows.
+pub fn Scale.merge_count(self) -> Int { @panel_leaders.size - Set.of(@panel_leaders).size }
+
 pub fn Scale.compare(self, first: Name, second: Name) -> Comparison {
   require first != second
 

@@ -50,3 +50,14 @@ pub fn end(id: Int, student: Str, examiner: Str) {
   expect send(examiner, "END {id}") == "OK\nENDED {id}\nASSESS {id} {student}"
   expect receive(student) == "ENDED {id}"
 }
+
+// Runs a whole interview with Sam, in which two examiners who aren't in line each give a mark. It
+// leaves Sam's results unread.
+pub fn share(id: Int, examiner: Str, mark: Int, second_marker: Str, second_mark: Int) {
+  for name in [examiner, second_marker] { expect send(name, "READY") == "OK" }
+  expect send("sam", "READY\nEND {id}").contains("ENDED {id}")
+  expect receive(examiner).ends_with("ASSESS {id} sam")
+  expect receive(second_marker) == "LISTEN {id} sam\nENDED {id}\nASSESS {id} sam"
+  expect send(examiner, "MARK {id} {mark}") == "OK"
+  expect send(second_marker, "MARK {id} {second_mark}\nCANCEL") == "OK\nOK"
+}

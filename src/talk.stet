@@ -90,7 +90,7 @@ fn collect_mail(call: Call, edit feed: Feed) -> Text {
 }
 
 fn read_results(call: Call, before: InterviewId?) -> List<Result> {
-  results.page(database.state(), call.caller, before)
+  results.page(database.state(), relay.current_scale(), call.caller, before)
 }
 
 fn result_lines(list: [Result]) -> Text {

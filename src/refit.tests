@@ -1,0 +1,40 @@
+// Scenes about adjusted marks.
+import server/scenarios { power_loss, start }
+import ./scenes { begin, dial_in, end, receive, send, share, token_of, with_server }
+
+with scenarios
+
+test "a student is sent their adjusted mark once there's enough evidence, and it survives a restart" {
+  with_server(() => {
+    dial_in(["sam", "sue", "eve", "eli"])
+    begin(1, "sue", "eli")
+    end(1, "sue", "eli")
+    expect send("eli", "MARK 1 62") == "OK"
+    for id in 2..=4 { share(id, "eve", 70, "eli", 60) }
+    expect receive("sue") == "RESULT 1 eli raw 62"
+
+    share(5, "eli", 40, "eve", 50)
+    expect receive("sue") == "RESULT 1 eli raw 62 adjusted 67 among 2"
+    expect receive("sam").contains("RESULT 4 eve raw 70 adjusted 65 among 2")
+
+    // Later evidence refines it, which Sue sees when she asks.
+    share(6, "eve", 80, "eli", 60)
+    expect send("sue", "RESULTS") == "RESULT 1 eli raw 62 adjusted 68 among 2\nOK"
+
+    power_loss()
+    start([])
+    expect send("again", "HELLO {token_of("sue")}")
+      == "WELCOME sue student\nRESULT 1 eli raw 62 adjusted 68 among 2"
+  })
+}
+
+test "a mark by an examiner with no chain to the others stays raw" {
+  with_server(() => {
+    dial_in(["sam", "sue", "eve", "eli", "ed"])
+    for id in 1..=4 { share(id, "eve", 70, "eli", 60) }
+    begin(5, "sue", "ed")
+    end(5, "sue", "ed")
+    expect send("ed", "MARK 5 62") == "OK"
+    expect receive("sue") == "RESULT 5 ed raw 62"
+  })
+}
