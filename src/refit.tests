@@ -38,3 +38,14 @@ test "a mark by an examiner with no chain to the others stays raw" {
     expect receive("sue") == "RESULT 5 ed raw 62"
   })
 }
+
+test "the second marker is the one who has never been compared with the examiner" {
+  with_server(() => {
+    dial_in(["sam", "sue", "eve", "eli", "ed"])
+    share(1, "eve", 70, "eli", 60)
+    for examiner in ["eve", "eli", "ed"] { expect send(examiner, "READY") == "OK" }
+    expect send("sue", "READY") == "OK\nINTERVIEW 2 eve"
+    expect receive("ed") == "LISTEN 2 sue"
+    expect receive("eli") == ""
+  })
+}

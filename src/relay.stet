@@ -2,6 +2,7 @@
 // outbox that only their own task sends from, so a slow caller holds up nobody else.
 import shared_state { Queue, SharedState, Table, Tx, Visitor }
 import tasks
+import ./overlaps
 import ./protocol { Speech }
 import ./scale { Scale }
 import ./switchboard { Interview, Notice, Switchboard }
@@ -102,8 +103,12 @@ fn Relay.check_connected(self, call: Call) {
 
 pub fn Relay.join(edit self, edit tx: Tx, call: Call) {
   @check_connected(call)
+  is_spot_check = Random.below(overlaps.spot_check_odds) == 0
   notices = @board.edit_value(board => {
-    board.join(call.caller, (_, idle) => if idle.is_empty() { none } else { 0 })
+    board.join(
+      call.caller,
+      (examiner, idle) => overlaps.choose(@scale, examiner, idle, is_spot_check),
+    )
   })
 
   @announce(edit tx, notices)
