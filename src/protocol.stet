@@ -1,6 +1,7 @@
 // The lines that callers send and receive. README.md describes them.
 import codec
 import ./results { Result }
+import ./scale { Standing }
 import ./switchboard { Event }
 import ./terms { InterviewId, Mark, Role }
 
@@ -17,6 +18,7 @@ pub type Request =
   | mark(InterviewId, Mark?)  // A mistyped mark is refused, and doesn't end the call.
   | skip(InterviewId)
   | results(before: InterviewId?)
+  | scale
 
 // Returns the token in a connection's first line.
 pub fn parse_hello(line: [u8]) -> Str? { (try line.utf8()).strip_prefix("HELLO ") }
@@ -37,6 +39,7 @@ pub fn parse(line: [u8]) -> Request? {
     ["SKIP", id] => :skip(try id.parse_digits(10))
     ["RESULTS"] => :results(none)
     ["RESULTS", id] => :results(try id.parse_digits(10))
+    ["SCALE"] => :scale
     else => none
   }
 }
@@ -74,4 +77,11 @@ pub fn result_line(result: Result) -> Text {
   line = "RESULT {result.id} {result.examiner} raw {result.raw}"
   adjusted = result.adjusted else return line
   "{line} adjusted {adjusted.mark} among {adjusted.among}"
+}
+
+pub fn standing_line(standing: Standing) -> Text {
+  line = "EXAMINER {standing.examiner} shared {standing.shared}"
+  rating = standing.rating else return line
+  strictness = if rating.strictness.abs() < 0.05 { 0.0 } else { rating.strictness }  // not "-0.0"
+  "{line} strictness {strictness.to_fixed(1)} panel {rating.panel}"
 }

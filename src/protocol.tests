@@ -18,3 +18,9 @@ expect parse("SAY 7 a\u{200c}b\u{200d}c") == :speak(7, :words("a\u{200c}b\u{200d
 test "no line makes the parser panic" (first: [u8], second: [u8]) {
   _ = parse(concat([each("", "SAY ", "SAY 1 ", "VOICE 1 "), first, " ", second]))
 }
+
+expect standing_line(Standing {
+  examiner: "eve",
+  shared: 4,
+  rating: scale.Rating { strictness: -1e-15, panel: "eli" },
+}) == "EXAMINER eve shared 4 strictness 0.0 panel eli"

@@ -49,3 +49,19 @@ test "the second marker is the one who has never been compared with the examiner
     expect receive("eli") == ""
   })
 }
+
+test "a manager sees who is strict and who is lenient" {
+  with_server(() => {
+    dial_in(["sam", "eve", "eli", "ed", "max"])
+    expect send("max", "SCALE") == "OK"
+    for id in 1..=4 { share(id, "eve", 70, "eli", 61) }
+    share(5, "ed", 50, "eve", 90)
+    expect send("max", "SCALE") == """
+      EXAMINER ed shared 1
+      EXAMINER eli shared 4 strictness 4.5 panel eve
+      EXAMINER eve shared 5 strictness -4.5 panel eve
+      OK
+      """
+    for other in ["sam", "eve"] { expect send(other, "SCALE").ends_with("ERR forbidden") }
+  })
+}

@@ -19,6 +19,10 @@ pub data Adjusted { mark: Mark, among: Size }
 // How many interviews two examiners have shared, and how much all of their chains are worth.
 pub data Comparison { shared: Int, evidence: F64 }
 
+// A panel goes by the name of one of its members.
+pub data Rating { strictness: F64, panel: Name }
+pub data Standing { examiner: Name, shared: Int, rating: Rating? }
+
 // Examiners who have shared an interview are numbered, and the lists are indexed by that number.
 pub type Scale {
   numbers: Map<Name, Size>,
@@ -99,22 +103,47 @@ fn Scale.panel_of(self, examiner: Size) -> List<Size> {
   members
 }
 
-// How many points lower than the panel's average this examiner marks.
-fn Scale.strictness(self, examiner: Size, panel: [Size]) -> F64 {
-  proved require every member in panel { is_chained(@links, examiner, member) }
+// `strictness` is how many points lower than their panel's average an examiner marks.
+data Measure { strictness: F64, panel: List<Size> }
+
+// Returns none until the examiner is on a panel with someone else.
+fn Scale.measure(self, examiner: Size) -> Measure? {
+  claim if result is some(measure) {
+    measure.panel.size >= 2
+      and every member in measure.panel { is_chained(@links, examiner, member) }
+  }
+
+  panel = @panel_of(examiner)
+  if panel.size < 2 { return none }
 
   var total = 0.0
   for member in panel { total += @fit.strictness[member] }
-  @fit.strictness[examiner] - total / F64(panel.size)
+  Measure { strictness: @fit.strictness[examiner] - total / F64(panel.size), panel }
 }
 
-// Returns none until the examiner is on a panel with someone else.
 pub fn Scale.adjust(self, examiner: Name, raw: Mark) -> Adjusted? {
-  number = try @numbers.get(examiner)
-  panel = @panel_of(number)
-  if panel.size < 2 { return none }
+  measure = try @measure(try @numbers.get(examiner))
 
   // Like a raw mark, an adjusted one stops at the ends of the range.
-  mark = (F64(raw) + @strictness(number, panel)).round().to_int_clamped(0, max_mark)
-  Adjusted { mark, among: panel.size }
+  mark = (F64(raw) + measure.strictness).round().to_int_clamped(0, max_mark)
+  Adjusted { mark, among: measure.panel.size }
+}
+
+// Lists each examiner who has shared an interview, by name.
+pub fn Scale.standings(self) -> List<Standing> {
+  var shared = List.filled(@numbers.size, 0)
+  for (a, b), count in @link_counts {
+    shared[a] += count
+    shared[b] += count
+  }
+
+  names = @numbers.keys()
+  standings = List.filled_by(names.size, at => Standing {
+    examiner: names[at],
+    shared: shared[at],
+    rating: @measure(at)
+      .map(measure => Rating { strictness: measure.strictness, panel: names[@panel_leaders[at]] }),
+  })
+
+  standings.sorted_by(standing => standing.examiner[..])
 }

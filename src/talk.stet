@@ -97,6 +97,12 @@ fn result_lines(list: [Result]) -> Text {
   list.map(result => "{protocol.result_line(result)}\n").join("")
 }
 
+// An examiner who knew their strictness would make up for it, and be adjusted twice.
+fn standing_lines(call: Call) -> Text {
+  if call.caller.role is not :manager { fail Refusal.forbidden }
+  relay.current_scale().standings().map(standing => "{protocol.standing_line(standing)}\n").join("")
+}
+
 fn keep_to_pace(edit connection: listener.Connection, edit allowance: Bucket, cost: Int) {
   loop {
     decision = allowance.try_take_many(pace, Clock.monotonic(), cost) catch _ {
@@ -122,6 +128,7 @@ fn respond(call: Call, request: Request) -> Text {
     :mark(id, mark) => give_mark(call, id, mark else fail Refusal.bad_mark)
     :skip(id) => shared_state.change(Shared, (state, tx) => state.skip(edit tx, call, id))
     :results(before) => return result_lines(read_results(call, before)) + "OK\n"
+    :scale => return standing_lines(call) + "OK\n"
   }
 
   "OK\n"
