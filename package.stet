@@ -5,3 +5,7 @@ limits src/main.stet
   may listen on $--listen
   may read $--roster, $BACKUP_SENT
   may edit $--data, data
+
+  // A mark leaves the gradebook only as a student's own result, or with its second mark for the scale.
+  only src/results may use src/gradebook.Gradebook.marks_of
+  only src/main, src/refit may use src/gradebook.Gradebook.shared_interviews

@@ -4,15 +4,24 @@ import graph { UnionFind }
 pub type Link = (Size, Size)
 
 // No link leads from inside `side` to outside it.
-pub spec fn is_cut_off(side: Set<Int>, links: [Link]) -> Bool {
+pub spec fn is_cut_off(side: [Int], links: [Link]) -> Bool {
   every link in links { side.has(link.0) == side.has(link.1) }
 }
 
 // A chain joins two examiners just when there's no way to part them without cutting a link.
 pub spec fn is_chained(links: [Link], a: Int, b: Int) -> Bool {
-  every side: Set<Int> {
+  every side: List<Int> {
     if is_cut_off(side, links) { side.has(a) == side.has(b) }
   }
+}
+
+// This guards against a definition under which everyone is chained.
+pub proof fn unlinked_is_unchained(links: [Link], a: Size, b: Size) {
+  require a != b, every link in links { link.0 != a and link.1 != a }
+  claim not is_chained(links, a, b)
+
+  spec alone: List<Int> = [a]
+  prove is_cut_off(alone, links) and alone.has(a) and not alone.has(b)
 }
 
 // Returns a leader for each examiner. Two have the same one just when a chain joins them.

@@ -94,6 +94,7 @@ pub fn Scale.compare(self, first: Name, second: Name) -> Comparison {
 fn Scale.panel_of(self, examiner: Size) -> List<Size> {
   // **An examiner is only measured against those who are joined to them by a chain.**
   claim every member in result { is_chained(@links, examiner, member) }
+  claim every at in 1..result.size { result[at - 1] < result[at] }
 
   var members = List<Size>()
   for at, leader in @panel_leaders {
@@ -110,6 +111,7 @@ data Measure { strictness: F64, panel: List<Size> }
 fn Scale.measure(self, examiner: Size) -> Measure? {
   claim if result is some(measure) {
     measure.panel.size >= 2
+      and measure.panel[0] != measure.panel[1]
       and every member in measure.panel { is_chained(@links, examiner, member) }
   }
 
@@ -122,6 +124,12 @@ fn Scale.measure(self, examiner: Size) -> Measure? {
 }
 
 pub fn Scale.adjust(self, examiner: Name, raw: Mark) -> Adjusted? {
+  // **A mark is never adjusted unless a chain joins its examiner to another.**
+  claim if result is not none {
+    @numbers.get(examiner) is some(number)
+      and any other: Int { other != number and is_chained(@links, number, other) }
+  }
+
   measure = try @measure(try @numbers.get(examiner))
 
   // Like a raw mark, an adjusted one stops at the ends of the range.

@@ -5,7 +5,7 @@
 // are recalled as soon as a student needs them, so it never makes a student wait.
 import ./terms { Caller, InterviewId, Name, Refusal }
 
-pub data Interview { id: InterviewId, student: Name, examiner: Name }
+pub data Interview { id: InterviewId, student: Name, examiner: Name } where student != examiner
 
 // Everyone does one thing at a time. A caller who is doing nothing has no Activity.
 pub type Activity =
@@ -33,6 +33,46 @@ type Chooser = fn(Name, [Name]) -> Size?
 
 // The map's order is the order in which callers got in line.
 pub type Switchboard { activities: Map<Name, Activity> = Map(), last_id: InterviewId }
+  // **No student waits while an examiner is in line,** even one who is a second marker.
+  claim not (@activities.any((_, activity) => activity is :waiting)
+    and @activities.any((_, activity) => activity is :ready(_)))
+
+  // Everyone's part in an interview agrees with everyone else's.
+  claim every name, activity in @activities { is_consistent(@activities, name, activity) }
+
+spec fn is_party(name: Name, interview: Interview) -> Bool {
+  name == interview.student or name == interview.examiner
+}
+
+spec fn is_live(activities: Map<Name, Activity>, interview: Interview) -> Bool {
+  activities.get(interview.student) == :speaking(interview)
+    and activities.get(interview.examiner) == :speaking(interview)
+}
+
+spec fn is_consistent(activities: Map<Name, Activity>, name: Name, activity: Activity) -> Bool {
+  match activity {
+    :waiting | :ready(:idle) => true
+    :speaking(interview) => is_party(name, interview) and is_live(activities, interview)
+    :marking(interview) => name == interview.examiner
+    :ready(:listening(interview)) => is_live(activities, interview)
+    :ready(:second_marking(interview)) => not is_party(name, interview)
+  }
+}
+
+spec fn Switchboard.is_in_line(self, name: Name) -> Bool {
+  @activities.get(name) is some(:ready(_))
+}
+
+spec fn Switchboard.is_second_marker(self, name: Name) -> Bool {
+  @activities.get(name) is some(:ready(:listening(_) | :second_marking(_)))
+}
+
+// Nobody but `name` is doing anything different.
+spec fn Switchboard.differs_only_for(self, before: Switchboard, name: Name) -> Bool {
+  every other: Name {
+    other == name or @activities.get(other) == before.activities.get(other)
+  }
+}
 
 pub fn Switchboard.new(last_id: InterviewId) -> Switchboard { Switchboard { last_id } }
 
@@ -40,6 +80,22 @@ pub fn Switchboard.new(last_id: InterviewId) -> Switchboard { Switchboard { last
 
 // Puts the caller in line, or straight into an interview if someone is waiting for them.
 pub fn Switchboard.join(edit self, caller: Caller, choose: Chooser) -> List<Notice> fails Refusal {
+  claim fails == ((old @activities).has(caller.name) or caller.role is :manager)
+
+  // **A student starts at once if any examiner is in line,** whatever second marking is going on.
+  claim if succeeds and caller.role is :student {
+    every name: Name {
+      if (old self).is_in_line(name) { @activities.get(caller.name) is some(:speaking(_)) }
+    }
+  }
+
+  // **Only the interview's own examiner leaves the line,** whoever is chosen as second marker.
+  claim every name: Name {
+    if (old self).is_in_line(name) and not @is_in_line(name) {
+      @activities.get(caller.name) is some(:speaking(interview)) and interview.examiner == name
+    }
+  }
+
   if @activities.has(caller.name) { fail Refusal.busy }
   match caller.role {
     :student => {
@@ -60,17 +116,27 @@ pub fn Switchboard.join(edit self, caller: Caller, choose: Chooser) -> List<Noti
 }
 
 pub fn Switchboard.cancel(edit self, name: Name) fails Refusal {
+  claim @differs_only_for(old self, name)
+
   if @activities.get(name) is not some(:waiting | :ready(_)) { fail Refusal.not_in_line }
-  @release(name)
+  release(edit @activities, name)
 }
 
 // Returns those who are doing just that, in the order that they got in line.
 fn Switchboard.everyone(self, wanted: Activity) -> List<Name> {
+  claim every name: Name { result.has(name) == (@activities.get(name) == wanted) }
+
   @activities.filter_map((name, activity) => if activity == wanted { name } else { none })
 }
 
 // Returns the first examiner in line among those who have least to lose by starting an interview.
 fn Switchboard.next_examiner(self) -> Name? {
+  claim if result is some(name) {
+    @is_in_line(name)
+  } else {
+    every name: Name { not @is_in_line(name) }
+  }
+
   var best: (Name, Duty)? = none
   for name, activity in @activities {
     :ready(duty) = activity else continue
@@ -91,7 +157,9 @@ fn work_done(duty: Duty) -> (Int, Int) {
 }
 
 // swap_remove would move the last caller in line ahead of the others.
-fn Switchboard.release(edit self, name: Name) { @activities.retain((other, _) => other != name) }
+fn release(edit activities: Map<Name, Activity>, name: Name) {
+  activities.retain((other, _) => other != name)
+}
 
 // ## Interviews
 
@@ -125,6 +193,19 @@ fn Switchboard.spoken_in(self, name: Name, id: InterviewId) -> Interview fails R
 
 // Returns who is to hear what the speaker says in this interview.
 pub fn Switchboard.audience(self, speaker: Name, id: InterviewId) -> List<Name> fails Refusal {
+  // **A second marker is never heard.** An interview's student and its examiner always are.
+  claim if @is_second_marker(speaker) { fails }
+  claim succeeds == (@activities.get(speaker) is some(:speaking(interview)) and interview.id == id)
+
+  // **Speech reaches the speaker's partner and their second marker, and nobody else.**
+  claim if succeeds and @activities.get(speaker) is some(:speaking(interview)) {
+    every name: Name {
+      result.has(name)
+        == ((name != speaker and is_party(name, interview))
+          or @activities.get(name) == :ready(:listening(interview)))
+    }
+  }
+
   interview = @spoken_in(speaker, id)
   partner = if speaker == interview.student { interview.examiner } else { interview.student }
   @everyone(:ready(:listening(interview))) + [partner]
@@ -132,14 +213,19 @@ pub fn Switchboard.audience(self, speaker: Name, id: InterviewId) -> List<Name> 
 
 // Either the student or the examiner can end an interview.
 pub fn Switchboard.end(edit self, name: Name, id: InterviewId) -> List<Notice> fails Refusal {
+  claim if (old self).is_second_marker(name) { fails and identical(self, old self) }
+
+  // A second marker stays in line while their mark is due.
+  claim every other: Name { @is_in_line(other) == (old self).is_in_line(other) }
+
   @finish(@spoken_in(name, id))
 }
 
 fn Switchboard.finish(edit self, interview: Interview) -> List<Notice> {
+  proved require is_live(@activities, interview)
+
   second_markers = @everyone(:ready(:listening(interview)))
-  @release(interview.student)
-  @activities[interview.examiner] = :marking(interview)
-  for name in second_markers { @activities[name] = :ready(:second_marking(interview)) }
+  stop_speaking(edit @activities, interview)
 
   var notices: List<Notice> = [Notice { to: interview.student, event: :ended(interview.id) }]
   for name in second_markers + [interview.examiner] {
@@ -148,6 +234,29 @@ fn Switchboard.finish(edit self, interview: Interview) -> List<Notice> {
   }
 
   notices
+}
+
+fn stop_speaking(edit activities: Map<Name, Activity>, interview: Interview) {
+  claim every name: Name {
+    before = (old activities).get(name)
+    activities.get(name)
+      == if name == interview.student {
+        none
+      } else if name == interview.examiner {
+        :marking(interview)
+      } else if before == :ready(:listening(interview)) {
+        :ready(:second_marking(interview))
+      } else {
+        before
+      }
+  }
+
+  for _, edit activity in activities {
+    if activity == :ready(:listening(interview)) { activity = :ready(:second_marking(interview)) }
+  }
+
+  release(edit activities, interview.student)
+  activities[interview.examiner] = :marking(interview)
 }
 
 // ## Marks
@@ -163,12 +272,22 @@ pub fn Switchboard.mark_due(self, name: Name, id: InterviewId) -> Interview? {
 
 // Call this once the mark has been saved. It may no longer be due by then.
 pub fn Switchboard.settle(edit self, name: Name, id: InterviewId) {
+  claim @differs_only_for(old self, name)
+  claim @is_in_line(name) == (old self).is_in_line(name)
+
   interview = @mark_due(name, id) else return
-  if name == interview.examiner { @release(name) } else { @activities[name] = :ready(:idle) }
+  if name == interview.examiner {
+    release(edit @activities, name)
+  } else {
+    @activities[name] = :ready(:idle)
+  }
 }
 
 // An examiner may give no mark, as when the line dropped in the first minute.
 pub fn Switchboard.skip(edit self, name: Name, id: InterviewId) -> List<Notice> fails Refusal {
+  claim @differs_only_for(old self, name)
+  claim if succeeds and (old self).is_second_marker(name) { result.is_empty() }
+
   interview = @mark_due(name, id) else fail Refusal.no_mark_due
   @settle(name, id)
   if name == interview.examiner {
@@ -188,9 +307,13 @@ pub fn Switchboard.reminders(self, name: Name) -> List<Notice> {
 
 // A second marker who hangs up loses their turn to mark, since they might learn the first mark.
 pub fn Switchboard.hang_up(edit self, name: Name) -> List<Notice> {
+  claim if (old self).is_second_marker(name) {
+    result.is_empty() and @differs_only_for(old self, name) and not @activities.has(name)
+  }
+
   match @activities.get(name) {
     some(:speaking(interview)) => return @finish(interview)
-    some(:waiting | :ready(_)) => @release(name)
+    some(:waiting | :ready(_)) => release(edit @activities, name)
     some(:marking(_)) | none => {}
   }
 
