@@ -164,6 +164,10 @@ fn release(edit activities: Map<Name, Activity>, name: Name) {
 // ## Interviews
 
 fn Switchboard.begin(edit self, student: Name, examiner: Name, choose: Chooser) -> List<Notice> {
+  proved require @activities.get(student) is none | some(:waiting)
+  proved require @activities.get(examiner) is none | some(:ready(_))
+  proved require student != examiner
+
   var notices = List<Notice>()
   if @activities.get(examiner) is some(:ready(:listening(dropped) | :second_marking(dropped))) {
     notices.push(Notice { to: examiner, event: :recalled(dropped.id) })

@@ -107,3 +107,124 @@ test "both marks and a new student may come at once" with scenarios {
     expect receive("sam") == "RESULT 1 eve raw 60"
   })
 }
+
+// ## Any order of events
+// A model that knows only what each caller has asked for and been told.
+
+type Person = sam | sue | sid | eve | eli | ed
+
+type Step =
+  | join(Person)
+  | cancel(Person)
+  | end(Person)
+  | mark(Person)
+  | skip(Person)
+  | hang_up(Person)
+
+type Model {
+  students_in_line: List<Name> = [],
+  examiners_in_line: Set<Name> = Set(),
+  speaking: Map<Name, Int> = Map(),
+  listening: Map<Name, Int> = Map(),
+  owing: Map<Name, Int> = Map(),
+  second_markers: Set<(Name, Int)> = Set(),  // everyone who has ever been one
+  last_id: Int = 0,
+}
+
+fn Model.hear(edit self, notices: [Notice]) {
+  for Notice { to, event } in notices {
+    match event {
+      :interview(id, _) => {
+        if to.starts_with("s") {
+          expect @students_in_line.remove(0) == to
+        } else {
+          expect @examiners_in_line.has(to)
+        }
+
+        expect not @listening.has(to) and not @owing.has(to)
+        @examiners_in_line.swap_remove(to)
+        @speaking[to] = id
+        @last_id = id
+      }
+      :listen(id, _) => {
+        expect id == @last_id and @examiners_in_line.has(to)
+        expect not @listening.has(to) and not @owing.has(to)
+        @listening[to] = id
+        @second_markers.add((to, id))
+      }
+      :recalled(id) => expect (@listening.swap_remove(to) else @owing.swap_remove(to)) == id
+      :ended(id) => expect (@listening.swap_remove(to) else @speaking.swap_remove(to)) == id
+      :assess(id, _) => @owing[to] = id
+      :unmarked(_) => expect to.starts_with("s")
+    }
+  }
+}
+
+fn Model.leave_line(edit self, name: Name) {
+  @students_in_line.retain(other => other != name)
+  if @examiners_in_line.has(name) { @owing.swap_remove(name) }
+  @examiners_in_line.swap_remove(name)
+  @listening.swap_remove(name)
+}
+
+fn take_step(edit board: Switchboard, edit model: Model, step: Step) {
+  match step {
+    :join(person) => {
+      name = person.name
+      role: terms.Role = if name.starts_with("s") { :student } else { :examiner }
+      notices = board.join(Caller { name, role }, (_, idle) => Size.of(idle.size - 1))
+      if role is :student {
+        model.students_in_line.push(name)
+      } else {
+        model.examiners_in_line.add(name)
+      }
+
+      model.hear(notices)
+    }
+    :cancel(person) => {
+      board.cancel(person.name)
+      model.leave_line(person.name)
+    }
+    :end(person) =>
+      model.hear(board.end(person.name, model.speaking.get(person.name) else model.last_id))
+    :mark(person) =>
+      board.settle(person.name, model.owing.swap_remove(person.name) else model.last_id)
+    :skip(person) =>
+      model.hear(board.skip(person.name, model.owing.swap_remove(person.name) else model.last_id))
+    :hang_up(person) => {
+      model.leave_line(person.name)
+      model.hear(board.hang_up(person.name))
+    }
+  }
+}
+
+test "what callers have been told always matches what they can do" (steps: List<Step>) {
+  var board = Switchboard(0), model = Model {}
+
+  // Random steps seldom reach an interview with a second marker, so start from one.
+  opening: List<Step> = [:join(:eve), :join(:eli), :join(:ed), :join(:sam)]
+  for step in opening + steps {
+    take_step(edit board, edit model, step) catch _ {}
+    expect model.students_in_line.is_empty() or model.examiners_in_line.is_empty()
+
+    for person in Person.all {
+      for id in 1..=model.last_id { check_caller(board, model, person.name, id) }
+    }
+  }
+}
+
+fn check_caller(board: Switchboard, model: Model, name: Name, id: Int) {
+  expect (board.mark_due(name, id) is not none) == (model.owing.get(name) == id)
+
+  audience = board.audience(name, id) catch _ {
+    expect model.speaking.get(name) != id
+    return
+  }
+
+  expect model.speaking.get(name) == id and not model.second_markers.has((name, id))
+  present = Person.all.map(person => Text(person.name)).filter(other => {
+    other != name and (model.speaking.get(other) == id or model.listening.get(other) == id)
+  })
+
+  expect audience.sorted() == present.sorted()
+}
