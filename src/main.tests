@@ -45,6 +45,17 @@ test "a change to the roster applies to calls that are open" {
   })
 }
 
+test "an examiner who is in line hears nothing once they've lost their token or their role" {
+  with_server(() => {
+    dial_in(["sam", "eve", "eli"])
+    for examiner in ["eve", "eli"] { expect send(examiner, "READY") == "OK" }
+    write_file("roster", roster().replace(roster_line("eli", 2), each("", roster_line("eli", 1))))
+    wait(3s)
+    expect send("sam", "READY\nSAY 1 Hello") == "OK\nINTERVIEW 1 eve"
+    expect receive("eli") == "BYE denied"
+  })
+}
+
 test "a student's token doesn't make them the examiner of the same name" {
   with_server(() => {
     write_file("roster", roster() + "sam 2 another-0123456789abcdef\n")

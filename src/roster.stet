@@ -4,16 +4,19 @@ import server/auth_throttle
 import server/config { LiveTokens }
 import ./terms { Caller, Role }
 
+// Finding a role reads the whole roster, which is too slow to do for every frame of sound.
+const role_check_interval = 2s
+
 pub type Denial = denied | try_later
 
 // A caller, and the token that let them in.
-pub type Pass { pub readonly caller: Caller, token: Text }
+pub type Pass { pub readonly caller: Caller, token: Text, role_checked_at: MonotonicTime }
 
 pub fn sign_in(socket: net.Conn, token: Str) -> Pass fails Denial {
   match auth_throttle.verify_token_text(socket, token, LiveTokens.tokens().value) {
     :valid(name) => {
       role = role_of(name) else fail Denial.denied
-      Pass { caller: Caller { name, role }, token }
+      Pass { caller: Caller { name, role }, token, role_checked_at: Clock.monotonic() }
     }
     :invalid => fail Denial.denied
     :try_later => fail Denial.try_later
@@ -27,11 +30,13 @@ fn role_of(name: Str) -> Role? {
   role
 }
 
-// This is quick enough to ask before every line that's read or sent.
-pub fn Pass.is_listed(self, socket: net.ConnId) -> Bool {
+// Ask this before acting on a line or sending one, since a call can outlast its caller's rights.
+pub fn Pass.is_still_valid(edit self, socket: net.ConnId) -> Bool {
   outcome = auth_throttle.verify_token_text(socket, @token, LiveTokens.tokens().value)
-  outcome is :valid(name) and name == @caller.name
-}
+  if not (outcome is :valid(name) and name == @caller.name) { return false }
 
-// This reads the whole roster.
-pub fn Pass.has_same_role(self) -> Bool { role_of(@caller.name) == @caller.role }
+  now = Clock.monotonic()
+  if now - @role_checked_at < role_check_interval { return true }
+  @role_checked_at = now
+  role_of(@caller.name) == @caller.role
+}

@@ -55,14 +55,14 @@ pub fn handle_connection(edit connection: listener.Connection) {
   connection.send("BYE {reason}\n")
 }
 
-fn serve_call(edit connection: listener.Connection, pass: Pass) -> Farewell {
+fn serve_call(edit connection: listener.Connection, take pass: Pass) -> Farewell {
   open = OpenCall {
     call: shared_state.change(Shared, (state, tx) => state.dial_in(edit tx, pass.caller)),
   }
 
   var allowance = Bucket.full(pace, Clock.monotonic()), feed = Feed()
   loop {
-    if not pass.is_listed(connection.socket) { return :denied }
+    if not pass.is_still_valid(connection.socket) { return :denied }
     connection.send(collect_mail(open.call, edit feed))
 
     connection.mark_idle()
@@ -74,8 +74,7 @@ fn serve_call(edit connection: listener.Connection, pass: Pass) -> Farewell {
 
     request = protocol.parse(line) else return :bad_line
     keep_to_pace(edit connection, edit allowance, line.size + line_overhead)
-    if not pass.is_listed(connection.socket) { return :denied }
-    if request is not :speak(_, _) and not pass.has_same_role() { return :denied }
+    if not pass.is_still_valid(connection.socket) { return :denied }
     if request is :bye { return :goodbye }
     reply = respond(open.call, request) catch Refusal(refusal) { "ERR {refusal.name}\n" }
     connection.send(reply)
