@@ -1,10 +1,14 @@
 #!/usr/bin/env python3
-"""Runs the built relay over real sockets."""
+"""Runs the built relay over real sockets, with 200 interviews at once and 600 callers."""
+import base64
 import os
 import socket
 import subprocess
+import time
 
 PORT = int(os.environ["PORT"])
+ROOMS = 200
+LONGEST_LINE = 8192
 
 
 def token_of(name):
@@ -41,17 +45,86 @@ def start(students, examiners):
     return relay
 
 
+def begin_interviews(students, examiners):
+    """Returns each interview's id, student, examiner and second marker."""
+    for examiner in examiners:
+        examiner.send("READY")
+        examiner.expect("OK")
+
+    # Nobody has been compared yet, so both jobs go to the examiners who are next in line.
+    rooms = []
+    for student, examiner, second in zip(students, examiners[::2], examiners[1::2]):
+        student.send("READY")
+        student.expect("OK")
+        id, partner = student.expect("INTERVIEW")
+        assert partner == examiner.name
+        assert examiner.expect("INTERVIEW") == second.expect("LISTEN") == [id, student.name]
+        rooms.append((id, student, examiner, second))
+
+    return rooms
+
+
+def speak(rooms, sound):
+    """Sends a frame each way in every interview, and checks who hears what."""
+    for id, student, examiner, _ in rooms:
+        student.send(f"VOICE {id} {sound}")
+        examiner.send(f"VOICE {id} {sound}")
+
+    for id, student, examiner, second in rooms:
+        by_examiner, by_student = [id, "examiner", sound], [id, "student", sound]
+        assert student.expect("VOICE") == by_examiner
+        assert examiner.expect("VOICE") == by_student
+        assert sorted([second.expect("VOICE"), second.expect("VOICE")]) == [by_examiner, by_student]
+
+
+def give_marks(rooms):
+    for id, student, examiner, second in rooms:
+        student.send(f"END {id}")
+        student.expect("OK")
+        student.expect("ENDED")
+        for marker, mark in [(examiner, 70), (second, 60)]:
+            marker.expect("ENDED")
+            marker.expect("ASSESS")
+            marker.send(f"MARK {id} {mark}")
+
+    for id, student, examiner, second in rooms:
+        examiner.expect("OK")
+        second.expect("OK")
+        assert student.expect("RESULT") == [id, examiner.name, "raw", "70"]
+
+
 def main():
-    students = [f"s{i}" for i in range(200)]
-    examiners = [f"e{i}" for i in range(400)]
+    students = [f"s{i}" for i in range(5000)]
+    examiners = [f"e{i}" for i in range(2 * ROOMS)]
     relay = start(students, examiners)
     try:
-        callers = [Caller(name) for name in students + examiners]
+        callers = [Caller(name) for name in students[:ROOMS] + examiners]
+        rooms = begin_interviews(callers[:ROOMS], callers[ROOMS:])
+
+        started = time.monotonic()
+        for _ in range(100):  # A frame is 20 ms of telephone sound.
+            speak(rooms, base64.b64encode(os.urandom(160)).decode())
+        print(f"2 s of sound in {ROOMS} interviews took {time.monotonic() - started:.1f} s")
+
+        speak(rooms, "A" * (LONGEST_LINE - len(f"VOICE {ROOMS} ")))
+        give_marks(rooms)
+
+        relay.kill()
+        relay.wait()
+        relay = start(students, examiners)
+        manager, student = Caller("max"), Caller("s7")
+        manager.send("SCALE")
+        for name in sorted(examiners):
+            assert manager.expect("EXAMINER") == [name, "shared", "1"]
+        manager.expect("OK")
+        assert student.expect("RESULT") == ["8", "e14", "raw", "70"]
+
         relay.terminate()
-        assert all(caller.expect("BYE") == ["shutdown"] for caller in callers)
+        assert manager.expect("BYE") == ["shutdown"]
         assert relay.wait(10) == 0, "the relay didn't stop cleanly"
     finally:
         relay.kill()
 
 
-main()
+if __name__ == "__main__":
+    main()
