@@ -37,6 +37,19 @@ test "a second marker hears both sides, and is never heard" with scenarios {
   })
 }
 
+test "a second marker who stops reading is cut off, and the interview goes on" with scenarios {
+  with_second_marker(() => {
+    sound = "A".repeat(8_000)
+    for _ in 0..100 {
+      expect scenarios.write_bytes("sam", "VOICE 1 {sound}\n", 100ms).bytes().is_empty()
+      expect receive("eve") == "VOICE 1 student {sound}"
+    }
+
+    expect receive("eli").ends_with("BYE too_slow")
+    end(1, "sam", "eve")
+  })
+}
+
 test "the student's mark doesn't wait for the second marker, who never sees it" with scenarios {
   with_second_marker(() => {
     end_for_all()
