@@ -5,6 +5,7 @@
 - **Does "dial in" mean real telephones?** It's taken to mean a TCP connection. Sound is passed on as it comes, so clients have to agree on its format.
 - **What is "enough evidence"?** It's taken to be as much as four shared interviews give.
 - **What are marks out of?** They're whole numbers from 0 to 100.
+- **Should old evidence fade?** All shared interviews count equally, so an examiner who changes their ways is slow to show it.
 
 ## Rules that must always hold
 1. **A second marker is never heard.** Nothing that they say or do reaches the student or the examiner.
@@ -13,3 +14,17 @@
 4. **I'm never kept waiting just to provide a second marker,** either for my interview or for my mark.
 5. **Nobody hears my interview, or sees my marks, who isn't meant to.**
 6. **A mark that was confirmed is never lost or changed.**
+
+## Other rules
+- Students are served in the order that they got in line, and so are idle examiners.
+- A second marker is recalled only if no examiner is idle. The first to go is the one who began listening last, and the last is one who is already deciding on a mark.
+- A second marker is only attached as an interview begins, and loses their turn to mark if they hang up.
+- Marks are taken only after the interview has ended, when the second marker can no longer hear it. The relay can't stop an examiner from saying a mark aloud before then.
+- No examiner is ever shown another's mark, or their own strictness. A student is never shown the second mark, which counts only toward strictness.
+- An examiner has to mark or skip an interview before their next one. If they hang up first, they're asked again when they dial in.
+- A restart ends all calls, and forgets the line and the marks that are still due.
+- An adjusted mark is rounded and kept within 0 to 100. It can move as evidence comes in, and `RESULTS` gives the latest. It's never withdrawn.
+- A caller has one call at a time, and a new one replaces the old. A name that the roster gives two roles can't dial in.
+- A line that isn't a request ends the call, as does a `SAY` with a control character in it.
+- A caller who sends over 64 KB a second is slowed down, and one who falls 512 KB behind in reading is cut off.
+- A caller has 30 seconds to begin `HELLO`, and can then be silent for any time.
