@@ -8,7 +8,7 @@
 - **Should old evidence fade?** All shared interviews count equally, so an examiner who changes their ways is slow to show it.
 
 ## Rules that must always hold
-1. **A second marker is never heard.** Nothing that they say or do reaches the student or the examiner.
+1. **A second marker is never heard.** Nothing that they say reaches the student or the examiner, who aren't told when they come or go.
 2. **A second marker never sees the first mark** before giving their own.
 3. **My mark is adjusted only between examiners who are joined by a chain of shared interviews,** and only once there's enough evidence.
 4. **I'm never kept waiting just to provide a second marker,** either for my interview or for my mark.
