@@ -74,6 +74,40 @@ spec fn Switchboard.differs_only_for(self, before: Switchboard, name: Name) -> B
   }
 }
 
+spec fn events_for(name: Name, notices: [Notice]) -> [Event] {
+  notices.filter(notice => notice.to == name).map(notice => notice.event)
+}
+
+// What a caller is told when their own activity changes. A student's or an examiner's activity has
+// no trace of a second marker, so this can't reveal one.
+spec fn news(name: Name, before: Activity?, after: Activity?) -> [Event] {
+  if before == after { return [] }
+  match (before, after) {
+    (some(:ready(:listening(dropped) | :second_marking(dropped))), some(:speaking(interview))) => [
+      :recalled(dropped.id),
+      :interview(interview.id, interview.student),
+    ]
+    (_, some(:speaking(interview))) => {
+      partner = if name == interview.student { interview.examiner } else { interview.student }
+      [:interview(interview.id, partner)]
+    }
+    (_, some(:ready(:listening(interview)))) => [:listen(interview.id, interview.student)]
+    (_, some(:marking(interview) | :ready(:second_marking(interview)))) => [
+      :ended(interview.id),
+      :assess(interview.id, interview.student),
+    ]
+    (some(:speaking(interview)), _) => [:ended(interview.id)]
+    else => []
+  }
+}
+
+// Everyone is sent the news of their own activity, once, and nothing else.
+spec fn Switchboard.is_announced_by(self, before: Switchboard, notices: [Notice]) -> Bool {
+  every name: Name {
+    events_for(name, notices) == news(name, before.activities.get(name), @activities.get(name))
+  }
+}
+
 pub fn Switchboard.new(last_id: InterviewId) -> Switchboard { Switchboard { last_id } }
 
 // ## The line
@@ -94,6 +128,14 @@ pub fn Switchboard.join(edit self, caller: Caller, choose: Chooser) -> List<Noti
     if (old self).is_in_line(name) and not @is_in_line(name) {
       @activities.get(caller.name) is some(:speaking(interview)) and interview.examiner == name
     }
+  }
+
+  // **Nobody else is told when a second marker is attached or recalled.**
+  claim if succeeds { @is_announced_by(old self, result) }
+
+  // An interview that's under way isn't disturbed, even if its second marker is recalled.
+  claim every name, activity in old @activities {
+    if activity is :speaking(_) | :marking(_) { @activities.get(name) == activity }
   }
 
   if @activities.has(caller.name) { fail Refusal.busy }
@@ -125,6 +167,9 @@ pub fn Switchboard.cancel(edit self, name: Name) fails Refusal {
 // Returns those who are doing just that, in the order that they got in line.
 fn Switchboard.everyone(self, wanted: Activity) -> List<Name> {
   claim every name: Name { result.has(name) == (@activities.get(name) == wanted) }
+  claim every j in 0..result.size {
+    every i in 0..j { result[i] != result[j] }
+  }
 
   @activities.filter_map((name, activity) => if activity == wanted { name } else { none })
 }
@@ -167,6 +212,7 @@ fn Switchboard.begin(edit self, student: Name, examiner: Name, choose: Chooser) 
   proved require @activities.get(student) is none | some(:waiting)
   proved require @activities.get(examiner) is none | some(:ready(_))
   proved require student != examiner
+  claim @is_announced_by(old self, result)
 
   var notices = List<Notice>()
   if @activities.get(examiner) is some(:ready(:listening(dropped) | :second_marking(dropped))) {
@@ -221,18 +267,33 @@ pub fn Switchboard.end(edit self, name: Name, id: InterviewId) -> List<Notice> f
 
   // A second marker stays in line while their mark is due.
   claim every other: Name { @is_in_line(other) == (old self).is_in_line(other) }
+  claim if succeeds { @is_announced_by(old self, result) }
 
   @finish(@spoken_in(name, id))
 }
 
 fn Switchboard.finish(edit self, interview: Interview) -> List<Notice> {
   proved require is_live(@activities, interview)
+  claim @is_announced_by(old self, result)
 
   second_markers = @everyone(:ready(:listening(interview)))
   stop_speaking(edit @activities, interview)
 
   var notices: List<Notice> = [Notice { to: interview.student, event: :ended(interview.id) }]
-  for name in second_markers + [interview.examiner] {
+  markers = second_markers + [interview.examiner]
+  for done, name in markers {
+    invariant every other: Name {
+      events_for(other, notices)
+        == if other == interview.student {
+          [:ended(interview.id)]
+        } else if markers[..done].has(other) {
+          [:ended(interview.id), :assess(interview.id, interview.student)]
+        } else {
+          []
+        }
+    }
+
+    prove name != interview.student and not markers[..done].has(name)
     notices.push(Notice { to: name, event: :ended(interview.id) })
     notices.push(Notice { to: name, event: :assess(interview.id, interview.student) })
   }
@@ -314,6 +375,8 @@ pub fn Switchboard.hang_up(edit self, name: Name) -> List<Notice> {
   claim if (old self).is_second_marker(name) {
     result.is_empty() and @differs_only_for(old self, name) and not @activities.has(name)
   }
+
+  claim @is_announced_by(old self, result)
 
   match @activities.get(name) {
     some(:speaking(interview)) => return @finish(interview)

@@ -1,7 +1,7 @@
 // Scenes about second markers.
 import tasks
 import server/scenarios { close, set_disk_fault }
-import ./scenes { dial_in, end, hello, receive, send, with_server }
+import ./scenes { Cue, cues, dial_in, end, hello, receive, send, transcript, with_server }
 
 // Runs the scene from the start of interview 1, between Sam and Eve, to which Eli is listening.
 fn with_second_marker(scene: fn()) {
@@ -119,6 +119,48 @@ test "both marks and a new student may come at once" with scenarios {
     expect second.contains("OK") != second.contains("ERR no_mark_due")
     expect receive("sam") == "RESULT 1 eve raw 60"
   })
+}
+
+// ## With and without a second marker
+
+table Move         | caller: Str | line: Str {
+  student_speaks   | "sam"       | "SAY 1 Hi"
+  student_ends     | "sam"       | "END 1"
+  student_asks     | "sam"       | "RESULTS"
+  examiner_speaks  | "eve"       | "VOICE 1 AAAA"
+  examiner_redials | "eve"       | "HELLO"
+  examiner_marks   | "eve"       | "MARK 1 70"
+  examiner_skips   | "eve"       | "SKIP 1"
+  second_speaks    | "eli"       | "SAY 1 Speak up"
+  second_ends      | "eli"       | "END 1"
+  second_marks     | "eli"       | "MARK 1 60"
+  second_skips     | "eli"       | "SKIP 1"
+  second_cancels   | "eli"       | "CANCEL"
+  second_redials   | "eli"       | "HELLO"
+  second_is_needed | "sue"       | "READY"
+}
+
+type Moves = List<Move> where it.size <= 12
+
+// Eli gets in line before the interview begins, or else takes no part in it.
+fn seen_by_sam_and_eve(moves: [Move], has_second_marker: Bool) -> List<Text> {
+  opening = cues("eve", ["HELLO", "READY"])
+    + cues("eli", ["HELLO", "READY"])
+    + cues("sue", ["HELLO"])
+    + cues("sam", ["HELLO", "READY"])
+  all_cues = opening + moves.map(move => Cue { name: move.caller, line: move.line })
+  played = all_cues.filter(cue => has_second_marker or cue.name != "eli")
+  lines = transcript(played, ["sam", "eve", "eli"])
+  expect lines.has("eli < LISTEN 1 sam") == has_second_marker
+  lines.filter(line => not line.starts_with("eli <"))
+}
+
+test "the student and the examiner can't tell that there's a second marker" (moves: Moves)
+    with scenarios {
+  ending: List<Move> = [:student_ends, :examiner_marks, :second_marks, :student_asks]
+  alone = seen_by_sam_and_eve(moves + ending, has_second_marker: false)
+  expect seen_by_sam_and_eve(moves + ending, has_second_marker: true) == alone
+  expect alone.any(line => line.contains("ENDED 1"))
 }
 
 // ## Any order of events
