@@ -40,6 +40,34 @@ pub type Switchboard { activities: Map<Name, Activity> = Map(), last_id: Intervi
   // Everyone's part in an interview agrees with everyone else's.
   claim every name, activity in @activities { is_consistent(@activities, name, activity) }
 
+  // An id is never shared by two interviews.
+  claim every name: Name {
+    if @interview_of(name) is some(interview) { interview.id <= @last_id }
+  }
+
+  claim every a: Name {
+    every b: Name {
+      if (@interview_of(a), @interview_of(b)) is (some(first), some(second)) {
+        first.id != second.id or first == second
+      }
+    }
+  }
+
+  // **A second marker's turn is never regained.** They have heard their interview from its start,
+  // and have done nothing else since, so they can't have been told its first mark in another.
+  claim every pub method {
+    @last_id >= old @last_id and every name: Name {
+      before = (old @activities).get(name)
+      match @activities.get(name) {
+        some(:ready(:listening(interview))) =>
+          before == :ready(:listening(interview)) or interview.id > old @last_id
+        some(:ready(:second_marking(interview))) =>
+          before == :ready(:listening(interview)) or before == :ready(:second_marking(interview))
+        else => true
+      }
+    }
+  }
+
 spec fn is_party(name: Name, interview: Interview) -> Bool {
   name == interview.student or name == interview.examiner
 }
@@ -55,7 +83,16 @@ spec fn is_consistent(activities: Map<Name, Activity>, name: Name, activity: Act
     :speaking(interview) => is_party(name, interview) and is_live(activities, interview)
     :marking(interview) => name == interview.examiner
     :ready(:listening(interview)) => is_live(activities, interview)
-    :ready(:second_marking(interview)) => not is_party(name, interview)
+    :ready(:second_marking(interview)) =>
+      not is_party(name, interview) and activities.get(interview.examiner) != :speaking(interview)
+  }
+}
+
+spec fn Switchboard.interview_of(self, name: Name) -> Interview? {
+  match @activities.get(name) {
+    some(:speaking(interview) | :marking(interview)) => interview
+    some(:ready(:listening(interview) | :second_marking(interview))) => interview
+    some(:waiting | :ready(:idle)) | none => none
   }
 }
 
@@ -159,6 +196,8 @@ pub fn Switchboard.join(edit self, caller: Caller, choose: Chooser) -> List<Noti
 
 pub fn Switchboard.cancel(edit self, name: Name) fails Refusal {
   claim @differs_only_for(old self, name)
+  claim succeeds == ((old @activities).get(name) is some(:waiting | :ready(_)))
+  claim if succeeds { not @activities.has(name) }
 
   if @activities.get(name) is not some(:waiting | :ready(_)) { fail Refusal.not_in_line }
   release(edit @activities, name)
@@ -203,6 +242,10 @@ fn work_done(duty: Duty) -> (Int, Int) {
 
 // swap_remove would move the last caller in line ahead of the others.
 fn release(edit activities: Map<Name, Activity>, name: Name) {
+  claim every other: Name {
+    activities.get(other) == if other == name { none } else { (old activities).get(other) }
+  }
+
   activities.retain((other, _) => other != name)
 }
 
@@ -264,6 +307,11 @@ pub fn Switchboard.audience(self, speaker: Name, id: InterviewId) -> List<Name> 
 // Either the student or the examiner can end an interview.
 pub fn Switchboard.end(edit self, name: Name, id: InterviewId) -> List<Notice> fails Refusal {
   claim if (old self).is_second_marker(name) { fails and identical(self, old self) }
+  claim succeeds
+    == ((old @activities).get(name) is some(:speaking(interview)) and interview.id == id)
+  claim if succeeds and (old self).interview_of(name) is some(interview) {
+    @activities.get(interview.examiner) == :marking(interview)
+  }
 
   // A second marker stays in line while their mark is due.
   claim every other: Name { @is_in_line(other) == (old self).is_in_line(other) }
@@ -328,6 +376,25 @@ fn stop_speaking(edit activities: Map<Name, Activity>, interview: Interview) {
 // The marks themselves never come here.
 
 pub fn Switchboard.mark_due(self, name: Name, id: InterviewId) -> Interview? {
+  claim if result is some(interview) { interview.id == id and @interview_of(name) == interview }
+
+  // **An examiner's mark is due as soon as their interview ends,** whatever its second marker does.
+  claim (result is not none)
+    == (@activities.get(name) is some(:marking(interview) | :ready(:second_marking(interview)))
+      and interview.id == id)
+
+  // **Nobody who owes a mark can hear anything, and nobody can hear an interview that's being
+  // marked.**
+  claim if result is not none {
+    every speaker: Name {
+      every spoken_id: InterviewId {
+        if @audience(speaker, spoken_id) returns audience {
+          spoken_id != id and not audience.has(name)
+        }
+      }
+    }
+  }
+
   match @activities.get(name) {
     some(:marking(interview) | :ready(:second_marking(interview))) if interview.id == id =>
       interview
@@ -339,6 +406,11 @@ pub fn Switchboard.mark_due(self, name: Name, id: InterviewId) -> Interview? {
 pub fn Switchboard.settle(edit self, name: Name, id: InterviewId) {
   claim @differs_only_for(old self, name)
   claim @is_in_line(name) == (old self).is_in_line(name)
+  claim if (old self).mark_due(name, id) is none {
+    identical(self, old self)
+  } else {
+    @interview_of(name) is none
+  }
 
   interview = @mark_due(name, id) else return
   if name == interview.examiner {
@@ -352,6 +424,10 @@ pub fn Switchboard.settle(edit self, name: Name, id: InterviewId) {
 pub fn Switchboard.skip(edit self, name: Name, id: InterviewId) -> List<Notice> fails Refusal {
   claim @differs_only_for(old self, name)
   claim if succeeds and (old self).is_second_marker(name) { result.is_empty() }
+  claim succeeds == ((old self).mark_due(name, id) is not none)
+  claim if succeeds and (old @activities).get(name) is some(:marking(interview)) {
+    result == [Notice { to: interview.student, event: :unmarked(id) }]
+  }
 
   interview = @mark_due(name, id) else fail Refusal.no_mark_due
   @settle(name, id)
@@ -366,6 +442,8 @@ pub fn Switchboard.skip(edit self, name: Name, id: InterviewId) -> List<Notice> 
 
 // Returns what a caller has to be told when they dial in again.
 pub fn Switchboard.reminders(self, name: Name) -> List<Notice> {
+  claim every notice in result { notice.to == name }
+
   some(:marking(interview)) = @activities.get(name) else return []
   [Notice { to: name, event: :assess(interview.id, interview.student) }]
 }
