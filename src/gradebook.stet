@@ -27,7 +27,8 @@ pub Gradebook is saved_state.Stored {
   fn rules(before: Gradebook, after: Gradebook, edit tx: saved_state.Tx) {
     marks_are_final = after.first_marks.all_old_rows(before.first_marks, _ => false)
       and after.second_marks.all_old_rows(before.second_marks, _ => false)
-    tx.guard_rule("a mark is never changed or removed", marks_are_final)
+    kept_marks_final = tx.keeps_rule("a mark is never changed or removed", marks_are_final)
+    proved require kept_marks_final
   }
 }
 
@@ -37,6 +38,26 @@ pub fn Gradebook.new() -> Gradebook { Gradebook {} }
 // examiner may not know whether it was saved.
 pub fn Gradebook.add_mark(edit self, interview: Interview, examiner: Name, mark: Mark)
     fails Refusal {
+  // **The mark is recorded as it was given,** unless a different one has been.
+  claim if examiner == interview.examiner {
+    row = FirstMark { student: interview.student, examiner, mark }
+    fails == ((old @first_marks).row(interview.id) is some(saved) and saved != row)
+      and (fails or @first_marks.row(interview.id) == row)
+      and @first_marks.differs_only_at(old @first_marks, interview.id)
+      and identical(@second_marks, old @second_marks)
+  }
+
+  // **Whether a second mark is accepted doesn't depend on any first mark.**
+  claim if examiner != interview.examiner {
+    row = SecondMark { examiner, mark }
+    fails == ((old @second_marks).row(interview.id) is some(saved) and saved != row)
+      and (fails or @second_marks.row(interview.id) == row)
+      and @second_marks.differs_only_at(old @second_marks, interview.id)
+      and identical(@first_marks, old @first_marks)
+  }
+
+  claim if fails { fails :already_marked and identical(self, old self) }
+
   if examiner == interview.examiner {
     row = FirstMark { student: interview.student, examiner, mark }
     saved = @first_marks.get(interview.id) else return @first_marks.insert(interview.id, row)
@@ -50,6 +71,11 @@ pub fn Gradebook.add_mark(edit self, interview: Interview, examiner: Name, mark:
 
 // Returns the highest id that has a mark, or 0.
 pub fn Gradebook.last_id(self) -> InterviewId {
+  // So after a restart, no new interview's mark can clash with a saved one.
+  claim every id: InterviewId {
+    if @first_marks.row(id) is not none or @second_marks.row(id) is not none { id <= result }
+  }
+
   last_ids =
     @first_marks.all().reversed().limit(1).keys() + @second_marks.all().reversed().limit(1).keys()
   last_ids.max() else 0
@@ -62,25 +88,56 @@ pub fn Gradebook.marks_of(
   before: InterviewId?,
   count: Size,
 ) -> List<(InterviewId, FirstMark)> {
+  claim every (id, row) in result { @first_marks.row(id) == row and row.student == student }
+
+  // A mark is only left out for being too old or too new, and never for lack of a second mark.
+  claim every id: InterviewId {
+    if @first_marks.row(id) is some(row) and row.student == student and not result.has((id, row)) {
+      (before is some(limit) and id >= limit)
+        or (result.size == count and every (listed, _) in result { id < listed })
+    }
+  }
+
   newest_first = @first_marks.all_with_key(it => it.student, student).before(before).reversed()
-  newest_first.limit(count).to_list().reversed()
+  marks = newest_first.limit(count).to_list()
+
+  // This step makes the proof much quicker.
+  prove every id: InterviewId {
+    if @first_marks.row(id) is some(row) and row.student == student and id < (before else id + 1) {
+      marks.map(mark => mark.0).has(id)
+        or (marks.size == count and every (listed, _) in marks { id < listed })
+    }
+  }
+
+  marks.reversed()
 }
 
 pub fn Gradebook.mark_count(self) -> Int { @first_marks.size() + @second_marks.size() }
 
 // Returns the interviews that have both of their marks.
 pub fn Gradebook.shared_interviews(self) -> List<SharedInterview> {
-  var interviews = List<SharedInterview>()
-  for row in @second_marks.all() {
-    first = @first_marks.get(row.key()) else continue
-    second = row.value()
-    interviews.push(SharedInterview {
+  // Each comes once, with the examiners and the marks that were saved for it.
+  claim result
+    == @second_marks.entries().filter_map(((id, second)) => @paired_with_first(id, second))
+
+  @second_marks.all().to_list().filter_map(((id, second)) => {
+    first = try @first_marks.get(id)
+    SharedInterview {
       examiner: first.examiner,
       mark: first.mark,
       second_marker: second.examiner,
       second_mark: second.mark,
-    })
-  }
+    }
+  })
+}
 
-  interviews
+spec fn Gradebook.paired_with_first(self, id: InterviewId, second: SecondMark) -> SharedInterview? {
+  first = @first_marks.row(id) else return none
+  if first.examiner == second.examiner { return none }
+  SharedInterview {
+    examiner: first.examiner,
+    mark: first.mark,
+    second_marker: second.examiner,
+    second_mark: second.mark,
+  }
 }

@@ -1,6 +1,6 @@
 // Scenes about second markers.
 import tasks
-import server/scenarios { close, set_disk_fault }
+import server/scenarios { close, power_loss, set_disk_fault, start }
 import ./scenes { Cue, cues, dial_in, end, hello, receive, send, transcript, with_server }
 
 // Runs the scene from the start of interview 1, between Sam and Eve, to which Eli is listening.
@@ -118,6 +118,21 @@ test "both marks and a new student may come at once" with scenarios {
     expect second.contains("INTERVIEW 2 sue")
     expect second.contains("OK") != second.contains("ERR no_mark_due")
     expect receive("sam") == "RESULT 1 eve raw 60"
+  })
+}
+
+// This runs many times, with a crash, a power loss or a bad disk at each step in turn.
+test "whatever fails, a second mark that was confirmed is kept" with scenarios {
+  with_second_marker(() => {
+    end_for_all()
+    expect send("eve", "MARK 1 60") == "OK"
+    reply = simulate(() => send("eli", "MARK 1 50"))
+    power_loss()
+    start([])
+    dial_in(["max"])
+    scale = send("max", "SCALE")
+    was_saved = scale == "EXAMINER eli shared 1\nEXAMINER eve shared 1\nOK"
+    expect was_saved or (scale == "OK" and not reply.contains("OK"))
   })
 }
 
