@@ -3,6 +3,8 @@
 // Two examiners are *well compared* if the chains between them give enough evidence. A *panel* is
 // examiners who are joined by steps that are each well compared, and a mark is adjusted to what its
 // examiner's panel would give on average. Evidence only grows, so panels merge and never split.
+part proofs/scale
+
 import ./chains { is_chained, is_cut_off, Link }
 import ./fit { Fit }
 import ./terms { Mark, max_mark, Name }
@@ -25,6 +27,7 @@ pub data Standing { examiner: Name, shared: Int, rating: Rating? }
 
 // Examiners who have shared an interview are numbered, and the lists are indexed by that number.
 pub type Scale {
+  pub readonly interviews: ProofOnly<List<SharedInterview>>,  // what it was made from
   numbers: Map<Name, Size>,
   links: List<Link>,            // one for each shared interview
   link_counts: Map<Link, Int>,  // with the lower number first
@@ -32,12 +35,58 @@ pub type Scale {
   panel_leaders: List<Size>,
   fit: Fit,
 }
+  claim is_numbering(@numbers)
+  claim @chain_leaders.size == @numbers.size and @panel_leaders.size == @numbers.size
+
+  // **Each link is a shared interview, between its two examiners.**
+  claim are_links_of(@interviews, @numbers, @links)
+
   // **Everyone on a panel is joined by a chain of shared interviews.**
   claim every at, leader in @panel_leaders { is_chained(@links, at, leader) }
 
+// Examiners are numbered in the map's order.
+spec fn is_numbering(numbers: Map<Name, Size>) -> Bool {
+  every at, entry in numbers.entry_list() { entry.value == at }
+}
+
+spec fn are_links_of(
+  interviews: [SharedInterview],
+  numbers: Map<Name, Size>,
+  links: [Link],
+) -> Bool {
+  links.size == interviews.size and every at, interview in interviews {
+    numbers.get(interview.examiner) == links[at].0
+      and numbers.get(interview.second_marker) == links[at].1
+  }
+}
+
+// No interview was shared between someone who is in `side` and someone who isn't.
+pub spec fn keeps_to_itself(side: [Name], interviews: [SharedInterview]) -> Bool {
+  every interview in interviews {
+    side.has(interview.examiner) == side.has(interview.second_marker)
+  }
+}
+
+// A chain of these interviews joins two examiners just when no such side parts them.
+pub spec fn are_joined(interviews: [SharedInterview], a: Name, b: Name) -> Bool {
+  every side: List<Name> {
+    if keeps_to_itself(side, interviews) { side.has(a) == side.has(b) }
+  }
+}
+
+// Whether two examiners are measured against each other.
+pub spec fn Scale.share_a_panel(self, a: Name, b: Name) -> Bool {
+  (@numbers.get(a), @numbers.get(b)) is (some(first), some(second))
+    and @panel_leaders[first] == @panel_leaders[second]
+}
+
 pub fn Scale.new(interviews: [SharedInterview]) -> Scale {
+  claim result.interviews == interviews
+
   var numbers = Map<Name, Size>(), links = List<Link>(), link_counts = Map<Link, Int>()
-  for interview in interviews {
+  for done, interview in interviews {
+    invariant is_numbering(numbers) and are_links_of(interviews[..done], numbers, links)
+
     first = number_of(edit numbers, interview.examiner)
     second = number_of(edit numbers, interview.second_marker)
     links.push((first, second))
@@ -48,10 +97,22 @@ pub fn Scale.new(interviews: [SharedInterview]) -> Scale {
   gaps = interviews.map(interview => Int(interview.mark) - interview.second_mark)
   fit = Fit(chain_leaders, links, gaps)
   panel_leaders = chains.leaders(numbers.size, well_compared(chain_leaders, fit))
-  Scale { numbers, links, link_counts, chain_leaders, panel_leaders, fit }
+  Scale {
+    interviews: proof_only(interviews),
+    numbers,
+    links,
+    link_counts,
+    chain_leaders,
+    panel_leaders,
+    fit,
+  }
 }
 
 fn number_of(edit numbers: Map<Name, Size>, name: Name) -> Size {
+  claim numbers.get(name) == result
+  claim every other, number in old numbers { numbers.get(other) == number }
+  claim if is_numbering(old numbers) { is_numbering(numbers) }
+
   next = numbers.size
   numbers.get_or_insert(name, next)
 }
@@ -93,7 +154,10 @@ pub fn Scale.compare(self, first: Name, second: Name) -> Comparison {
 // Returns the examiners whom this one is measured against, including this one.
 fn Scale.panel_of(self, examiner: Size) -> List<Size> {
   // **An examiner is only measured against those who are joined to them by a chain.**
-  claim every member in result { is_chained(@links, examiner, member) }
+  claim every member in result {
+    member < @numbers.size and is_chained(@links, examiner, member)
+  }
+
   claim every at in 1..result.size { result[at - 1] < result[at] }
 
   var members = List<Size>()
@@ -112,7 +176,9 @@ fn Scale.measure(self, examiner: Size) -> Measure? {
   claim if result is some(measure) {
     measure.panel.size >= 2
       and measure.panel[0] != measure.panel[1]
-      and every member in measure.panel { is_chained(@links, examiner, member) }
+      and every member in measure.panel {
+        member < @numbers.size and is_chained(@links, examiner, member)
+      }
   }
 
   panel = @panel_of(examiner)
@@ -124,13 +190,19 @@ fn Scale.measure(self, examiner: Size) -> Measure? {
 }
 
 pub fn Scale.adjust(self, examiner: Name, raw: Mark) -> Adjusted? {
-  // **A mark is never adjusted unless a chain joins its examiner to another.**
+  // **A mark is never adjusted unless a chain of shared interviews joins its examiner to another.**
   claim if result is not none {
-    @numbers.get(examiner) is some(number)
-      and any other: Int { other != number and is_chained(@links, number, other) }
+    any other: Name {
+      other != examiner and are_joined(@interviews, examiner, other)
+    }
   }
 
-  measure = try @measure(try @numbers.get(examiner))
+  number = try @numbers.get(examiner)
+  measure = try @measure(number)
+
+  // The panel has someone else on it.
+  spec other = if measure.panel[0] == number { measure.panel[1] } else { measure.panel[0] }
+  proof chained_is_joined(self, examiner, @numbers.entry_list()[other].key, number, other)
 
   // Like a raw mark, an adjusted one stops at the ends of the range.
   mark = (F64(raw) + measure.strictness).round().to_int_clamped(0, max_mark)

@@ -1,0 +1,38 @@
+// Lemmas that carry facts about numbered examiners over to their names.
+part of scale
+
+// This guards against a definition under which everyone is joined.
+pub proof fn stranger_is_not_joined(interviews: [SharedInterview], a: Name, b: Name) {
+  require a != b
+  require every interview in interviews { interview.examiner != a and interview.second_marker != a }
+  claim not are_joined(interviews, a, b)
+
+  spec alone: List<Name> = [a]
+  prove keeps_to_itself(alone, interviews) and alone.has(a) and not alone.has(b)
+}
+
+proof fn chained_is_joined(scale: Scale, a: Name, b: Name, first: Size, second: Size) {
+  require scale.numbers.get(a) == first, scale.numbers.get(b) == second
+  require is_chained(scale.links, first, second)
+  claim are_joined(scale.interviews, a, b)
+
+  prove every side: List<Name> {
+    if keeps_to_itself(side, scale.interviews) { side.has(a) == side.has(b) }
+  } by {
+    spec entries = scale.numbers.entry_list()
+    spec numbered: List<Int> = range_list(0, entries.size).filter(at => side.has(entries[at].key))
+    prove every name, number in scale.numbers { numbered.has(number) == side.has(name) }
+    prove is_cut_off(numbered, scale.links)
+    prove numbered.has(first) == numbered.has(second)
+  }
+}
+
+// **Everyone on a panel is joined by a chain of the interviews that the scale was made from.**
+pub proof fn panel_is_joined(scale: Scale, a: Name, b: Name) {
+  require scale.share_a_panel(a, b)
+  claim are_joined(scale.interviews, a, b)
+
+  if (scale.numbers.get(a), scale.numbers.get(b)) is (some(first), some(second)) {
+    chained_is_joined(scale, a, b, first, second)
+  }
+}
