@@ -9,12 +9,22 @@ pub type Fit {
   // Only the difference between two examiners who have the same leader means anything.
   pub readonly strictness: List<F64>,
   covariance: Matrix,
+
+  // What it was fitted to.
+  pub readonly links: ProofOnly<List<Link>>,
+  pub readonly gaps: ProofOnly<List<Int>>,
+}
+  claim is_square(@covariance, @strictness.size)
+
+spec fn is_square(matrix: [List<F64>], size: Int) -> Bool {
+  matrix.size == size and every row in matrix { row.size == size }
 }
 
 // Each link is a shared interview, and its gap is its first examiner's mark less its second's.
 // `leaders` comes from chains.leaders.
 pub fn Fit.new(leaders: [Size], links: [Link], gaps: [Int]) -> Fit {
   require gaps.size == links.size
+  claim result.strictness.size == leaders.size and result.links == links and result.gaps == gaps
 
   // The normal equations are `matrix * strictness == totals`.
   size = leaders.size
@@ -34,14 +44,20 @@ pub fn Fit.new(leaders: [Size], links: [Link], gaps: [Int]) -> Fit {
   }
 
   invert(edit matrix)
-  Fit { strictness: matrix.map(row => dot_product(row, totals)), covariance: matrix }
+  Fit {
+    strictness: matrix.map(row => dot_product(row, totals)),
+    covariance: matrix,
+    links: proof_only(links),
+    gaps: proof_only(gaps),
+  }
 }
 
 // Returns how much is known about the difference between two examiners who have the same leader, as
 // the number of interviews that they'd have to share to tell as much. Links add up as wires
 // conduct: two side by side are worth 2, and a chain of two is worth a half.
 pub fn Fit.evidence(self, a: Size, b: Size) -> F64 {
-  require a != b
+  require a != b, a < @strictness.size, b < @strictness.size
+  claim never panics
 
   1.0 / (@covariance[a][a] + @covariance[b][b] - 2.0 * @covariance[a][b])
 }
@@ -54,6 +70,8 @@ fn dot_product(left: [F64], right: [F64]) -> F64 {
 
 // Gauss-Jordan elimination. The matrix is positive definite, so no rows need to be swapped.
 fn invert(edit matrix: Matrix) {
+  claim if is_square(old matrix, old matrix.size) { is_square(matrix, old matrix.size) }
+
   for pivot in 0..matrix.size {
     divisor = replace(edit matrix[pivot][pivot], 1.0)
     for edit value in matrix[pivot] { value /= divisor }

@@ -34,15 +34,40 @@ pub type Scale {
   chain_leaders: List<Size>,
   panel_leaders: List<Size>,
   fit: Fit,
+  steps: ProofOnly<List<Link>>,  // the pairs who are well compared
 }
   claim is_numbering(@numbers)
   claim @chain_leaders.size == @numbers.size and @panel_leaders.size == @numbers.size
+  claim @fit.strictness.size == @numbers.size
 
   // **Each link is a shared interview, between its two examiners.**
   claim are_links_of(@interviews, @numbers, @links)
 
+  // **Strictness is fitted to those links, and to the gap between each one's marks.**
+  claim @fit.links == @links
+  claim @fit.gaps == @interviews.map(interview => Int(interview.mark) - interview.second_mark)
+
   // **Everyone on a panel is joined by a chain of shared interviews.**
   claim every at, leader in @panel_leaders { is_chained(@links, at, leader) }
+
+  // **A panel is just those who are joined by steps that each have enough evidence.**
+  claim are_well_compared(@steps, @chain_leaders, @fit)
+  claim every at, leader in @panel_leaders { is_chained(@steps, at, leader) }
+  claim every step in @steps { @panel_leaders[step.0] == @panel_leaders[step.1] }
+
+// The number is written out here, so that a slip in `enough_evidence` can't change the rule too.
+spec fn is_well_compared(chain_leaders: [Size], fit: Fit, a: Int, b: Int) -> Bool {
+  0 <= a < b < min(chain_leaders.size, fit.strictness.size)
+    and chain_leaders[a] == chain_leaders[b]
+    and fit.evidence(a, b) >= 4.0 - 1e-6
+}
+
+// These are all of the pairs who are well compared, and no others.
+spec fn are_well_compared(pairs: [Link], chain_leaders: [Size], fit: Fit) -> Bool {
+  every pair: Link {
+    pairs.has(pair) == is_well_compared(chain_leaders, fit, pair.0, pair.1)
+  }
+}
 
 // Examiners are numbered in the map's order.
 spec fn is_numbering(numbers: Map<Name, Size>) -> Bool {
@@ -80,6 +105,37 @@ pub spec fn Scale.share_a_panel(self, a: Name, b: Name) -> Bool {
     and @panel_leaders[first] == @panel_leaders[second]
 }
 
+// Whether there's enough evidence to compare this examiner with any other.
+pub spec fn Scale.has_enough_evidence(self, examiner: Name) -> Bool {
+  @numbers.get(examiner) is some(number)
+    and any step in @steps { step.0 == number or step.1 == number }
+}
+
+spec fn Scale.panel(self, examiner: Size) -> [Int] {
+  range_list(0, @panel_leaders.size)
+    .filter(at => @panel_leaders.get(at) == @panel_leaders.get(examiner))
+}
+
+// How many points lower this examiner marks than their panel does on average.
+spec fn Scale.strictness_on_panel(self, examiner: Size) -> F64 {
+  panel = @panel(examiner)
+  (@fit.strictness.get(examiner) else 0.0) - total_of(@fit.strictness, panel) / F64(panel.size)
+}
+
+spec fn total_of(values: [F64], positions: [Int]) -> F64 {
+  last = positions.last() else return 0.0
+  total_of(values, positions[..positions.size - 1]) + (values.get(last) else 0.0)
+}
+
+// Whether this is the adjusted mark that's owed for a raw one, if any is.
+pub spec fn Scale.is_adjustment(self, examiner: Name, raw: Mark, adjusted: Adjusted?) -> Bool {
+  if not @has_enough_evidence(examiner) { return adjusted is none }
+  adjusted is some(Adjusted { mark, among })
+    and @numbers.get(examiner) is some(number)
+    and among == @panel(number).size
+    and mark == (F64(raw) + @strictness_on_panel(number)).round().to_int_clamped(0, 100)
+}
+
 pub fn Scale.new(interviews: [SharedInterview]) -> Scale {
   claim result.interviews == interviews
 
@@ -96,7 +152,8 @@ pub fn Scale.new(interviews: [SharedInterview]) -> Scale {
   chain_leaders = chains.leaders(numbers.size, links)
   gaps = interviews.map(interview => Int(interview.mark) - interview.second_mark)
   fit = Fit(chain_leaders, links, gaps)
-  panel_leaders = chains.leaders(numbers.size, well_compared(chain_leaders, fit))
+  steps = well_compared(chain_leaders, fit)
+  panel_leaders = chains.leaders(numbers.size, steps)
   Scale {
     interviews: proof_only(interviews),
     numbers,
@@ -105,6 +162,7 @@ pub fn Scale.new(interviews: [SharedInterview]) -> Scale {
     chain_leaders,
     panel_leaders,
     fit,
+    steps: proof_only(steps),
   }
 }
 
@@ -118,13 +176,24 @@ fn number_of(edit numbers: Map<Name, Size>, name: Name) -> Size {
 }
 
 fn well_compared(chain_leaders: [Size], fit: Fit) -> List<Link> {
+  require fit.strictness.size == chain_leaders.size
+  claim are_well_compared(result, chain_leaders, fit)
   claim every pair in result {
     pair.0 < pair.1 < chain_leaders.size and chain_leaders[pair.0] == chain_leaders[pair.1]
   }
 
   var pairs = List<Link>()
   for b in 0..chain_leaders.size {
+    invariant every pair: Link {
+      pairs.has(pair) == (pair.1 < b and is_well_compared(chain_leaders, fit, pair.0, pair.1))
+    }
+
     for a in 0..b {
+      invariant every pair: Link {
+        is_done = pair.1 < b or (pair.1 == b and pair.0 < a)
+        pairs.has(pair) == (is_done and is_well_compared(chain_leaders, fit, pair.0, pair.1))
+      }
+
       if chain_leaders[a] == chain_leaders[b] and fit.evidence(a, b) >= enough_evidence {
         pairs.push((a, b))
       }
@@ -159,6 +228,10 @@ fn Scale.panel_of(self, examiner: Size) -> List<Size> {
   }
 
   claim every at in 1..result.size { result[at - 1] < result[at] }
+  claim result.map(member => Int(member)) == @panel(examiner)
+  claim every at, leader in @panel_leaders {
+    result.has(at) == (leader == @panel_leaders[examiner])
+  }
 
   var members = List<Size>()
   for at, leader in @panel_leaders {
@@ -173,6 +246,13 @@ data Measure { strictness: F64, panel: List<Size> }
 
 // Returns none until the examiner is on a panel with someone else.
 fn Scale.measure(self, examiner: Size) -> Measure? {
+  require examiner < @numbers.size
+  claim (result is not none) == any step in @steps { step.0 == examiner or step.1 == examiner }
+  claim if result is some(measure) {
+    measure.panel.size == @panel(examiner).size
+      and identical(measure.strictness, @strictness_on_panel(examiner))
+  }
+
   claim if result is some(measure) {
     measure.panel.size >= 2
       and measure.panel[0] != measure.panel[1]
@@ -182,14 +262,38 @@ fn Scale.measure(self, examiner: Size) -> Measure? {
   }
 
   panel = @panel_of(examiner)
+  prove if every step in @steps { step.0 != examiner and step.1 != examiner } {
+    every member in panel { member == examiner }
+  } by {
+    prove every member in panel { member == examiner } by {
+      prove is_chained(@steps, examiner, member)
+      if member != examiner { chains.unlinked_is_unchained(@steps, examiner, member) }
+    }
+  }
+
+  prove every step in @steps {
+    if step.0 == examiner or step.1 == examiner { panel.size >= 2 }
+  } by {
+    prove @steps.has(step) and step.0 < step.1 < @numbers.size
+    prove panel.has(step.0) and panel.has(step.1)
+  }
+
   if panel.size < 2 { return none }
 
   var total = 0.0
-  for member in panel { total += @fit.strictness[member] }
+  for done, member in panel {
+    invariant identical(total, total_of(@fit.strictness, @panel(examiner)[..done]))
+
+    total += @fit.strictness[member]
+  }
+
   Measure { strictness: @fit.strictness[examiner] - total / F64(panel.size), panel }
 }
 
 pub fn Scale.adjust(self, examiner: Name, raw: Mark) -> Adjusted? {
+  // **A mark is adjusted just when there's enough evidence, and by its own examiner's strictness.**
+  claim @is_adjustment(examiner, raw, result)
+
   // **A mark is never adjusted unless a chain of shared interviews joins its examiner to another.**
   claim if result is not none {
     any other: Name {
