@@ -40,3 +40,42 @@ test "each examiner's errors cancel out" (samples: List<Sample>) {
 
   expect errors.all(error => is_near(error, 0.0))
 }
+
+// A plain model of evidence, which takes out everyone but `a` and `b`, one at a time. Each two of
+// an examiner's neighbors are then linked directly, by as much as the chain through them was worth.
+fn plain_evidence(size: Size, links: [Link], a: Size, b: Size) -> F64 {
+  var worth = List.filled(size, List.filled(size, 0.0))
+  for (first, second) in links {
+    worth[first][second] += 1.0
+    worth[second][first] += 1.0
+  }
+
+  for gone in 0..size {
+    if gone == a or gone == b { continue }
+    row = replace(edit worth[gone], List.filled(size, 0.0))
+    total = row.sum()
+    for i in 0..size {
+      worth[i][gone] = 0.0
+      for j in 0..size {
+        if i != j and total > 0.0 { worth[i][j] += row[i] * row[j] / total }
+      }
+    }
+  }
+
+  worth[a][b]
+}
+
+test "evidence agrees with a plain model, whatever the marks were" (samples: List<Sample>) {
+  shared = samples.filter(sample => sample.a != sample.b)
+  links = shared.map(sample => (Size(sample.a), Size(sample.b)))
+  leaders = chains.leaders(7, links)
+  fit = Fit(leaders, links, shared.map(sample => Int(sample.gap)))
+  no_gaps = Fit(leaders, links, List.filled(links.size, 0))
+  for a in 0..7 {
+    for b in 0..7 {
+      if a == b or leaders[a] != leaders[b] { continue }
+      expect is_near(fit.evidence(a, b), plain_evidence(7, links, a, b))
+      expect fit.evidence(a, b) == no_gaps.evidence(a, b)
+    }
+  }
+}

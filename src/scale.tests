@@ -76,3 +76,53 @@ test "more interviews never shrink a panel" (first: List<Sample>, later: List<Sa
     expect (after.adjust("e{at}", 50)?.among else 1) >= (before.adjust("e{at}", 50)?.among else 1)
   }
 }
+
+test "no mark is adjusted for an examiner who has shared fewer than four interviews" (
+  samples: List<Sample>,
+) {
+  interviews = interviews_at("e", samples)
+  scale = Scale(interviews)
+  for at in 0..4 {
+    name = "e{at}"
+    count = interviews.count(it => it.examiner == name or it.second_marker == name)
+    if count < 4 { expect scale.adjust(name, 50) is none }
+  }
+}
+
+type Strictness = Int where -15 <= it <= 15
+data Meeting { a: Examiner, b: Examiner, is_strong_student: Bool, repeats: Repeats }
+
+test "on one panel, a student's adjusted mark doesn't depend on who examined them" (
+  strictness: [Strictness; 4],
+  meetings: List<Meeting>,
+) {
+  // These make one panel of all four, whatever else they've shared.
+  chain = List.filled_by(3, a => Meeting { a, b: a + 1, is_strong_student: false, repeats: 4 })
+  samples = (meetings + chain).map(meeting => {
+    ability = if meeting.is_strong_student { 80 } else { 30 }
+    Sample {
+      a: meeting.a,
+      b: meeting.b,
+      mark: ability - strictness[meeting.a],
+      second_mark: ability - strictness[meeting.b],
+      repeats: meeting.repeats,
+    }
+  })
+
+  scale = Scale(interviews_at("e", samples))
+  average_mark = 60.0 - F64(strictness.sum()) / 4.0
+  for at in 0..4 {
+    expect scale.adjust("e{at}", 60 - strictness[at]) is some(adjusted)
+      and adjusted.among == 4
+      and (F64(adjusted.mark) - average_mark).abs() <= 0.5
+  }
+}
+
+test "four interviews are enough at the far end of a long, thin chain, and three aren't" {
+  var chain = List<SharedInterview>()
+  for at in 0..300 { chain += shared(1, "e{at}", "e{at + 1}", 40) }
+
+  count = each(3, 4)
+  adjusted = Scale(chain + shared(count, "e300", "last", 10)).adjust("last", 50)
+  expect adjusted == if count == 4 { Adjusted { mark: 55, among: 2 } } else { none }
+}
