@@ -104,13 +104,8 @@ fn Relay.check_connected(self, call: Call) {
 pub fn Relay.join(edit self, edit tx: Tx, call: Call) {
   @check_connected(call)
   is_spot_check = Random.below(overlaps.spot_check_odds) == 0
-  notices = @board.edit_value(board => {
-    board.join(
-      call.caller,
-      (examiner, idle) => overlaps.choose(@scale, examiner, idle, is_spot_check),
-    )
-  })
-
+  notices =
+    @board.edit_value(board => overlaps.join(edit board, @scale, call.caller, is_spot_check))
   @announce(edit tx, notices)
 }
 

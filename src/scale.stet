@@ -18,8 +18,9 @@ pub data SharedInterview { examiner: Name, mark: Mark, second_marker: Name, seco
 // `among` is the number of examiners on the panel.
 pub data Adjusted { mark: Mark, among: Size }
 
-// How many interviews two examiners have shared, and how much all of their chains are worth.
-pub data Comparison { shared: Int, evidence: F64 }
+// How many interviews two examiners have shared, whether any chain joins them, and how much all of
+// their chains are worth.
+pub data Comparison { shared: Int, has_chain: Bool, evidence: F64 }
 
 // A panel goes by the name of one of its members.
 pub data Rating { strictness: F64, panel: Name }
@@ -42,6 +43,12 @@ pub type Scale {
 
   // **Each link is a shared interview, between its two examiners.**
   claim are_links_of(@interviews, @numbers, @links)
+
+  claim are_counts_of(@links, @link_counts)
+
+  // Two examiners have the same chain leader just when a chain joins them.
+  claim every at, leader in @chain_leaders { is_chained(@links, at, leader) }
+  claim every link in @links { @chain_leaders.get(link.0) == @chain_leaders.get(link.1) }
 
   // **Strictness is fitted to those links, and to the gap between each one's marks.**
   claim @fit.links == @links
@@ -82,6 +89,19 @@ spec fn are_links_of(
   links.size == interviews.size and every at, interview in interviews {
     numbers.get(interview.examiner) == links[at].0
       and numbers.get(interview.second_marker) == links[at].1
+  }
+}
+
+spec fn are_counts_of(links: [Link], counts: Map<Link, Int>) -> Bool {
+  every pair: Link {
+    (counts.get(pair) else 0) == links.count(((a, b)) => (min(a, b), max(a, b)) == pair)
+  }
+}
+
+pub spec fn have_shared(interviews: [SharedInterview], a: Name, b: Name) -> Bool {
+  any interview in interviews {
+    pair = (interview.examiner, interview.second_marker)
+    pair == (a, b) or pair == (b, a)
   }
 }
 
@@ -142,6 +162,7 @@ pub fn Scale.new(interviews: [SharedInterview]) -> Scale {
   var numbers = Map<Name, Size>(), links = List<Link>(), link_counts = Map<Link, Int>()
   for done, interview in interviews {
     invariant is_numbering(numbers) and are_links_of(interviews[..done], numbers, links)
+    invariant are_counts_of(links, link_counts)
 
     first = number_of(edit numbers, interview.examiner)
     second = number_of(edit numbers, interview.second_marker)
@@ -210,14 +231,18 @@ pub fn Scale.merge_count(self) -> Int { @panel_leaders.size - Set.of(@panel_lead
 
 pub fn Scale.compare(self, first: Name, second: Name) -> Comparison {
   require first != second
+  claim result.shared >= 0 and (result.shared > 0) == have_shared(@interviews, first, second)
+  claim result.has_chain == are_joined(@interviews, first, second)
+  claim result.has_chain or result.shared == 0
 
+  proof same_leader_is_joined(self, first, second)
   if (@numbers.get(first), @numbers.get(second)) is (some(a), some(b))
       and @chain_leaders[a] == @chain_leaders[b] {
     shared = @link_counts.get((min(a, b), max(a, b))) else 0
-    return Comparison { shared, evidence: @fit.evidence(a, b) }
+    return Comparison { shared, has_chain: true, evidence: @fit.evidence(a, b) }
   }
 
-  Comparison { shared: 0, evidence: 0.0 }
+  Comparison { shared: 0, has_chain: false, evidence: 0.0 }
 }
 
 // Returns the examiners whom this one is measured against, including this one.

@@ -88,7 +88,7 @@ spec fn is_consistent(activities: Map<Name, Activity>, name: Name, activity: Act
   }
 }
 
-spec fn Switchboard.interview_of(self, name: Name) -> Interview? {
+pub spec fn Switchboard.interview_of(self, name: Name) -> Interview? {
   match @activities.get(name) {
     some(:speaking(interview) | :marking(interview)) => interview
     some(:ready(:listening(interview) | :second_marking(interview))) => interview
@@ -98,6 +98,12 @@ spec fn Switchboard.interview_of(self, name: Name) -> Interview? {
 
 spec fn Switchboard.is_in_line(self, name: Name) -> Bool {
   @activities.get(name) is some(:ready(_))
+}
+
+pub spec fn Switchboard.is_idle(self, name: Name) -> Bool { @activities.get(name) == :ready(:idle) }
+
+pub spec fn Switchboard.is_listening(self, name: Name, interview: Interview) -> Bool {
+  @activities.get(name) == :ready(:listening(interview))
 }
 
 spec fn Switchboard.is_second_marker(self, name: Name) -> Bool {

@@ -36,3 +36,31 @@ pub proof fn panel_is_joined(scale: Scale, a: Name, b: Name) {
     chained_is_joined(scale, a, b, first, second)
   }
 }
+
+proof fn same_leader_is_joined(scale: Scale, a: Name, b: Name) {
+  require a != b
+  claim are_joined(scale.interviews, a, b)
+    == ((scale.numbers.get(a), scale.numbers.get(b)) is (some(first), some(second))
+      and scale.chain_leaders[first] == scale.chain_leaders[second])
+
+  if (scale.numbers.get(a), scale.numbers.get(b)) is (some(first), some(second)) {
+    if scale.chain_leaders[first] == scale.chain_leaders[second] {
+      chained_is_joined(scale, a, b, first, second)
+    } else {
+      spec side: List<Name> = scale.numbers.keys().filter(name => {
+        scale.numbers.get(name) is some(number)
+          and scale.chain_leaders.get(number) == scale.chain_leaders[first]
+      })
+
+      prove every name, number in scale.numbers {
+        side.has(name) == (scale.chain_leaders[number] == scale.chain_leaders[first])
+      }
+
+      prove keeps_to_itself(side, scale.interviews) and side.has(a) and not side.has(b)
+    }
+  } else if scale.numbers.has(a) {
+    stranger_is_not_joined(scale.interviews, b, a)
+  } else {
+    stranger_is_not_joined(scale.interviews, a, b)
+  }
+}
