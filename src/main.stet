@@ -12,8 +12,20 @@ import server/saved_state
 import ./gradebook { database }
 import ./refit
 import ./relay
+import ./results
+import ./roster
 import ./scale { Scale }
 import ./talk
+import ./terms { Caller }
+
+// **Results and the scale are only ever looked up for the caller who signed in on that
+// connection.**
+claim before results.page(_, _, caller, _) inside talk.handle_connection { is_signed_in(caller) }
+claim before results.standings(_, caller) inside talk.handle_connection { is_signed_in(caller) }
+
+spec fn is_signed_in(caller: Caller) -> Bool {
+  any roster.sign_in(_, _) returned pass { pass.caller == caller }
+}
 
 data Options is cli.Cli {
   listen: net.Address,  // where callers dial in
@@ -39,14 +51,14 @@ fn serve(address: net.Address, background: concurrent fn()) {
 fn main() {
   system.private_file_modes()  // so that this machine's other users can't read what it saves
   options = cli.read<Options>("relay")
-  roster = options.roster.path()
-  var tokens = config.LiveTokensState.new(config.tokens_from_file(roster))
+  roster_file = options.roster.path()
+  var tokens = config.LiveTokensState.new(config.tokens_from_file(roster_file))
   data: Path = options.data?.path() else "data"
   with config.LiveTokens = edit tokens, saved_state.Store = database.open_in(data) {
     scale = Scale(database.state().shared_interviews())
     with relay.Shared = relay.new(database.state().last_id(), scale) {
       database.upkeep().run(() => serve(options.listen, () => {
-        _ = tasks.all(refit.follow_gradebook, () => config.reload_tokens(roster, 1s))
+        _ = tasks.all(refit.follow_gradebook, () => config.reload_tokens(roster_file, 1s))
       }))
     }
   }

@@ -96,10 +96,9 @@ fn result_lines(list: [Result]) -> Text {
   list.map(result => "{protocol.result_line(result)}\n").join("")
 }
 
-// An examiner who knew their strictness would make up for it, and be adjusted twice.
 fn standing_lines(call: Call) -> Text {
-  if call.caller.role is not :manager { fail Refusal.forbidden }
-  relay.current_scale().standings().map(standing => "{protocol.standing_line(standing)}\n").join("")
+  standings = results.standings(relay.current_scale(), call.caller)
+  standings.map(standing => "{protocol.standing_line(standing)}\n").join("")
 }
 
 fn keep_to_pace(edit connection: listener.Connection, edit allowance: Bucket, cost: Int) {
