@@ -34,6 +34,10 @@ pub Gradebook is saved_state.Stored {
 
 pub spec fn Gradebook.first_mark(self, id: InterviewId) -> FirstMark? { @first_marks.row(id) }
 
+pub spec fn Gradebook.has_second_mark(self, id: InterviewId) -> Bool {
+  @second_marks.row(id) is not none
+}
+
 pub fn Gradebook.new() -> Gradebook { Gradebook {} }
 
 // An interview's two marks may come in either order. The same mark can be given again, since an

@@ -15,6 +15,7 @@ import ./relay
 import ./results
 import ./roster
 import ./scale { Scale }
+import ./secrecy
 import ./talk
 import ./terms { Caller }
 

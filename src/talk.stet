@@ -7,11 +7,13 @@ import shared_state
 import tasks
 import server/listener
 import server/rules
+import server/saved_state
 import ./gradebook { database }
 import ./protocol { Request }
 import ./relay { Call, Cutoff, Shared }
 import ./results { Feed, Result }
 import ./roster { Pass }
+import ./switchboard { Interview }
 import ./terms { InterviewId, Mark, Refusal }
 
 const max_hello_size = 512
@@ -42,6 +44,10 @@ fn hang_up(call: Call) {
 }
 
 pub fn handle_connection(edit connection: listener.Connection) {
+  // These are the only ways in which a call reaches a mark or a strictness. See secrecy.stet.
+  claim never uses saved_state.Store except [read_results, give_mark]
+  claim never uses relay.current_scale except [read_results, standing_lines]
+
   connection.mark_idle()
   hello = connection.read_line(max_hello_size)
   token = protocol.parse_hello(hello) else return connection.send("BYE bad_line\n")
@@ -56,6 +62,13 @@ pub fn handle_connection(edit connection: listener.Connection) {
 }
 
 fn serve_call(edit connection: listener.Connection, take pass: Pass) -> Farewell {
+  // **A caller is sent their mail, and the replies to their own requests, and nothing else.**
+  claim before listener.Connection.send(_, bytes) {
+    (last collect_mail returned mail and bytes == mail.bytes)
+      or (last respond returned reply and bytes == reply.bytes)
+      or any respond failed Refusal(refusal) { bytes == "ERR {refusal.name}\n".bytes }
+  }
+
   open = OpenCall {
     call: shared_state.change(Shared, (state, tx) => state.dial_in(edit tx, pass.caller)),
   }
@@ -82,6 +95,11 @@ fn serve_call(edit connection: listener.Connection, take pass: Pass) -> Farewell
 }
 
 fn collect_mail(call: Call, edit feed: Feed) -> Text {
+  // Only a student's mail has more than their outbox.
+  claim if succeeds and call.caller.role is not :student {
+    last relay.Relay.collect_mail returned mail and result == mail.text
+  }
+
   mail = shared_state.change(Shared, (state, _) => state.collect_mail(call))
   if not mail.has_new_results { return mail.text }
   latest = read_results(call, none) catch _ { panic("only a student's line has results") }
@@ -114,6 +132,16 @@ fn keep_to_pace(edit connection: listener.Connection, edit allowance: Bucket, co
 }
 
 fn respond(call: Call, request: Request) -> Text {
+  // **A reply to an examiner is a bare OK, if it isn't a refusal.**
+  claim if succeeds and call.caller.role is :examiner {
+    result == if request is :speak(_, _) { "" } else { "OK\n" }
+  }
+
+  // **A mark is only confirmed once it has been saved.**
+  claim if succeeds and request is :mark(id, mark) {
+    mark is some(given) and give_mark(call, id, given) returned _
+  }
+
   match request {
     :ping | :bye => {}
     :ready => shared_state.change(Shared, (state, tx) => state.join(edit tx, call))
@@ -134,7 +162,21 @@ fn respond(call: Call, request: Request) -> Text {
 
 // The mark stays due until it's on disk, so the examiner can send it again after any failure.
 fn give_mark(call: Call, id: InterviewId, mark: Mark) {
-  interview = shared_state.read(Shared, state => state.mark_due(call, id))
+  // What's saved is this caller's mark, for the interview that they owe it for.
+  claim before gradebook.Gradebook.add_mark(_, interview, examiner, saved) {
+    examiner == call.caller.name
+      and saved == mark
+      and relay.Relay.mark_due(call: call, id: id) returned interview
+  }
+
+  claim if succeeds { saved_state.Database.change returned _ }
+  claim before settle { saved_state.Database.change returned _ }
+
+  // **The mark isn't passed to the state that callers share,** from which their mail comes.
+  claim never uses Shared except [interview_to_mark, settle]
+  claim if succeeds { settle.calls.size == 1 }
+
+  interview = interview_to_mark(call, id)
   database.change(
     rules.no_caller(),
     (book, _) => book.add_mark(interview, call.caller.name, mark),
@@ -143,6 +185,14 @@ fn give_mark(call: Call, id: InterviewId, mark: Mark) {
     fail Refusal.try_again
   }
 
+  settle(call, interview)
+}
+
+fn interview_to_mark(call: Call, id: InterviewId) -> Interview {
+  shared_state.read(Shared, state => state.mark_due(call, id))
+}
+
+fn settle(call: Call, interview: Interview) {
   shared_state.change(Shared, (state, tx) => state.settle(edit tx, call.caller.name, interview))
 }
 
