@@ -65,15 +65,14 @@ pub fn share(id: Int, examiner: Str, mark: Int, second_marker: Str, second_mark:
 // A line that a caller sends. A bare "HELLO" dials in, after hanging up any earlier call.
 pub data Cue { name: Text, line: Text }
 
-// Plays the cues on a new server, and returns all that the watched callers are sent after each one.
-pub fn transcript(cues: [Cue], watched: [Str]) -> List<Text> {
+// Plays the cues on a new server, and returns all that each caller is sent after each one.
+pub fn transcript(cues: [Cue]) -> List<Text> {
   var lines = List<Text>(), connected = Set<Text>()
   with_server(() => {
     for Cue { name, line } in cues {
       if line == "HELLO" and not connected.add(name) { scenarios.close(name) }
       reply = if line == "HELLO" { hello(name) } else { send(name, line) }
-      for other in watched {
-        if not connected.has(other) { continue }
+      for other in connected {
         heard = if other == name { reply } else { receive(other) }
         if not heard.is_empty() { lines.push("{other} < {heard}") }
       }
@@ -82,5 +81,3 @@ pub fn transcript(cues: [Cue], watched: [Str]) -> List<Text> {
 
   lines
 }
-
-pub fn cues(name: Str, lines: [Str]) -> List<Cue> { lines.map(line => Cue { name, line }) }

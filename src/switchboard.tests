@@ -1,7 +1,8 @@
 // Scenes about second markers.
 import tasks
 import server/scenarios { close, power_loss, set_disk_fault, start }
-import ./scenes { Cue, cues, dial_in, end, hello, receive, send, transcript, with_server }
+import ./scenes { Cue, dial_in, end, hello, receive, send, transcript, with_server }
+import ./terms { Mark }
 
 // Runs the scene from the start of interview 1, between Sam and Eve, to which Eli is listening.
 fn with_second_marker(scene: fn()) {
@@ -136,46 +137,87 @@ test "whatever fails, a second mark that was confirmed is kept" with scenarios {
   })
 }
 
-// ## With and without a second marker
+// ## Two worlds
+// Each test plays the same moves twice, with one difference that some callers mustn't notice.
 
-table Move         | caller: Str | line: Str {
-  student_speaks   | "sam"       | "SAY 1 Hi"
-  student_ends     | "sam"       | "END 1"
-  student_asks     | "sam"       | "RESULTS"
-  examiner_speaks  | "eve"       | "VOICE 1 AAAA"
-  examiner_redials | "eve"       | "HELLO"
-  examiner_marks   | "eve"       | "MARK 1 70"
-  examiner_skips   | "eve"       | "SKIP 1"
-  second_speaks    | "eli"       | "SAY 1 Speak up"
-  second_ends      | "eli"       | "END 1"
-  second_marks     | "eli"       | "MARK 1 60"
-  second_skips     | "eli"       | "SKIP 1"
-  second_cancels   | "eli"       | "CANCEL"
-  second_redials   | "eli"       | "HELLO"
-  second_is_needed | "sue"       | "READY"
+// ID stands for the interview's id, and FIRST for its first mark.
+table Move          | caller: Str | line: Str {
+  student_speaks    | "sam"       | "SAY ID Hi"
+  student_ends      | "sam"       | "END ID"
+  student_asks      | "sam"       | "RESULTS"
+  examiner_speaks   | "eve"       | "VOICE ID AAAA"
+  examiner_redials  | "eve"       | "HELLO"
+  examiner_marks    | "eve"       | "MARK ID FIRST"
+  examiner_skips    | "eve"       | "SKIP ID"
+  second_speaks     | "eli"       | "SAY ID Speak up"
+  second_ends       | "eli"       | "END ID"
+  second_marks      | "eli"       | "MARK ID 60"
+  second_skips      | "eli"       | "SKIP ID"
+  second_cancels    | "eli"       | "CANCEL"
+  second_redials    | "eli"       | "HELLO"
+  second_rejoins    | "eli"       | "READY"
+  second_asks       | "eli"       | "RESULTS"
+  second_asks_scale | "eli"       | "SCALE"
+  other_joins       | "sue"       | "READY"
+  other_asks        | "sue"       | "RESULTS"
 }
 
 type Moves = List<Move> where it.size <= 12
 
-// Eli gets in line before the interview begins, or else takes no part in it.
-fn seen_by_sam_and_eve(moves: [Move], has_second_marker: Bool) -> List<Text> {
-  opening = cues("eve", ["HELLO", "READY"])
-    + cues("eli", ["HELLO", "READY"])
-    + cues("sue", ["HELLO"])
-    + cues("sam", ["HELLO", "READY"])
-  all_cues = opening + moves.map(move => Cue { name: move.caller, line: move.line })
-  played = all_cues.filter(cue => has_second_marker or cue.name != "eli")
-  lines = transcript(played, ["sam", "eve", "eli"])
-  expect lines.has("eli < LISTEN 1 sam") == has_second_marker
-  lines.filter(line => not line.starts_with("eli <"))
+// Plays an interview between Sam and Eve, to which Eli listens.
+fn interview_cues(id: Int, first_mark: Mark, moves: [Move]) -> List<Cue> {
+  opening = ["eve", "eli", "sam"].map(name => Cue { name, line: "READY" })
+  opening + moves.map(move => Cue {
+    name: move.caller,
+    line: move.line.replace("ID", "{id}").replace("FIRST", "{first_mark}"),
+  })
+}
+
+fn dialing_cues() -> List<Cue> {
+  ["sam", "sue", "eve", "eli"].map(name => Cue { name, line: "HELLO" })
+}
+
+fn sent_to(names: [Str], lines: [Text]) -> List<Text> {
+  lines.filter(line => names.any(name => line.starts_with("{name} <")))
 }
 
 test "the student and the examiner can't tell that there's a second marker" (moves: Moves)
     with scenarios {
   ending: List<Move> = [:student_ends, :examiner_marks, :second_marks, :student_asks]
-  alone = seen_by_sam_and_eve(moves + ending, has_second_marker: false)
-  expect seen_by_sam_and_eve(moves + ending, has_second_marker: true) == alone
-  expect alone.any(line => line.contains("ENDED 1"))
+  cues = dialing_cues() + interview_cues(1, 70, moves + ending)
+  overheard = transcript(cues)
+  alone = transcript(cues.filter(cue => cue.name != "eli"))
+
+  expect sent_to(["sam", "eve"], overheard) == sent_to(["sam", "eve"], alone)
+  expect overheard.has("eli < LISTEN 1 sam") and alone.any(line => line.contains("ENDED 1"))
+}
+
+test "no line to a second marker or to another student depends on the first mark" (
+  moves: Moves,
+  marks: (Mark, Mark),
+  makes_a_panel: Bool,
+) with scenarios {
+  // After three shared interviews, this one's second mark puts Eve and Eli on a panel.
+  id = if makes_a_panel { 4 } else { 1 }
+  var earlier = dialing_cues()
+  for earlier_id in 1..id {
+    earlier += interview_cues(earlier_id, 70, [
+      :student_ends,
+      :examiner_marks,
+      :second_marks,
+      :second_cancels,
+    ])
+  }
+
+  marking: List<Move> = [:student_ends, :examiner_marks, :second_asks, :second_asks_scale]
+  all_moves = marking + moves + [:second_marks, :other_asks]
+  one = transcript(earlier + interview_cues(id, marks.0, all_moves))
+  other = transcript(earlier + interview_cues(id, marks.1, all_moves))
+
+  expect sent_to(["eli", "sue"], one) == sent_to(["eli", "sue"], other)
+  expect one.has("eli < ENDED {id}\nASSESS {id} sam")
+  expect one.has("sam < RESULT {id} eve raw {marks.0}")
+  expect other.has("sam < RESULT {id} eve raw {marks.1}")
 }
 
 // ## Any order of events
