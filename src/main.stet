@@ -24,6 +24,23 @@ import ./terms { Caller }
 claim before results.page(_, _, caller, _) inside talk.handle_connection { is_signed_in(caller) }
 claim before results.standings(_, caller) inside talk.handle_connection { is_signed_in(caller) }
 
+// **A caller only speaks, and collects mail, as themselves.**
+claim before relay.Relay.speak(_, _, call, _, _) inside talk.handle_connection {
+  is_signed_in(call.caller)
+}
+
+claim before relay.Relay.collect_mail(_, call) inside talk.handle_connection {
+  is_signed_in(call.caller)
+}
+
+// **Nothing is posted to a caller but their welcome, their notices, and speech that they're to
+// hear.** Each of these three functions has a claim on what it posts, and to whom.
+claim never uses relay.Relay.post except [
+  relay.Relay.welcome,
+  relay.Relay.announce,
+  relay.Relay.pass_on,
+]
+
 spec fn is_signed_in(caller: Caller) -> Bool {
   any roster.sign_in(_, _) returned pass { pass.caller == caller }
 }

@@ -69,11 +69,13 @@ pub fn Relay.set_scale(edit self, edit tx: Tx, scale: Frozen<Scale>) {
 
 // A new call replaces the caller's old one, which may be a dead connection that hasn't timed out.
 pub fn Relay.dial_in(edit self, edit tx: Tx, caller: Caller) -> Call {
+  claim result.caller == caller
+
   @leave_board(edit tx, caller.name)
   @call_count += 1
   @lines.put(caller.name, Line { call_number: @call_count, role: caller.role })
   @flag_results(edit tx, caller.name)
-  @post(edit tx, caller.name, "WELCOME {caller.name} {caller.role.name}")
+  @welcome(edit tx, caller)
   @announce(edit tx, @board.reminders(caller.name))
   Call { caller, number: @call_count }
 }
@@ -115,11 +117,10 @@ pub fn Relay.cancel(edit self, call: Call) {
 }
 
 pub fn Relay.speak(edit self, edit tx: Tx, call: Call, id: InterviewId, speech: Speech) {
+  claim before Relay.pass_on(_, _, speaker, _, _) { speaker == call.caller }
+
   @check_connected(call)
-  text = protocol.speech_line(id, call.caller.role, speech)
-  audience = @board.audience(call.caller.name, id)
-  for name in audience { @post(edit tx, name, text) }
-  for name in audience { @cut_off_if_behind(edit tx, name) }
+  for name in @pass_on(edit tx, call.caller, id, speech) { @cut_off_if_behind(edit tx, name) }
 }
 
 // The caller's own task may be stuck in a send, so they're taken off the board here.
@@ -141,6 +142,9 @@ pub fn Relay.mark_due(self, call: Call, id: InterviewId) -> Interview {
 
 // The mark has been saved, so this goes ahead even if the examiner's call is over.
 pub fn Relay.settle(edit self, edit tx: Tx, examiner: Name, interview: Interview) {
+  // **A student's result is sent as soon as their examiner has marked it.**
+  claim if examiner == interview.examiner { Relay.flag_results(name: interview.student) called }
+
   @board.edit_value(board => board.settle(examiner, interview.id))
   if examiner == interview.examiner { @flag_results(edit tx, interview.student) }
 }
@@ -152,7 +156,40 @@ pub fn Relay.skip(edit self, edit tx: Tx, call: Call, id: InterviewId) {
 
 // ## Outboxes
 
+fn Relay.welcome(edit self, edit tx: Tx, caller: Caller) {
+  claim before Relay.post(_, _, to, text) {
+    to == caller.name and text == "WELCOME {caller.name} {caller.role.name}"
+  }
+
+  @post(edit tx, caller.name, "WELCOME {caller.name} {caller.role.name}")
+}
+
+// Returns who was sent the speech.
+fn Relay.pass_on(
+  edit self,
+  edit tx: Tx,
+  speaker: Caller,
+  id: InterviewId,
+  speech: Speech,
+) -> List<Name> {
+  claim before Relay.post(_, _, to, text) {
+    (old @board).audience(speaker.name, id).has(to)
+      and text == protocol.speech_line(id, speaker.role, speech)
+  }
+
+  text = protocol.speech_line(id, speaker.role, speech)
+  audience = @board.audience(speaker.name, id)
+  for name in audience { @post(edit tx, name, text) }
+  audience
+}
+
 fn Relay.announce(edit self, edit tx: Tx, notices: [Notice]) {
+  claim before Relay.post(_, _, to, text) {
+    any notice in notices {
+      to == notice.to and text == protocol.event_line(notice.event)
+    }
+  }
+
   for notice in notices { @post(edit tx, notice.to, protocol.event_line(notice.event)) }
 }
 

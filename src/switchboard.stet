@@ -25,7 +25,8 @@ pub type Event =
   | assess(id: InterviewId, student: Name)
   | unmarked(id: InterviewId)
 
-pub data Notice { to: Name, event: Event }
+// Only this module can make one, so its claims cover every notice that's sent.
+pub type Notice { pub readonly to: Name, pub readonly event: Event }
 
 // Given an interview's examiner and the idle ones, returns the position of its second marker, if
 // any.

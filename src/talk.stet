@@ -62,6 +62,11 @@ pub fn handle_connection(edit connection: listener.Connection) {
 }
 
 fn serve_call(edit connection: listener.Connection, take pass: Pass) -> Farewell {
+  claim before relay.Relay.speak(_, _, call, _, _) { call.caller == pass.caller }
+  claim before relay.Relay.collect_mail(_, call) { call.caller == pass.caller }
+  claim before results.page(_, _, caller, _) { caller == pass.caller }
+  claim before results.standings(_, caller) { caller == pass.caller }
+
   // **A caller is sent their mail, and the replies to their own requests, and nothing else.**
   claim before listener.Connection.send(_, bytes) {
     (last collect_mail returned mail and bytes == mail.bytes)
@@ -132,6 +137,10 @@ fn keep_to_pace(edit connection: listener.Connection, edit allowance: Bucket, co
 }
 
 fn respond(call: Call, request: Request) -> Text {
+  claim before relay.Relay.speak(_, _, speaker, _, _) { speaker.caller == call.caller }
+  claim before results.page(_, _, caller, _) { caller == call.caller }
+  claim before results.standings(_, caller) { caller == call.caller }
+
   // **A reply to an examiner is a bare OK, if it isn't a refusal.**
   claim if succeeds and call.caller.role is :examiner {
     result == if request is :speak(_, _) { "" } else { "OK\n" }
