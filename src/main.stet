@@ -67,6 +67,9 @@ fn serve(address: net.Address, background: concurrent fn()) {
 // The exit code is 2 for a bad option or roster, 3 if the data is in use, 4 if it's damaged, and 1
 // for any other failure.
 fn main() {
+  // New interviews are numbered from above every saved mark.
+  claim before relay.new(last_id, _) { gradebook.Gradebook.last_id returned last_id }
+
   system.private_file_modes()  // so that this machine's other users can't read what it saves
   options = cli.read<Options>("relay")
   roster_file = options.roster.path()

@@ -56,6 +56,16 @@ test "an examiner who is in line hears nothing once they've lost their token or 
   })
 }
 
+test "a call ends if its token is given to someone else" {
+  with_server(() => {
+    dial_in(["sam"])
+    reassigned = "sam 1 another-0123456789abcdef\nsue 1 {token_of("sam")}\n"
+    write_file("roster", reassigned)
+    wait(3s)
+    expect send("sam", "RESULTS") == "BYE denied"
+  })
+}
+
 test "a student's token doesn't make them the examiner of the same name" {
   with_server(() => {
     write_file("roster", roster() + "sam 2 another-0123456789abcdef\n")

@@ -71,6 +71,9 @@ pub fn Relay.set_scale(edit self, edit tx: Tx, scale: Frozen<Scale>) {
 pub fn Relay.dial_in(edit self, edit tx: Tx, caller: Caller) -> Call {
   claim result.caller == caller
 
+  // A second marker loses their turn by dialing in again, as they do by hanging up.
+  claim Switchboard.hang_up(name: caller.name) called
+
   @leave_board(edit tx, caller.name)
   @call_count += 1
   @lines.put(caller.name, Line { call_number: @call_count, role: caller.role })

@@ -17,3 +17,16 @@ test "a student can page back through all of their own results" {
   expect page(book, scale, sam, 102).size == 50
   expect page(book, scale, sam, 2).is_empty()
 }
+
+// Sending it each time that it moved would tell a student when a second mark had been given.
+test "a result is sent when it's new and when it's first adjusted, and not when that moves" {
+  raw = Result { id: 1, examiner: "eve", raw: 70, adjusted: none }
+  adjusted = Result { ..raw, adjusted: Adjusted { mark: 65, among: 2 } }
+  moved = Result { ..raw, adjusted: Adjusted { mark: 64, among: 3 } }
+
+  var feed = Feed()
+  expect feed.update([raw]) == [raw]
+  expect feed.update([raw]).is_empty()
+  expect feed.update([adjusted]) == [adjusted]
+  expect feed.update([moved]).is_empty()
+}

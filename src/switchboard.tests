@@ -1,7 +1,7 @@
 // Scenes about second markers.
 import tasks
 import server/scenarios { close, power_loss, set_disk_fault, start }
-import ./scenes { Cue, dial_in, end, hello, receive, send, transcript, with_server }
+import ./scenes { Cue, dial_in, end, hello, receive, send, token_of, transcript, with_server }
 import ./terms { Mark }
 
 // Runs the scene from the start of interview 1, between Sam and Eve, to which Eli is listening.
@@ -69,6 +69,18 @@ test "a second marker who hangs up can't come back and mark" with scenarios {
     close("eli")
     expect hello("eli") == "WELCOME eli examiner"
     expect send("eli", "MARK 1 50") == "ERR no_mark_due"
+  })
+}
+
+test "a second marker loses their turn to a new call, even if the old one is still open"
+    with scenarios {
+  with_second_marker(() => {
+    is_over = each(false, true)
+    if is_over { end_for_all() }
+    expect send("again", "HELLO {token_of("eli")}") == "WELCOME eli examiner"
+    expect receive("eli") == "BYE replaced"
+    if not is_over { end(1, "sam", "eve") }
+    expect send("again", "MARK 1 50") == "ERR no_mark_due"
   })
 }
 
@@ -140,7 +152,7 @@ test "whatever fails, a second mark that was confirmed is kept" with scenarios {
 // ## Two worlds
 // Each test plays the same moves twice, with one difference that some callers mustn't notice.
 
-// ID stands for the interview's id, and FIRST for its first mark.
+// ID stands for the interview's id, and FIRST and SECOND for its marks.
 table Move          | caller: Str | line: Str {
   student_speaks    | "sam"       | "SAY ID Hi"
   student_ends      | "sam"       | "END ID"
@@ -151,7 +163,7 @@ table Move          | caller: Str | line: Str {
   examiner_skips    | "eve"       | "SKIP ID"
   second_speaks     | "eli"       | "SAY ID Speak up"
   second_ends       | "eli"       | "END ID"
-  second_marks      | "eli"       | "MARK ID 60"
+  second_marks      | "eli"       | "MARK ID SECOND"
   second_skips      | "eli"       | "SKIP ID"
   second_cancels    | "eli"       | "CANCEL"
   second_redials    | "eli"       | "HELLO"
@@ -165,11 +177,14 @@ table Move          | caller: Str | line: Str {
 type Moves = List<Move> where it.size <= 12
 
 // Plays an interview between Sam and Eve, to which Eli listens.
-fn interview_cues(id: Int, first_mark: Mark, moves: [Move]) -> List<Cue> {
+fn interview_cues(id: Int, first_mark: Mark, second_mark: Mark, moves: [Move]) -> List<Cue> {
   opening = ["eve", "eli", "sam"].map(name => Cue { name, line: "READY" })
   opening + moves.map(move => Cue {
     name: move.caller,
-    line: move.line.replace("ID", "{id}").replace("FIRST", "{first_mark}"),
+    line: move.line
+      .replace("ID", "{id}")
+      .replace("FIRST", "{first_mark}")
+      .replace("SECOND", "{second_mark}"),
   })
 }
 
@@ -184,7 +199,7 @@ fn sent_to(names: [Str], lines: [Text]) -> List<Text> {
 test "the student and the examiner can't tell that there's a second marker" (moves: Moves)
     with scenarios {
   ending: List<Move> = [:student_ends, :examiner_marks, :second_marks, :student_asks]
-  cues = dialing_cues() + interview_cues(1, 70, moves + ending)
+  cues = dialing_cues() + interview_cues(1, 70, 60, moves + ending)
   overheard = transcript(cues)
   alone = transcript(cues.filter(cue => cue.name != "eli"))
 
@@ -201,7 +216,7 @@ test "no line to a second marker or to another student depends on the first mark
   id = if makes_a_panel { 4 } else { 1 }
   var earlier = dialing_cues()
   for earlier_id in 1..id {
-    earlier += interview_cues(earlier_id, 70, [
+    earlier += interview_cues(earlier_id, 70, 60, [
       :student_ends,
       :examiner_marks,
       :second_marks,
@@ -211,8 +226,10 @@ test "no line to a second marker or to another student depends on the first mark
 
   marking: List<Move> = [:student_ends, :examiner_marks, :second_asks, :second_asks_scale]
   all_moves = marking + moves + [:second_marks, :other_asks]
-  one = transcript(earlier + interview_cues(id, marks.0, all_moves))
-  other = transcript(earlier + interview_cues(id, marks.1, all_moves))
+
+  // In one world, Eli's mark is the same as Eve's.
+  one = transcript(earlier + interview_cues(id, marks.0, marks.0, all_moves))
+  other = transcript(earlier + interview_cues(id, marks.1, marks.0, all_moves))
 
   expect sent_to(["eli", "sue"], one) == sent_to(["eli", "sue"], other)
   expect one.has("eli < ENDED {id}\nASSESS {id} sam")

@@ -64,6 +64,20 @@ test "after a restart, a marked interview's id isn't used again" {
   })
 }
 
+test "after a restart, ids carry on past those of interviews that were never marked" {
+  with_mark_due(() => {
+    expect send("eve", "SKIP 1") == "OK"
+    expect receive("sam") == "UNMARKED 1"
+    begin(2, "sam", "eve")
+    end(2, "sam", "eve")
+    expect send("eve", "MARK 2 60") == "OK"
+    power_loss()
+    start([])
+    dial_in(["sue", "ed"])
+    begin(3, "sue", "ed")
+  })
+}
+
 test "a student gets their mark at once or when they next dial in, and nobody else can ask for it" {
   with_mark_due(() => {
     expect send("eve", "MARK 1 60") == "OK"
