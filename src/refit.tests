@@ -65,3 +65,20 @@ test "a manager sees who is strict and who is lenient" {
     for other in ["sam", "eve"] { expect send(other, "SCALE").ends_with("ERR forbidden") }
   })
 }
+
+test "two examiners who've been compared enough get a spot check of about one interview in ten" {
+  with_server(() => {
+    dial_in(["sam", "eve", "eli"])
+    for id in 1..=12 { share(id, "eve", 70, "eli", 60) }
+
+    var spot_checks = 0
+    for id in 13..213 {
+      for examiner in ["eve", "eli"] { expect send(examiner, "READY") == "OK" }
+      expect send("sam", "READY\nEND {id}").contains("INTERVIEW {id} eve")
+      expect send("eve", "SKIP {id}").ends_with("OK")
+      if send("eli", "CANCEL").contains("LISTEN {id} sam") { spot_checks += 1 }
+    }
+
+    expect 8 <= spot_checks <= 35
+  })
+}

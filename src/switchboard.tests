@@ -149,6 +149,46 @@ test "whatever fails, a second mark that was confirmed is kept" with scenarios {
   })
 }
 
+// ## Who is next
+
+// Returns the examiner of any interview that this begins. The first idle examiner listens to it.
+fn get_in_line(edit board: Switchboard, name: Str) -> Name? {
+  role: terms.Role = if name.starts_with("s") { :student } else { :examiner }
+  notices = board.join(Caller { name, role }, (_, idle) => if idle.is_empty() { none } else { 0 })
+  for Notice { to, event } in notices {
+    if to == name and event is :interview(_, partner) { return partner }
+  }
+
+  none
+}
+
+// Interviews 1, 2 and 3 are under way, and e2, e4 and e6 are listening to them.
+fn board_with_three_listeners() -> Switchboard {
+  var board = Switchboard(0)
+  for name in ["e1", "e2", "s1", "e3", "e4", "s2", "e5", "e6", "s3"] {
+    _ = get_in_line(edit board, name)
+  }
+
+  board
+}
+
+test "the latest listener is recalled first, and one who is deciding on a mark is recalled last" {
+  var board = board_with_three_listeners()
+  _ = board.end("s3", 3)
+  expect get_in_line(edit board, "s4") == "e4"
+  expect get_in_line(edit board, "s5") == "e2"
+  expect get_in_line(edit board, "s6") == "e6"
+  expect get_in_line(edit board, "s7") is none
+}
+
+test "a second marker keeps their place in line" {
+  var board = board_with_three_listeners()
+  _ = get_in_line(edit board, "e7")
+  _ = board.end("s1", 1)
+  board.settle("e2", 1)
+  expect get_in_line(edit board, "s4") == "e2"
+}
+
 // ## Two worlds
 // Each test plays the same moves twice, with one difference that some callers mustn't notice.
 
