@@ -205,10 +205,6 @@ fn well_compared(chain_leaders: [Size], fit: Fit) -> List<Link> {
 
   var pairs = List<Link>()
   for b in 0..chain_leaders.size {
-    invariant every pair: Link {
-      pairs.has(pair) == (pair.1 < b and is_well_compared(chain_leaders, fit, pair.0, pair.1))
-    }
-
     for a in 0..b {
       invariant every pair: Link {
         is_done = pair.1 < b or (pair.1 == b and pair.0 < a)
@@ -291,7 +287,6 @@ fn Scale.measure(self, examiner: Size) -> Measure? {
     every member in panel { member == examiner }
   } by {
     prove every member in panel { member == examiner } by {
-      prove is_chained(@steps, examiner, member)
       if member != examiner { chains.unlinked_is_unchained(@steps, examiner, member) }
     }
   }
@@ -300,7 +295,6 @@ fn Scale.measure(self, examiner: Size) -> Measure? {
     if step.0 == examiner or step.1 == examiner { panel.size >= 2 }
   } by {
     prove @steps.has(step) and step.0 < step.1 < @numbers.size
-    prove panel.has(step.0) and panel.has(step.1)
   }
 
   if panel.size < 2 { return none }

@@ -23,7 +23,6 @@ proof fn chained_is_joined(scale: Scale, a: Name, b: Name, first: Size, second: 
     spec numbered: List<Int> = range_list(0, entries.size).filter(at => side.has(entries[at].key))
     prove every name, number in scale.numbers { numbered.has(number) == side.has(name) }
     prove is_cut_off(numbered, scale.links)
-    prove numbered.has(first) == numbered.has(second)
   }
 }
 
