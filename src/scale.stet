@@ -62,6 +62,8 @@ pub type Scale {
   claim every at, leader in @panel_leaders { is_chained(@steps, at, leader) }
   claim every step in @steps { @panel_leaders[step.0] == @panel_leaders[step.1] }
 
+// ## Terms for the claims
+
 // The number is written out here, so that a slip in `enough_evidence` can't change the rule too.
 spec fn is_well_compared(chain_leaders: [Size], fit: Fit, a: Int, b: Int) -> Bool {
   0 <= a < b < min(chain_leaders.size, fit.strictness.size)
@@ -155,6 +157,8 @@ pub spec fn Scale.is_adjustment(self, examiner: Name, raw: Mark, adjusted: Adjus
     and among == @panel(number).size
     and mark == (F64(raw) + @strictness_on_panel(number)).round().to_int_clamped(0, 100)
 }
+
+// ## Making and using a scale
 
 pub fn Scale.new(interviews: [SharedInterview]) -> Scale {
   claim result.interviews == interviews
@@ -283,20 +287,7 @@ fn Scale.measure(self, examiner: Size) -> Measure? {
   }
 
   panel = @panel_of(examiner)
-  prove if every step in @steps { step.0 != examiner and step.1 != examiner } {
-    every member in panel { member == examiner }
-  } by {
-    prove every member in panel { member == examiner } by {
-      if member != examiner { chains.unlinked_is_unchained(@steps, examiner, member) }
-    }
-  }
-
-  prove every step in @steps {
-    if step.0 == examiner or step.1 == examiner { panel.size >= 2 }
-  } by {
-    prove @steps.has(step) and step.0 < step.1 < @numbers.size
-  }
-
+  proof steps_make_panels(self, examiner, panel)
   if panel.size < 2 { return none }
 
   var total = 0.0

@@ -25,7 +25,7 @@ pub type Event =
   | assess(id: InterviewId, student: Name)
   | unmarked(id: InterviewId)
 
-// Only this module can make one, so its claims cover every notice that's sent.
+// Only this module can make one, so no other can tell a caller something of its own.
 pub type Notice { pub readonly to: Name, pub readonly event: Event }
 
 // Given an interview's examiner and the idle ones, returns the position of its second marker, if
@@ -262,6 +262,13 @@ fn Switchboard.begin(edit self, student: Name, examiner: Name, choose: Chooser) 
   proved require @activities.get(student) is none | some(:waiting)
   proved require @activities.get(examiner) is none | some(:ready(_))
   proved require student != examiner
+  claim every name: Name {
+    name == student
+      or name == examiner
+      or (old self).is_idle(name)
+      or @activities.get(name) == (old @activities).get(name)
+  }
+
   claim @is_announced_by(old self, result)
 
   var notices = List<Notice>()

@@ -63,3 +63,28 @@ proof fn same_leader_is_joined(scale: Scale, a: Name, b: Name) {
     stranger_is_not_joined(scale.interviews, a, b)
   }
 }
+
+// An examiner has company on their panel just when some step leads to them.
+proof fn steps_make_panels(scale: Scale, examiner: Size, panel: [Size]) {
+  require examiner < scale.numbers.size
+  require every member in panel { member < scale.numbers.size }
+  require every at, leader in scale.panel_leaders {
+    panel.has(at) == (leader == scale.panel_leaders[examiner])
+  }
+
+  claim if any step in scale.steps { step.0 == examiner or step.1 == examiner } {
+    panel.size >= 2
+  } else {
+    every member in panel { member == examiner }
+  }
+
+  if scale.steps.first_where(step => step.0 == examiner or step.1 == examiner) is some(step) {
+    prove scale.steps.has(step) and step.0 < step.1 < scale.numbers.size
+    prove panel.has(step.0) and panel.has(step.1)
+  } else {
+    prove every member in panel { member == examiner } by {
+      prove is_chained(scale.steps, examiner, member)
+      if member != examiner { chains.unlinked_is_unchained(scale.steps, examiner, member) }
+    }
+  }
+}
