@@ -69,6 +69,9 @@ fn serve(address: net.Address, background: concurrent fn()) {
 fn main() {
   // New interviews are numbered from above every saved mark.
   claim before relay.new(last_id, _) { gradebook.Gradebook.last_id returned last_id }
+  claim before relay.new(_, scale) {
+    any gradebook.Gradebook.shared_interviews returned saved { scale.interviews == saved }
+  }
 
   system.private_file_modes()  // so that this machine's other users can't read what it saves
   options = cli.read<Options>("relay")

@@ -3,7 +3,7 @@
 import cores
 import shared_state
 import tasks
-import ./gradebook { database }
+import ./gradebook { database, Gradebook }
 import ./relay { Shared }
 import ./scale { Scale }
 
@@ -11,7 +11,7 @@ import ./scale { Scale }
 pub fn follow_gradebook() {
   loop {
     mark_count = database.state().mark_count()
-    refit()
+    refit(database.state())
 
     news = database.watch(book => book.mark_count() != mark_count) catch _ {
       panic("the gradebook is in memory, so it can be read")
@@ -21,8 +21,10 @@ pub fn follow_gradebook() {
   }
 }
 
-fn refit() {
-  book = database.state()
+fn refit(book: Gradebook) {
+  // **The scale is made from the gradebook's shared interviews.**
+  claim before relay.Relay.set_scale(_, _, scale) { scale.interviews == book.shared_interviews() }
+
   interviews = cores.compute(() => Frozen.of(book.shared_interviews())) else return
 
   // Marks are never changed, so the same number of interviews means the same interviews.

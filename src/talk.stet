@@ -178,7 +178,10 @@ fn give_mark(call: Call, id: InterviewId, mark: Mark) {
       and relay.Relay.mark_due(call: call, id: id) returned interview
   }
 
-  claim if succeeds { saved_state.Database.change returned _ }
+  claim if succeeds {
+    gradebook.Gradebook.add_mark returned _ and saved_state.Database.change returned _
+  }
+
   claim before settle { saved_state.Database.change returned _ }
 
   // **The mark isn't passed to the state that callers share,** from which their mail comes.
