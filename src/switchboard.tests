@@ -249,9 +249,13 @@ test "the student and the examiner can't tell that there's a second marker" (mov
 
 test "no line to a second marker or to another student depends on the first mark" (
   moves: Moves,
-  marks: (Mark, Mark),
+  drawn_marks: (Mark, Mark),
   makes_a_panel: Bool,
 ) with scenarios {
+  // Drawn marks are often close together, so the two ends of the range are always tried too.
+  extremes: (Mark, Mark) = (0, 100)
+  marks = each(drawn_marks, extremes)
+
   // After three shared interviews, this one's second mark puts Eve and Eli on a panel.
   id = if makes_a_panel { 4 } else { 1 }
   var earlier = dialing_cues()
