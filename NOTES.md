@@ -6,6 +6,8 @@
 - **What is "enough evidence"?** It's taken to be as much as four shared interviews give.
 - **What are marks out of?** They're whole numbers from 0 to 100.
 - **Should old evidence fade?** All shared interviews count equally, so an examiner who changes their ways is slow to show it.
+- **Can a name be given to someone new?** Marks are filed under the roster's names, so a student who gets an old name sees its results, and an examiner inherits its strictness. The center should never reuse one.
+- **May someone who is no longer an examiner give a mark that they still owe?** For now they may, if the roster keeps their name under another role.
 
 ## Rules that must always hold
 1. **A second marker is never heard.** Nothing that they say reaches the student or the examiner, who aren't told when they come or go.

@@ -81,12 +81,37 @@ Lines are UTF-8, of up to 8,192 bytes. The first is `HELLO token`, which gets `W
 - **The second marker** is an idle examiner who has no chain to the first, or else has never shared an interview with them, and in any case the one with least evidence. Two who have shared an interview, and have evidence worth 12, only get a spot check of one interview in ten.
 
 ## What's proved, and what's tested
-These are proved of the functions that decide them, in src/switchboard.stet, src/scale.stet and src/results.stet:
-- **A second marker is never heard.** While someone is one, their speech and their `END` are refused, and their skipping or hanging up sends nobody a notice. The audience for an interview's speech is exactly the speaker's partner and whoever is listening to it.
-- **No student waits while an examiner is in line.** Second markers stay in line, and a student who gets in line starts at once if any examiner is there.
-- **A mark is adjusted only against examiners who are joined to its own by a chain of shared interviews.** Collecting those interviews from the saved marks is only tested.
-- **A request for results is refused unless it's a student's.** That nothing else shows a second marker the first mark is tested.
+The numbers are those of the rules in NOTES.md. The proofs take the store and the other libraries on trust, and say nothing of timing.
 
-That a saved mark is never changed or removed is checked on every save.
+**1. A second marker is never heard.**
+- *Proved:* Their speech and their `END` are refused, and a caller can only speak under the name that they signed in with. When the switchboard begins or ends an interview, each caller's notices follow from their own part in it alone. So the student and the examiner get no notice when a second marker is attached or recalled, nor when one skips or hangs up.
+- *Tested:* In generated scenes of the whole relay, the student and the examiner are sent the same lines with a second marker as without one.
+- *Not hidden:* A student may guess afterward that there was one, since a second mark can be what gets theirs adjusted.
 
-The rest is only tested. That includes the connections and outboxes around those functions, signing in, the order of the line, the choice of second marker, the arithmetic of strictness and evidence, that students see only their own results, and that a confirmed mark survives crashes and disk faults. test/run.py runs 200 interviews at once through the built relay.
+**2. A second marker never sees the first mark before giving their own.**
+- *Proved:* Until an interview's second mark is saved, its first mark makes no difference to the scale, or to the answer or refusal that another examiner gets from the gradebook (src/secrecy.stet). A call has no other way to read the gradebook. An examiner is sent only their outbox, `OK`, a refusal's name and `BYE`, and the function that saves a mark doesn't pass it to the state that fills the outboxes.
+- *Proved:* No mark is due while its interview can be heard, whoever owes a mark is in no interview's audience, and a second marker who has lost their turn never gets it back.
+- *Tested:* Those are separate proofs, and not one about a whole run. That every line to a second marker, whether a notice, a reply or a refusal, is the same for two different first marks is tested on generated scenes.
+
+**3. Marks are adjusted only along chains, and with enough evidence.**
+- *Proved:* The scale is made from exactly the interviews that had both marks saved. Everyone on a panel is joined by a chain of those, and by steps that the fit rates at four interviews or more (less a millionth, for rounding). A result is adjusted just when its own examiner has such a step, and by how far that examiner's strictness is from their panel's average.
+- *Tested:* The fit's arithmetic, which works out strictness and evidence, is compared with plain models. That the scale catches up after each mark, and what `SCALE` lists, are tested too.
+
+**4. No student waits for the sake of a second marker.**
+- *Proved:* No student is in line while an examiner is, second markers stay in line, and a student who gets in line starts at once if any examiner is there. The examiner's mark is due as soon as the interview ends, and a student's results include every first mark that belongs on that page, whether or not it has a second.
+- *Tested:* The order of the line and of recalls, that results are sent promptly, and that a second marker who stops reading holds nobody up.
+- *Not covered:* An examiner who is recalled while their second mark is being saved only hears of the new interview once the disk has answered.
+
+**5. Nobody hears an interview, or sees a mark, who isn't meant to.**
+- *Proved:* Speech is posted only to the speaker's partner and whoever is listening to that interview. Results are given to students alone, and each is the saved mark of the student who signed in on that connection. The scale is given to managers alone.
+- *Tested:* Signing in, changes to the roster, that an outbox reaches only its owner's latest call, and the wording of each line.
+
+**6. A confirmed mark is never lost or changed.**
+- *Proved:* No change to the gradebook edits or removes a mark, which is also checked on every save. `MARK` gets `OK` only after the store has accepted that examiner's mark for that interview. After a restart, interviews are numbered from above every saved mark.
+- *Tested:* First and second marks survive crashes, power cuts and disk faults.
+
+**The choice of second marker.**
+- *Proved:* When an interview begins, and some idle examiner has never shared one with its examiner, one such is attached. Of the idle examiners, one who has no chain to the examiner is chosen first. Both go by the latest scale, which doesn't count interviews that are still to be marked.
+- *Tested:* The choice by least evidence, and the rate of spot checks.
+
+test/run.py runs 200 interviews at once through the built relay.
