@@ -78,12 +78,8 @@ proof fn steps_make_panels(scale: Scale, examiner: Size, panel: [Size]) {
     every member in panel { member == examiner }
   }
 
-  if scale.steps.first_where(step => step.0 == examiner or step.1 == examiner) is some(step) {
-    prove scale.steps.has(step) and step.0 < step.1 < scale.numbers.size
-    prove panel.has(step.0) and panel.has(step.1)
-  } else {
+  if every step in scale.steps { step.0 != examiner and step.1 != examiner } {
     prove every member in panel { member == examiner } by {
-      prove is_chained(scale.steps, examiner, member)
       if member != examiner { chains.unlinked_is_unchained(scale.steps, examiner, member) }
     }
   }
