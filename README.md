@@ -81,7 +81,7 @@ Lines are UTF-8, of up to 8,192 bytes. The first is `HELLO token`, which gets `W
 - **The second marker** is an idle examiner who has no chain to the first, or else has never shared an interview with them, and in any case the one with least evidence. Two who have shared an interview, and have evidence worth 12, only get a spot check of one interview in ten.
 
 ## What's proved, and what's tested
-The numbers are those of the rules in NOTES.md. The proofs take the store and the other libraries on trust, and say nothing of timing.
+The numbers are those of the rules in NOTES.md. The proofs take the store and the other libraries on trust, and say nothing of timing. What's proved of the line, interviews and notices is proved of src/switchboard.stet and src/overlaps.stet. Except where it says otherwise below, it's only tested that each request reaches those with the right caller and the latest scale.
 
 **1. A second marker is never heard.**
 - *Proved:* Their speech and their `END` are refused, and a caller can only speak under the name that they signed in with. When the switchboard begins or ends an interview, each caller's notices follow from their own part in it alone. So the student and the examiner get no notice when a second marker is attached or recalled, nor when one skips or hangs up.
@@ -89,7 +89,7 @@ The numbers are those of the rules in NOTES.md. The proofs take the store and th
 - *Not hidden:* A student may guess afterward that there was one, since a second mark can be what gets theirs adjusted.
 
 **2. A second marker never sees the first mark before giving their own.**
-- *Proved:* Until an interview's second mark is saved, its first mark makes no difference to the scale, or to the answer or refusal that another examiner gets from the gradebook (src/secrecy.stet). A call has no other way to read the gradebook. An examiner is sent only their outbox, `OK`, a refusal's name and `BYE`, and the function that saves a mark doesn't pass it to the state that fills the outboxes.
+- *Proved:* Until an interview's second mark is saved, its first mark makes no difference to the scale, or to the answer or refusal that another examiner gets from the gradebook (src/secrecy.stet). A call has no other way to read the gradebook. Until the closing `BYE`, an examiner is sent only mail from the outboxes, `OK` or a refusal's name, and the function that saves a mark doesn't pass it to the state that fills them.
 - *Proved:* No mark is due while its interview can be heard, whoever owes a mark is in no interview's audience, and a second marker who has lost their turn never gets it back.
 - *Tested:* Those are separate proofs, and not one about a whole run. That every line to a second marker, whether a notice, a reply or a refusal, is the same for two different first marks is tested on generated scenes.
 

@@ -469,6 +469,9 @@ pub fn Switchboard.hang_up(edit self, name: Name) -> List<Notice> {
   }
 
   claim @is_announced_by(old self, result)
+  claim if (old @activities).get(name) is some(:speaking(interview)) {
+    @activities.get(interview.examiner) == :marking(interview)
+  }
 
   match @activities.get(name) {
     some(:speaking(interview)) => return @finish(interview)
