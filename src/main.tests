@@ -74,6 +74,16 @@ test "a student's token doesn't make them the examiner of the same name" {
   })
 }
 
+test "a token that's listed with no known role doesn't get the role of its name's other token" {
+  with_server(() => {
+    name = each("sam", "eve", "max")
+    write_file("roster", roster() + "{name} {each(0, 4)} another-0123456789abcdef\n")
+    wait(3s)
+    expect send("other", "HELLO another-0123456789abcdef") == "BYE denied"
+    dial_in([name])
+  })
+}
+
 test "a caller may wait in silence, and a shutdown doesn't wait for them" {
   with_server(() => {
     dial_in(["sam"])
