@@ -1,7 +1,9 @@
 // Who may dial in. The roster is a file of tokens, which is read again whenever it changes.
 import net
+import server/auth
 import server/auth_throttle
 import server/config { LiveTokens }
+import server/credentials
 import ./terms { Caller, Role }
 
 // Finding a role reads the whole roster, which is too slow to do for every frame of sound.
@@ -14,20 +16,22 @@ pub type Pass { pub readonly caller: Caller, token: Text, role_checked_at: Monot
 
 pub fn sign_in(socket: net.Conn, token: Str) -> Pass fails Denial {
   match auth_throttle.verify_token_text(socket, token, LiveTokens.tokens().value) {
-    :valid(name) => {
-      role = role_of(name) else fail Denial.denied
-      Pass { caller: Caller { name, role }, token, role_checked_at: Clock.monotonic() }
+    :valid(_) => {
+      caller = owner_of(token) else fail Denial.denied
+      Pass { caller, token, role_checked_at: Clock.monotonic() }
     }
     :invalid => fail Denial.denied
     :try_later => fail Denial.try_later
   }
 }
 
-// A name that's listed with two roles has none, since a token only tells us its owner's name.
-fn role_of(name: Str) -> Role? {
-  tokens = LiveTokens.tokens()
+// A name that's listed with two roles has none, since calls and marks go by name alone.
+fn owner_of(token: Str) -> Caller? {
+  tokens = LiveTokens.tokens().value
+  :known(owner) = auth.by_token(credentials.any_from_text(token), tokens) else return none
+  name = owner.caller_id
   [role] = Role.all.filter(role => tokens.names_with(role.number).has(name)) else return none
-  role
+  if role.number == owner.role { Caller { name, role } } else { none }
 }
 
 // Ask this before acting on a line or sending one, since a call can outlast its caller's rights.
@@ -38,5 +42,5 @@ pub fn Pass.is_still_valid(edit self, socket: net.ConnId) -> Bool {
   now = Clock.monotonic()
   if now - @role_checked_at < role_check_interval { return true }
   @role_checked_at = now
-  role_of(@caller.name) == @caller.role
+  owner_of(@token) == @caller
 }
