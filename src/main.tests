@@ -56,6 +56,17 @@ test "an examiner who is in line hears nothing once they've lost their token or 
   })
 }
 
+test "a student isn't given an examiner who was taken off the roster while in line" {
+  with_server(() => {
+    dial_in(["sam", "eve", "eli"])
+    for examiner in ["eve", "eli"] { expect send(examiner, "READY") == "OK" }
+    write_file("roster", roster().replace(roster_line("eve", 2), ""))
+    wait(3s)
+    expect send("sam", "READY") == "OK\nINTERVIEW 1 eli"
+    expect receive("eve") == "BYE denied"
+  })
+}
+
 test "a call ends if its token is given to someone else" {
   with_server(() => {
     dial_in(["sam"])
