@@ -1,6 +1,8 @@
 // Scenes about dialing in and hanging up.
 import server/scenarios { checkpoint, send_sigterm, wait, write_bytes, write_file }
-import ./scenes { dial_in, hello, receive, roster, roster_line, send, token_of, with_server }
+import ./scenes {
+  Cue, dial_in, hello, receive, roster, roster_line, send, token_of, transcript, with_server,
+}
 
 with scenarios
 
@@ -105,4 +107,56 @@ test "a caller may wait in silence, and a shutdown doesn't wait for them" {
     expect checkpoint().at - since.at < 1000
     expect receive("sam") == "BYE shutdown"
   })
+}
+
+// ## Losing the right to dial in
+
+table Person | role: Int {
+  sam        | 1
+  sue        | 1
+  eve        | 2
+  eli        | 2
+}
+
+table Action | line: Str {
+  ready      | "READY"
+  speak      | "SAY 1 Hi"
+  end        | "END 1"
+  mark       | "MARK 1 50"
+}
+
+type Actions = List<(Person, Action)> where it.size <= 6
+type Loss = removed | new_token | new_role | second_role
+
+fn roster_after(loss: Loss, person: Person) -> Text {
+  line = roster_line(person.name, person.role)
+  roster().replace(line, match loss {
+    :removed => ""
+    :new_token => "{person.name} {person.role} another-0123456789abcdef\n"
+    :new_role => roster_line(person.name, 3)
+    :second_role => line + "{person.name} 3 another-0123456789abcdef\n"
+  })
+}
+
+fn cues_of(actions: [(Person, Action)]) -> List<Cue> {
+  actions.map(((person, action)) => Cue { name: person.name, line: action.line })
+}
+
+test "whatever a caller is doing, to lose the right to dial in is to hang up" (
+  person: Person,
+  loss: Loss,
+  has_interview: Bool,
+  actions: Actions,
+) {
+  // Random actions seldom reach an interview with a second marker.
+  opening: List<Person> = if has_interview { [:eve, :eli, :sam] } else { [] }
+  before = Person.all.map(caller => Cue { name: caller.name, line: "HELLO" })
+    + opening.map(caller => Cue { name: caller.name, line: "READY" })
+    + cues_of(actions)
+
+  others = Person.all.filter(other => other != person)
+  after = cues_of(Action.all.flat_map(action => others.map(other => (other, action))))
+  denied = transcript(before + [Cue { name: "roster", line: roster_after(loss, person) }] + after)
+  hung_up = transcript(before + [Cue { name: person.name, line: "BYE" }] + after)
+  expect denied == hung_up.map(line => line.replace("BYE goodbye", "BYE denied"))
 }

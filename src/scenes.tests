@@ -62,7 +62,8 @@ pub fn share(id: Int, examiner: Str, mark: Int, second_marker: Str, second_mark:
   expect send(second_marker, "MARK {id} {second_mark}\nCANCEL") == "OK\nOK"
 }
 
-// A line that a caller sends. A bare "HELLO" dials in, after hanging up any earlier call.
+// A line that a caller sends. A bare "HELLO" dials in, after hanging up any earlier call. If the
+// name is "roster", the line is that file's new text.
 pub data Cue { name: Text, line: Text }
 
 // Plays the cues on a new server, and returns all that each caller is sent after each one.
@@ -71,7 +72,16 @@ pub fn transcript(cues: [Cue]) -> List<Text> {
   with_server(() => {
     for Cue { name, line } in cues {
       if line == "HELLO" and not connected.add(name) { scenarios.close(name) }
-      reply = if line == "HELLO" { hello(name) } else { send(name, line) }
+      reply = if name == "roster" {
+        scenarios.write_file("roster", line)
+        scenarios.wait(3s)
+        ""
+      } else if line == "HELLO" {
+        hello(name)
+      } else {
+        send(name, line)
+      }
+
       for other in connected {
         heard = if other == name { reply } else { receive(other) }
         if not heard.is_empty() { lines.push("{other} < {heard}") }
