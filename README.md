@@ -10,7 +10,7 @@ Build it with `stet build`. Then list who may dial in, with a name, a role and a
     done > roster
     tmp/main --listen 127.0.0.1:7000 --roster roster --data data
 
-Changes to the roster apply within a few seconds, even to open calls. Marks are saved in the data folder. Connections aren't encrypted, so keep the relay on the center's own network, or behind a TLS tunnel.
+Changes to the roster apply within a few seconds, even to open calls. To change it, write a new file and rename that over it, since a half-written roster would end the calls of everyone who isn't in it yet. A roster that's empty or has a bad line is ignored, and the log says so. Marks are saved in the data folder. Connections aren't encrypted, so keep the relay on the center's own network, or behind a TLS tunnel.
 
 ## An interview
 Any client that sends lines will do. Here `>` is sent and `<` is received, and TOKEN is the caller's own.

@@ -4,9 +4,10 @@
 
 import cli
 import net
+import settings
+import shared_state
 import system
 import tasks
-import server/config
 import server/listener
 import server/saved_state
 import ./gradebook { database }
@@ -42,7 +43,7 @@ claim never uses relay.Relay.post except [
 ]
 
 spec fn is_signed_in(caller: Caller) -> Bool {
-  any roster.sign_in(_, _) returned pass { pass.caller == caller }
+  any roster.Roster.sign_in(_, _, _) returned pass { pass.caller == caller }
 }
 
 data Options is cli.Cli {
@@ -64,25 +65,37 @@ fn serve(address: net.Address, background: concurrent fn()) {
   if not has_listened { tasks.quit(1) }
 }
 
+// Runs until it's canceled. If the file can't be read, the last good roster stays in use.
+fn follow_roster(file: Path) {
+  settings.on_reload(
+    [file],
+    1s,
+    _ => Frozen.of(roster.load(file)),
+    latest => {
+      shared_state.change(relay.Shared, (state, tx) => state.set_roster(edit tx, latest))
+    },
+  )
+}
+
 // The exit code is 2 for a bad option or roster, 3 if the data is in use, 4 if it's damaged, and 1
 // for any other failure.
 fn main() {
   // New interviews are numbered from above every saved mark.
-  claim before relay.new(last_id, _) { gradebook.Gradebook.last_id returned last_id }
-  claim before relay.new(_, scale) {
+  claim before relay.new(last_id, _, _) { gradebook.Gradebook.last_id returned last_id }
+  claim before relay.new(_, scale, _) {
     any gradebook.Gradebook.shared_interviews returned saved { scale.interviews == saved }
   }
 
   system.private_file_modes()  // so that this machine's other users can't read what it saves
   options = cli.read<Options>("relay")
   roster_file = options.roster.path()
-  var tokens = config.LiveTokensState.new(config.tokens_from_file(roster_file))
+  first_roster = roster.load(roster_file)
   data: Path = options.data?.path() else "data"
-  with config.LiveTokens = edit tokens, saved_state.Store = database.open_in(data) {
+  with saved_state.Store = database.open_in(data) {
     scale = Scale(database.state().shared_interviews())
-    with relay.Shared = relay.new(database.state().last_id(), scale) {
+    with relay.Shared = relay.new(database.state().last_id(), scale, first_roster) {
       database.upkeep().run(() => serve(options.listen, () => {
-        _ = tasks.all(refit.follow_gradebook, () => config.reload_tokens(roster_file, 1s))
+        _ = tasks.all(refit.follow_gradebook, () => follow_roster(roster_file))
       }))
     }
   }

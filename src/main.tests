@@ -69,6 +69,16 @@ test "a student isn't given an examiner who was taken off the roster while in li
   })
 }
 
+test "a roster that's empty or has a bad line changes nothing" {
+  with_server(() => {
+    dial_in(["sam"])
+    write_file("roster", each("", roster_line("eve", 2) + "oops\n"))
+    wait(10s)
+    expect send("sam", "PING") == "OK"
+    dial_in(["sue"])
+  })
+}
+
 test "a call ends if its token is given to someone else" {
   with_server(() => {
     dial_in(["sam"])

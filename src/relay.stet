@@ -4,9 +4,10 @@ import shared_state { Queue, SharedState, Table, Tx, Visitor }
 import tasks
 import ./overlaps
 import ./protocol { Speech }
+import ./roster { Pass, Roster }
 import ./scale { Scale }
 import ./switchboard { Interview, Notice, Switchboard }
-import ./terms { Caller, InterviewId, Name, Refusal, Role }
+import ./terms { Caller, InterviewId, Name, Refusal }
 
 pub const max_outbox_size = 512 << 10  // A caller who falls further behind is cut off.
 const line_changed = tasks.Notify.new()
@@ -17,17 +18,17 @@ pub shared port Shared = SharedState<Relay>
 pub data Call { caller: Caller, number: Int }
 
 // Why a call is over, though its connection may still be open.
-pub type Cutoff = replaced | too_slow
+pub type Cutoff = replaced | too_slow | denied
 
 pub data Mail { text: Text, has_new_results: Bool }
 
 data Line {
   call_number: Int,
-  role: Role,
+  pass: Pass,
   outbox: Queue<Text> = Queue(),
   outbox_size: Size = 0,          // in bytes
   has_new_results: Bool = false,  // A student's own task reads these from the gradebook.
-  is_too_slow: Bool = false,
+  cutoff: Cutoff? = none,
 }
 
 pub type Relay {
@@ -37,6 +38,7 @@ pub type Relay {
   // These are frozen so that only the changes that edit them have to copy them.
   board: Frozen<Switchboard>,
   scale: Frozen<Scale>,
+  roster: Frozen<Roster>,
 }
 
 fn Line.visit_tables(edit self, edit visitor: Visitor) { @outbox.visit(edit visitor) }
@@ -45,8 +47,13 @@ fn Relay.visit_tables(edit self, edit visitor: Visitor) {
   @lines.visit_with_rows(edit visitor, Line.visit_tables)
 }
 
-pub fn new(last_id: InterviewId, take scale: Scale) -> SharedState<Relay> {
-  relay = Relay { board: Frozen.of(Switchboard(last_id)), scale: Frozen.of(scale) }
+pub fn new(last_id: InterviewId, take scale: Scale, take roster: Roster) -> SharedState<Relay> {
+  relay = Relay {
+    board: Frozen.of(Switchboard(last_id)),
+    scale: Frozen.of(scale),
+    roster: Frozen.of(roster),
+  }
+
   shared_state.new(relay, Relay.visit_tables)
 }
 
@@ -65,18 +72,33 @@ pub fn Relay.set_scale(edit self, edit tx: Tx, scale: Frozen<Scale>) {
   @scale = scale
 }
 
+// ## The roster
+
+pub fn current_roster() -> Frozen<Roster> { shared_state.read(Shared, state => state.roster) }
+
+// Ends each call that the new roster wouldn't let in, even one that's waiting in silence.
+pub fn Relay.set_roster(edit self, edit tx: Tx, roster: Frozen<Roster>) {
+  for name in @lines.keys() {
+    if not roster.admits(@lines.at(name).pass) { @cut_off(edit tx, name, :denied) }
+  }
+
+  @roster = roster
+}
+
 // ## Lines
 
 // A new call replaces the caller's old one, which may be a dead connection that hasn't timed out.
-pub fn Relay.dial_in(edit self, edit tx: Tx, caller: Caller) -> Call {
-  claim result.caller == caller
+pub fn Relay.dial_in(edit self, edit tx: Tx, pass: Pass) -> Call {
+  claim if succeeds { result.caller == pass.caller }
 
   // A second marker loses their turn by dialing in again, as they do by hanging up.
-  claim Switchboard.hang_up(name: caller.name) called
+  claim if succeeds { Switchboard.hang_up(name: pass.caller.name) called }
 
+  if not @roster.admits(pass) { fail Cutoff.denied }
+  caller = pass.caller
   @leave_board(edit tx, caller.name)
   @call_count += 1
-  @lines.put(caller.name, Line { call_number: @call_count, role: caller.role })
+  @lines.put(caller.name, Line { call_number: @call_count, pass })
   @flag_results(edit tx, caller.name)
   @welcome(edit tx, caller)
   @announce(edit tx, @board.reminders(caller.name))
@@ -90,6 +112,13 @@ pub fn Relay.hang_up(edit self, edit tx: Tx, call: Call) {
   @lines.remove(call.caller.name)
 }
 
+// The caller's own task may be stuck in a send, so they're taken off the board here.
+fn Relay.cut_off(edit self, edit tx: Tx, name: Name, reason: Cutoff) {
+  @lines.at_to_edit(name).cutoff = reason
+  @leave_board(edit tx, name)
+  tx.wake_all(wake_key(name))
+}
+
 fn Relay.leave_board(edit self, edit tx: Tx, name: Name) {
   @announce(edit tx, @board.edit_value(board => board.hang_up(name)))
 }
@@ -97,10 +126,10 @@ fn Relay.leave_board(edit self, edit tx: Tx, name: Name) {
 fn Relay.cutoff(self, call: Call) -> Cutoff? {
   line = @lines.get(call.caller.name) else return :replaced
   if line.call_number != call.number { return :replaced }
-  if line.is_too_slow { :too_slow } else { none }
+  line.cutoff
 }
 
-fn Relay.check_connected(self, call: Call) {
+pub fn Relay.check_connected(self, call: Call) {
   if @cutoff(call) is some(reason) { fail reason }
 }
 
@@ -123,14 +152,9 @@ pub fn Relay.speak(edit self, edit tx: Tx, call: Call, id: InterviewId, speech: 
   claim before Relay.pass_on(_, _, speaker, _, _) { speaker == call.caller }
 
   @check_connected(call)
-  for name in @pass_on(edit tx, call.caller, id, speech) { @cut_off_if_behind(edit tx, name) }
-}
-
-// The caller's own task may be stuck in a send, so they're taken off the board here.
-fn Relay.cut_off_if_behind(edit self, edit tx: Tx, name: Name) {
-  if @lines.at(name).outbox_size <= max_outbox_size { return }
-  @lines.at_to_edit(name).is_too_slow = true
-  @leave_board(edit tx, name)
+  for name in @pass_on(edit tx, call.caller, id, speech) {
+    if @lines.at(name).outbox_size > max_outbox_size { @cut_off(edit tx, name, :too_slow) }
+  }
 }
 
 pub fn Relay.end(edit self, edit tx: Tx, call: Call, id: InterviewId) {
@@ -207,7 +231,7 @@ fn Relay.post(edit self, edit tx: Tx, name: Name, text: Str) {
 // Does nothing unless a student of that name has a line.
 fn Relay.flag_results(edit self, edit tx: Tx, name: Name) {
   edit line = @lines.get_to_edit(name) else return
-  line.has_new_results = line.role is :student
+  line.has_new_results = line.pass.caller.role is :student
   tx.wake_all(wake_key(name))
 }
 

@@ -2,45 +2,41 @@
 import net
 import server/auth
 import server/auth_throttle
-import server/config { LiveTokens }
+import server/config
 import server/credentials
-import ./terms { Caller, Role }
+import ./terms { Caller, Name, Role }
 
-// Finding a role reads the whole roster, which is too slow to do for every frame of sound.
-const role_check_interval = 2s
+pub type Roster { tokens: config.Tokens, roles: Map<Name, Set<Role>> }
 
 pub type Denial = denied | try_later
 
 // A caller, and the token that let them in.
-pub type Pass { pub readonly caller: Caller, token: Text, role_checked_at: MonotonicTime }
+pub type Pass { pub readonly caller: Caller, token: Text }
 
-pub fn sign_in(socket: net.Conn, token: Str) -> Pass fails Denial {
-  match auth_throttle.verify_token_text(socket, token, LiveTokens.tokens().value) {
-    :valid(_) => {
-      caller = owner_of(token) else fail Denial.denied
-      Pass { caller, token, role_checked_at: Clock.monotonic() }
-    }
+pub fn load(file: Path) -> Roster {
+  tokens = config.tokens_from_file(file)
+  var roles = Map<Name, Set<Role>>()
+  for role in Role.all {
+    for name in tokens.names_with(role.number) { roles.get_or_insert(name, Set()).add(role) }
+  }
+
+  Roster { tokens, roles }
+}
+
+pub fn Roster.sign_in(self, socket: net.Conn, token: Str) -> Pass fails Denial {
+  match auth_throttle.verify_token_text(socket, token, @tokens) {
+    :valid(_) => Pass { caller: @owner_of(token) else fail Denial.denied, token }
     :invalid => fail Denial.denied
     :try_later => fail Denial.try_later
   }
 }
 
+// Whether a pass, which may be from an earlier roster, is still good.
+pub fn Roster.admits(self, pass: Pass) -> Bool { @owner_of(pass.token) == pass.caller }
+
 // A name that's listed with two roles has none, since calls and marks go by name alone.
-fn owner_of(token: Str) -> Caller? {
-  tokens = LiveTokens.tokens().value
-  :known(owner) = auth.by_token(credentials.any_from_text(token), tokens) else return none
-  name = owner.caller_id
-  [role] = Role.all.filter(role => tokens.names_with(role.number).has(name)) else return none
-  if role.number == owner.role { Caller { name, role } } else { none }
-}
-
-// Ask this before acting on a line or sending one, since a call can outlast its caller's rights.
-pub fn Pass.is_still_valid(edit self, socket: net.ConnId) -> Bool {
-  outcome = auth_throttle.verify_token_text(socket, @token, LiveTokens.tokens().value)
-  if not (outcome is :valid(name) and name == @caller.name) { return false }
-
-  now = Clock.monotonic()
-  if now - @role_checked_at < role_check_interval { return true }
-  @role_checked_at = now
-  owner_of(@token) == @caller
+fn Roster.owner_of(self, token: Str) -> Caller? {
+  :known(owner) = auth.by_token(credentials.any_from_text(token), @tokens) else return none
+  [role] = (try @roles.get(owner.caller_id)).keys() else return none
+  if role.number == owner.role { Caller { name: owner.caller_id, role } } else { none }
 }

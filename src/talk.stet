@@ -34,7 +34,7 @@ pub const options: listener.Options = listener.Options {
 }
 
 // Why the relay ends a call of its own accord. The caller gets "BYE" and the case's name.
-type Farewell = goodbye | bad_line | denied
+type Farewell = goodbye | bad_line
 
 // However the connection ends, even in a panic, this is dropped and the call is hung up.
 unique type OpenCall { call: Call } cleanup hang_up(call)
@@ -51,7 +51,7 @@ pub fn handle_connection(edit connection: listener.Connection) {
   connection.mark_idle()
   hello = connection.read_line(max_hello_size)
   token = protocol.parse_hello(hello) else return connection.send("BYE bad_line\n")
-  pass = roster.sign_in(connection.socket, token) catch denial {
+  pass = relay.current_roster().sign_in(connection.socket, token) catch denial {
     return connection.send("BYE {denial.name}\n")
   }
 
@@ -61,7 +61,7 @@ pub fn handle_connection(edit connection: listener.Connection) {
   connection.send("BYE {reason}\n")
 }
 
-fn serve_call(edit connection: listener.Connection, take pass: Pass) -> Farewell {
+fn serve_call(edit connection: listener.Connection, pass: Pass) -> Farewell {
   claim before relay.Relay.speak(_, _, call, _, _) { call.caller == pass.caller }
   claim before relay.Relay.collect_mail(_, call) { call.caller == pass.caller }
   claim before results.page(_, _, caller, _) { caller == pass.caller }
@@ -74,13 +74,10 @@ fn serve_call(edit connection: listener.Connection, take pass: Pass) -> Farewell
       or any respond failed Refusal(refusal) { bytes == "ERR {refusal.name}\n".bytes }
   }
 
-  open = OpenCall {
-    call: shared_state.change(Shared, (state, tx) => state.dial_in(edit tx, pass.caller)),
-  }
+  open = OpenCall { call: shared_state.change(Shared, (state, tx) => state.dial_in(edit tx, pass)) }
 
   var allowance = Bucket.full(pace, Clock.monotonic()), feed = Feed()
   loop {
-    if not pass.is_still_valid(connection.socket) { return :denied }
     connection.send(collect_mail(open.call, edit feed))
 
     connection.mark_idle()
@@ -92,7 +89,7 @@ fn serve_call(edit connection: listener.Connection, take pass: Pass) -> Farewell
 
     request = protocol.parse(line) else return :bad_line
     keep_to_pace(edit connection, edit allowance, line.size + line_overhead)
-    if not pass.is_still_valid(connection.socket) { return :denied }
+    shared_state.read(Shared, state => state.check_connected(open.call))
     if request is :bye { return :goodbye }
     reply = respond(open.call, request) catch Refusal(refusal) { "ERR {refusal.name}\n" }
     connection.send(reply)
