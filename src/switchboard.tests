@@ -107,10 +107,10 @@ test "a second marker isn't recalled while another examiner is idle" with scenar
 test "a student doesn't wait for a second mark to be saved" with scenarios {
   with_second_marker(() => {
     end_for_all()
-    set_disk_fault(:slow(3s))
+    set_disk_fault(:slow(20s))
     expect send("eli", "MARK 1 50") == ""
     expect send("sue", "READY") == "OK\nINTERVIEW 2 eli"
-    expect scenarios.becomes_true(20s, () => receive("eli").contains("INTERVIEW 2 sue"))
+    expect receive("eli").ends_with("RECALLED 1\nINTERVIEW 2 sue")
     expect send("eli", "SAY 2 Hello") == ""
     expect receive("sue") == "SAY 2 examiner Hello"
   })
