@@ -281,6 +281,45 @@ test "no line to a second marker or to another student depends on the first mark
   expect other.has("sam < RESULT {id} eve raw {marks.1}")
 }
 
+// ## Recall
+
+// What may happen to interview 1 that leaves Eli in line.
+table Delay      | caller: Str | line: Str {
+  student_ends   | "sam"       | "END 1"
+  examiner_marks | "eve"       | "MARK 1 60"
+  second_marks   | "eli"       | "MARK 1 50"
+  second_skips   | "eli"       | "SKIP 1"
+  second_pings   | "eli"       | "PING"
+  second_redials | "eli"       | "HELLO"
+}
+
+type Delays = List<Delay> where it.size <= 5
+
+test "whatever a second marker was doing, a student who needs them can talk to them at once" (
+  delays: Delays,
+  is_over: Bool,
+) with scenarios {
+  with_second_marker(() => {
+    if is_over { end_for_all() }
+    set_disk_fault(:slow(1m), optional: true)
+    for delay in delays {
+      if delay is :second_redials {
+        close("eli")
+        dial_in(["eli"])
+        expect send("eli", "READY") == "OK"
+      } else {
+        _ = send(delay.caller, delay.line)
+      }
+    }
+
+    expect send("sue", "READY\nSAY 2 Hello") == "OK\nINTERVIEW 2 eli"
+    heard = receive("eli")
+    expect heard.contains("INTERVIEW 2 sue\nSAY 2 student Hello")
+    expect send("eli", "SAY 2 Welcome") == ""
+    expect receive("sue") == "SAY 2 examiner Welcome"
+  })
+}
+
 // ## Any order of events
 // A model that knows only what each caller has asked for and been told.
 
