@@ -20,6 +20,7 @@
 ## Other rules
 - Students are served in the order that they got in line, and so are idle examiners.
 - A second marker is recalled only if no examiner is idle. The first to go is the one who began listening last, and the last is one who is already deciding on a mark.
+- A second marker who is recalled while their mark is being saved gets `ERR try_again` if the disk takes another 200 ms, so that the interview can start. The mark counts if it does get saved.
 - A second marker is only attached as an interview begins, and loses their turn to mark if they hang up.
 - Marks are taken only after the interview has ended, when the second marker can no longer hear it. The relay can't stop an examiner from saying a mark aloud before then.
 - No examiner is ever shown another's mark, or their own strictness. A student is never shown the second mark, which counts only toward strictness.

@@ -28,6 +28,7 @@ data Line {
   outbox: Queue<Text> = Queue(),
   outbox_size: Size = 0,          // in bytes
   has_new_results: Bool = false,  // A student's own task reads these from the gradebook.
+  is_saving: Bool = false,        // The caller's mark is on its way to the disk.
   cutoff: Cutoff? = none,
 }
 
@@ -160,6 +161,19 @@ pub fn Relay.speak(edit self, edit tx: Tx, call: Call, id: InterviewId, speech: 
 pub fn Relay.end(edit self, edit tx: Tx, call: Call, id: InterviewId) {
   @check_connected(call)
   @announce(edit tx, @board.edit_value(board => board.end(call.caller.name, id)))
+}
+
+pub fn Relay.is_speaking(self, call: Call) -> Bool { @board.is_speaking(call.caller.name) }
+
+pub fn Relay.is_saving(self, call: Call) -> Bool {
+  @cutoff(call) is none and @lines.at(call.caller.name).is_saving
+}
+
+// Does nothing if the call is over.
+pub fn Relay.set_saving(edit self, edit tx: Tx, call: Call, is_saving: Bool) {
+  if @cutoff(call) is not none { return }
+  @lines.at_to_edit(call.caller.name).is_saving = is_saving
+  tx.wake_all(wake_key(call.caller.name))
 }
 
 pub fn Relay.mark_due(self, call: Call, id: InterviewId) -> Interview {

@@ -293,6 +293,10 @@ fn Switchboard.begin(edit self, student: Name, examiner: Name, choose: Chooser) 
   notices
 }
 
+pub fn Switchboard.is_speaking(self, name: Name) -> Bool {
+  @activities.get(name) is some(:speaking(_))
+}
+
 fn Switchboard.spoken_in(self, name: Name, id: InterviewId) -> Interview fails Refusal {
   if @activities.get(name) is some(:speaking(interview)) and interview.id == id { return interview }
   fail Refusal.not_speaking

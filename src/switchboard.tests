@@ -110,9 +110,42 @@ test "a student doesn't wait for a second mark to be saved" with scenarios {
     set_disk_fault(:slow(20s))
     expect send("eli", "MARK 1 50") == ""
     expect send("sue", "READY") == "OK\nINTERVIEW 2 eli"
-    expect receive("eli").ends_with("RECALLED 1\nINTERVIEW 2 sue")
-    expect send("eli", "SAY 2 Hello") == ""
+    expect receive("eli") == "ERR try_again\nRECALLED 1\nINTERVIEW 2 sue"
+    expect send("eli", "MARK 1 50\nSAY 2 Hello") == "ERR no_mark_due"
     expect receive("sue") == "SAY 2 examiner Hello"
+
+    // The save goes on, and the call outlasts it with no second reply.
+    set_disk_fault(:ok)
+    scenarios.wait(2m)
+    expect send("eli", "SAY 2 Go on\nPING") == "OK"
+    expect receive("sue") == "SAY 2 examiner Go on"
+    expect send("eve", "MARK 1 60") == "OK"
+    dial_in(["max"])
+    expect send("max", "SCALE") == "EXAMINER eli shared 1\nEXAMINER eve shared 1\nOK"
+  })
+}
+
+test "a student is told at once if their examiner hangs up while a second mark is being saved"
+    with scenarios {
+  with_second_marker(() => {
+    end_for_all()
+    set_disk_fault(:slow(20s))
+    expect send("eli", "MARK 1 50") == ""
+    expect send("sue", "READY") == "OK\nINTERVIEW 2 eli"
+    expect receive("eli").ends_with("INTERVIEW 2 sue")
+    if each(false, true) { close("eli") } else { _ = send("eli", "BYE") }
+    expect receive("sue") == "ENDED 2"
+  })
+}
+
+test "a second marker who isn't recalled waits for a slow disk, and gets their replies in order"
+    with scenarios {
+  with_second_marker(() => {
+    end_for_all()
+    set_disk_fault(:slow(5s))
+    expect send("eli", "MARK 1 50\nSKIP 1") == ""
+    scenarios.wait(1m)
+    expect receive("eli") == "OK\nERR no_mark_due"
   })
 }
 

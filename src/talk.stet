@@ -10,7 +10,7 @@ import server/rules
 import server/saved_state
 import ./gradebook { database }
 import ./protocol { Request }
-import ./relay { Call, Cutoff, Shared }
+import ./relay { Call, Cutoff, Relay, Shared }
 import ./results { Feed, Result }
 import ./roster { Pass }
 import ./switchboard { Interview }
@@ -24,6 +24,10 @@ const max_line_size = 8 << 10
 const pace = BucketLimit { n: 64 << 10, per: 1s, burst: 128 << 10 }
 const line_overhead = 128
 
+// How much longer a second marker waits for their mark to be saved, once they've been recalled.
+// It's enough for a healthy disk, and too short for their new student to notice.
+const recall_grace = 200ms
+
 pub const options: listener.Options = listener.Options {
   idle_timeout: 30s,
   read_timeout: 30s,
@@ -35,6 +39,9 @@ pub const options: listener.Options = listener.Options {
 
 // Why the relay ends a call of its own accord. The caller gets "BYE" and the case's name.
 type Farewell = goodbye | bad_line
+
+// What a call's own task keeps between requests.
+data Session { allowance: Bucket, feed: Feed }
 
 // However the connection ends, even in a panic, this is dropped and the call is hung up.
 unique type OpenCall { call: Call } cleanup hang_up(call)
@@ -57,43 +64,146 @@ pub fn handle_connection(edit connection: listener.Connection) {
 
   // A caller may wait in silence. TCP keepalive drops a dead one.
   connection.idle_timeout = forever
-  reason = serve_call(edit connection, pass).name catch Cutoff(cutoff) { cutoff.name }
+  reason = serve_call(edit connection, pass) catch e {
+    match e {
+      Farewell(farewell) => farewell.name
+      Cutoff(cutoff) => cutoff.name
+      listener.EndReason(ending) => fail ending
+    }
+  }
+
   connection.send("BYE {reason}\n")
 }
 
-fn serve_call(edit connection: listener.Connection, pass: Pass) -> Farewell {
+fn serve_call(edit connection: listener.Connection, pass: Pass) -> never {
   claim before relay.Relay.speak(_, _, call, _, _) { call.caller == pass.caller }
   claim before relay.Relay.collect_mail(_, call) { call.caller == pass.caller }
   claim before results.page(_, _, caller, _) { caller == pass.caller }
   claim before results.standings(_, caller) { caller == pass.caller }
 
   // **A caller is sent their mail, and the replies to their own requests, and nothing else.**
-  claim before listener.Connection.send(_, bytes) {
-    (last collect_mail returned mail and bytes == mail.bytes)
-      or (last respond returned reply and bytes == reply.bytes)
-      or any respond failed Refusal(refusal) { bytes == "ERR {refusal.name}\n".bytes }
-  }
+  // Each of these three functions has a claim on what it sends.
+  claim never uses listener.Connection.send except [send_mail, answer, answer_mark]
 
   open = OpenCall { call: shared_state.change(Shared, (state, tx) => state.dial_in(edit tx, pass)) }
 
-  var allowance = Bucket.full(pace, Clock.monotonic()), feed = Feed()
+  var session = Session { allowance: Bucket.full(pace, Clock.monotonic()), feed: Feed() }
   loop {
-    connection.send(collect_mail(open.call, edit feed))
-
-    connection.mark_idle()
-    line = connection.read_line_or(
-      max_line_size,
-      relay.wake_key(pass.caller.name),
-      () => shared_state.read(Shared, state => state.needs_attention(open.call)),
-    ) else continue
-
-    request = protocol.parse(line) else return :bad_line
-    keep_to_pace(edit connection, edit allowance, line.size + line_overhead)
-    shared_state.read(Shared, state => state.check_connected(open.call))
-    if request is :bye { return :goodbye }
-    reply = respond(open.call, request) catch Refusal(refusal) { "ERR {refusal.name}\n" }
-    connection.send(reply)
+    request = next_request(edit connection, edit session, open.call, _ => false) else continue
+    if request is :mark(_, _) {
+      answer_mark(edit connection, edit session, open.call, request)
+    } else {
+      answer(edit connection, open.call, request)
+    }
   }
+}
+
+// Sends the caller's mail, and then reads a request. Returns none if there's more mail first, or if
+// `should_stop` becomes true.
+fn next_request(
+  edit connection: listener.Connection,
+  edit session: Session,
+  call: Call,
+  should_stop: concurrent nonblocking fn(Relay) -> Bool,
+) -> Request? {
+  send_mail(edit connection, call, edit session.feed)
+  connection.mark_idle()
+  line = try connection.read_line_or(
+    max_line_size,
+    relay.wake_key(call.caller.name),
+    () => shared_state.read(Shared, state => state.needs_attention(call) or should_stop(state)),
+  )
+
+  request = protocol.parse(line) else fail Farewell.bad_line
+  keep_to_pace(edit connection, edit session.allowance, line.size + line_overhead)
+  shared_state.read(Shared, state => state.check_connected(call))
+  if request is :bye { fail Farewell.goodbye }
+  request
+}
+
+fn send_mail(edit connection: listener.Connection, call: Call, edit feed: Feed) {
+  claim before listener.Connection.send(_, bytes) {
+    last collect_mail returned mail and bytes == mail.bytes
+  }
+
+  connection.send(collect_mail(call, edit feed))
+}
+
+fn answer(edit connection: listener.Connection, call: Call, request: Request) {
+  claim before listener.Connection.send(_, bytes) {
+    last reply_to(call, request) returned reply and bytes == reply.bytes
+  }
+
+  connection.send(reply_to(call, request))
+}
+
+// A save can't be canceled, so it gets a task of its own, in case a student needs this call before
+// the disk answers.
+fn answer_mark(
+  edit connection: listener.Connection,
+  edit session: Session,
+  call: Call,
+  request: Request,
+) {
+  claim before listener.Connection.send(_, bytes) {
+    bytes == "ERR try_again\n".bytes
+      or (any collect_mail returned mail { bytes == mail.bytes })
+      or (any reply_to returned reply { bytes == reply.bytes })
+  }
+
+  set_saving(call, true)
+  (has_answered, reply) = tasks.all(
+    () => {
+      is_needed = is_recalled_while_saving(call)
+      if is_needed { carry_on_while_saving(edit connection, edit session, call) }
+      is_needed
+    },
+    () => {
+      text = reply_to(call, request)
+      set_saving(call, false)
+      text
+    },
+  )
+
+  if not has_answered { connection.send(reply) }
+}
+
+fn set_saving(call: Call, is_saving: Bool) {
+  shared_state.change(Shared, (state, tx) => state.set_saving(edit tx, call, is_saving))
+}
+
+fn is_saving(call: Call) -> Bool { shared_state.read(Shared, state => state.is_saving(call)) }
+
+// Waits for the save to end, unless the caller is recalled and it outlasts `recall_grace`.
+fn is_recalled_while_saving(call: Call) -> Bool {
+  key = relay.wake_key(call.caller.name)
+  _ = key.wait_until(
+    forever,
+    () => not is_saving(call) or shared_state.read(Shared, state => state.is_speaking(call)),
+  )
+  not key.wait_until(recall_grace, () => not is_saving(call))
+}
+
+fn carry_on_while_saving(edit connection: listener.Connection, edit session: Session, call: Call) {
+  // If the call ends here, the student mustn't have to wait for the disk to hear of it.
+  open = OpenCall { call }
+  connection.send("ERR try_again\n")
+  while is_saving(call) {
+    request = next_request(edit connection, edit session, call, state => not state.is_saving(call))
+      else continue
+    answer(edit connection, call, request)
+  }
+
+  open.cancel_cleanup()
+}
+
+fn reply_to(call: Call, request: Request) -> Text {
+  claim if succeeds {
+    (last respond returned reply and result == reply)
+      or any respond failed Refusal(refusal) { result == "ERR {refusal.name}\n" }
+  }
+
+  respond(call, request) catch Refusal(refusal) { "ERR {refusal.name}\n" }
 }
 
 fn collect_mail(call: Call, edit feed: Feed) -> Text {
