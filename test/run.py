@@ -16,9 +16,13 @@ def token_of(name):
 
 
 class Caller:
-    def __init__(self, name):
+    def __init__(self, name, receive_buffer=None):
         self.name = name
-        self.socket = socket.create_connection(("127.0.0.1", PORT), timeout=60)
+        self.socket = socket.socket()
+        self.socket.settimeout(60)
+        if receive_buffer:
+            self.socket.setsockopt(socket.SOL_SOCKET, socket.SO_RCVBUF, receive_buffer)
+        self.socket.connect(("127.0.0.1", PORT))
         self.socket.setsockopt(socket.IPPROTO_TCP, socket.TCP_NODELAY, 1)
         self.lines = self.socket.makefile("r", encoding="utf-8")
         self.send(f"HELLO {token_of(name)}")
@@ -93,6 +97,30 @@ def give_marks(rooms):
         assert student.expect("RESULT") == [id, examiner.name, "raw", "70"]
 
 
+def recall_from_behind():
+    """Recalls a second marker whose link is too slow for the interview that they're hearing."""
+    student, next_student, examiner = Caller("s0"), Caller("s1"), Caller("e0")
+    student.expect("RESULT")
+    next_student.expect("RESULT")
+    second = Caller("e2", receive_buffer=8192)
+    [(id, *_)] = begin_interviews([student], [examiner, second])
+
+    for _ in range(25):  # That's 400 KB.
+        for speaker, partner in [(student, examiner), (examiner, student)]:
+            speaker.send(f"VOICE {id} {'A' * 8000}")
+            partner.expect("VOICE")
+
+    next_student.send("READY")
+    next_student.expect("OK")
+    assert next_student.expect("INTERVIEW")[1] == second.name
+
+    backlog = 0
+    while (line := second.lines.readline()).startswith("VOICE"):
+        backlog += len(line)
+    assert line == f"RECALLED {id}\n"
+    assert backlog < 128_000, f"the student waited for {backlog} bytes of another interview"
+
+
 def main():
     students = [f"s{i}" for i in range(5000)]
     examiners = [f"e{i}" for i in range(2 * ROOMS)]
@@ -118,6 +146,8 @@ def main():
             assert manager.expect("EXAMINER") == [name, "shared", "1"]
         manager.expect("OK")
         assert student.expect("RESULT") == ["8", "e14", "raw", "70"]
+
+        recall_from_behind()
 
         relay.terminate()
         assert manager.expect("BYE") == ["shutdown"]
