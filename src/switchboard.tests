@@ -327,13 +327,21 @@ table Delay      | caller: Str | line: Str {
 }
 
 type Delays = List<Delay> where it.size <= 5
+type FrameCount = Int where 0 <= it <= 60  // Many more, and Eli would be cut off.
 
 test "whatever a second marker was doing, a student who needs them can talk to them at once" (
+  unread_frames: FrameCount,
   delays: Delays,
   is_over: Bool,
 ) with scenarios {
   with_second_marker(() => {
-    if is_over { end_for_all() }
+    sound = "A".repeat(8_000)
+    for _ in 0..unread_frames {
+      _ = scenarios.write_bytes("sam", "VOICE 1 {sound}\n", 100ms)
+      expect receive("eve") == "VOICE 1 student {sound}"
+    }
+
+    if is_over { end(1, "sam", "eve") }
     set_disk_fault(:slow(1m), optional: true)
     for delay in delays {
       if delay is :second_redials {
@@ -348,6 +356,7 @@ test "whatever a second marker was doing, a student who needs them can talk to t
     expect send("sue", "READY\nSAY 2 Hello") == "OK\nINTERVIEW 2 eli"
     heard = receive("eli")
     expect heard.contains("INTERVIEW 2 sue\nSAY 2 student Hello")
+    expect heard.size < 96 << 10  // The simulated network itself holds 64 KB.
     expect send("eli", "SAY 2 Welcome") == ""
     expect receive("sue") == "SAY 2 examiner Welcome"
   })
