@@ -99,7 +99,8 @@ The numbers are those of the rules in NOTES.md. The proofs take the store and th
 
 **4. No student waits for the sake of a second marker.**
 - *Proved:* No student is in line while an examiner is, second markers stay in line, and a student who gets in line starts at once if any examiner is there. The examiner's mark is due as soon as the interview ends, and a student's results include every first mark that belongs on that page, whether or not it has a second.
-- *Tested:* The order of the line and of recalls, that results are sent promptly, and that a second marker who stops reading holds nobody up. So is that a recalled examiner can talk to their new student at once, even if the disk has stalled on their second mark.
+- *Tested:* The order of the line and of recalls, that results are sent promptly, and that a second marker who stops reading holds nobody up. So is that a recalled examiner can talk to their new student at once, even if the disk has stalled on their second mark, or they had fallen behind in listening.
+- *Not covered:* They still have to read any speech that had already left the relay, such as what a TLS tunnel holds.
 
 **5. Nobody hears an interview, or sees a mark, who isn't meant to.**
 - *Proved:* Speech is posted only to the speaker's partner and whoever is listening to that interview. Results are given to students alone, and each is the saved mark of the student who signed in on that connection. The scale is given to managers alone.

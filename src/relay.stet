@@ -1,7 +1,8 @@
 // The state that connections share, none of which is saved. Each caller has one line, with an
 // outbox that only their own task sends from, so a slow caller holds up nobody else.
-import shared_state { Queue, SharedState, Table, Tx, Visitor }
+import shared_state { SharedState, Table, Tx, Visitor }
 import tasks
+import ./outbox { Kind, Outbox }
 import ./overlaps
 import ./protocol { Speech }
 import ./roster { Pass, Roster }
@@ -25,8 +26,7 @@ pub data Mail { text: Text, has_new_results: Bool }
 data Line {
   call_number: Int,
   pass: Pass,
-  outbox: Queue<Text> = Queue(),
-  outbox_size: Size = 0,          // in bytes
+  outbox: Outbox = Outbox(),
   has_new_results: Bool = false,  // A student's own task reads these from the gradebook.
   is_saving: Bool = false,        // The caller's mark is on its way to the disk.
   cutoff: Cutoff? = none,
@@ -42,7 +42,7 @@ pub type Relay {
   roster: Frozen<Roster>,
 }
 
-fn Line.visit_tables(edit self, edit visitor: Visitor) { @outbox.visit(edit visitor) }
+fn Line.visit_tables(edit self, edit visitor: Visitor) { @outbox.visit_tables(edit visitor) }
 
 fn Relay.visit_tables(edit self, edit visitor: Visitor) {
   @lines.visit_with_rows(edit visitor, Line.visit_tables)
@@ -154,7 +154,7 @@ pub fn Relay.speak(edit self, edit tx: Tx, call: Call, id: InterviewId, speech: 
 
   @check_connected(call)
   for name in @pass_on(edit tx, call.caller, id, speech) {
-    if @lines.at(name).outbox_size > max_outbox_size { @cut_off(edit tx, name, :too_slow) }
+    if @lines.at(name).outbox.size > max_outbox_size { @cut_off(edit tx, name, :too_slow) }
   }
 }
 
@@ -198,11 +198,11 @@ pub fn Relay.skip(edit self, edit tx: Tx, call: Call, id: InterviewId) {
 // ## Outboxes
 
 fn Relay.welcome(edit self, edit tx: Tx, caller: Caller) {
-  claim before Relay.post(_, _, to, text) {
+  claim before Relay.post(_, _, to, text, _) {
     to == caller.name and text == "WELCOME {caller.name} {caller.role.name}"
   }
 
-  @post(edit tx, caller.name, "WELCOME {caller.name} {caller.role.name}")
+  @post(edit tx, caller.name, "WELCOME {caller.name} {caller.role.name}", :notice)
 }
 
 // Returns who was sent the speech.
@@ -213,32 +213,35 @@ fn Relay.pass_on(
   id: InterviewId,
   speech: Speech,
 ) -> List<Name> {
-  claim before Relay.post(_, _, to, text) {
+  claim before Relay.post(_, _, to, text, _) {
     (old @board).audience(speaker.name, id).has(to)
       and text == protocol.speech_line(id, speaker.role, speech)
   }
 
   text = protocol.speech_line(id, speaker.role, speech)
   audience = @board.audience(speaker.name, id)
-  for name in audience { @post(edit tx, name, text) }
+  for name in audience { @post(edit tx, name, text, :speech) }
   audience
 }
 
 fn Relay.announce(edit self, edit tx: Tx, notices: [Notice]) {
-  claim before Relay.post(_, _, to, text) {
+  claim before Relay.post(_, _, to, text, _) {
     any notice in notices {
       to == notice.to and text == protocol.event_line(notice.event)
     }
   }
 
-  for notice in notices { @post(edit tx, notice.to, protocol.event_line(notice.event)) }
+  for notice in notices {
+    // A caller who is behind mustn't keep their new partner waiting while they catch up.
+    if notice.event is :interview(_, _) { @lines.at_to_edit(notice.to).outbox.drop_speech() }
+    @post(edit tx, notice.to, protocol.event_line(notice.event), :notice)
+  }
 }
 
 // Does nothing if the caller has no line.
-fn Relay.post(edit self, edit tx: Tx, name: Name, text: Str) {
+fn Relay.post(edit self, edit tx: Tx, name: Name, text: Str, kind: Kind) {
   edit line = @lines.get_to_edit(name) else return
-  line.outbox.push_back("{text}\n")
-  line.outbox_size += text.size + 1
+  line.outbox.push(text, kind)
   tx.wake_all(wake_key(name))
 }
 
@@ -258,8 +261,9 @@ pub fn Relay.needs_attention(self, call: Call) -> Bool {
 pub fn Relay.collect_mail(edit self, call: Call) -> Mail {
   @check_connected(call)
   edit line = @lines.at_to_edit(call.caller.name)
-  var text = ""
-  while line.outbox.pop_front() is some(next) { text.add(next) }
-  line.outbox_size = 0
-  Mail { text, has_new_results: replace(edit line.has_new_results, false) }
+  text = line.outbox.take_batch()
+
+  // A result mustn't come before the end of its interview.
+  has_new_results = line.outbox.is_empty() and replace(edit line.has_new_results, false)
+  Mail { text, has_new_results }
 }

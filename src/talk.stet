@@ -4,11 +4,13 @@ import error
 import net
 import rate_limit { Bucket, BucketLimit }
 import shared_state
+import sockets { Sockets }
 import tasks
 import server/listener
 import server/rules
 import server/saved_state
 import ./gradebook { database }
+import ./outbox
 import ./protocol { Request }
 import ./relay { Call, Cutoff, Relay, Shared }
 import ./results { Feed, Result }
@@ -64,6 +66,11 @@ pub fn handle_connection(edit connection: listener.Connection) {
 
   // A caller may wait in silence. TCP keepalive drops a dead one.
   connection.idle_timeout = forever
+
+  // Otherwise the system may take megabytes from the outbox of a caller who is behind. The call
+  // works without this, so it goes ahead on a system that lacks the option.
+  _ = Sockets.set_option(connection.socket, :unsent_limit, :number(outbox.batch_size))
+
   reason = serve_call(edit connection, pass) catch e {
     match e {
       Farewell(farewell) => farewell.name
