@@ -45,6 +45,20 @@ test "an examiner whose line drops is asked for the mark when she's back" {
   })
 }
 
+test "an examiner whose line drops while her mark is being saved can't then skip it" {
+  with_mark_due(() => {
+    set_disk_fault(:slow(5s))
+    expect send("eve", "MARK 1 60") == ""
+    close("eve")
+    expect hello("eve") == "WELCOME eve examiner\nASSESS 1 sam"
+    reply = send("eve", "SKIP 1")
+    scenarios.wait(1m)
+    expect receive("sam") == "RESULT 1 eve raw 60"
+    expect reply + receive("eve") == "ERR already_marked"
+    expect send("eve", "READY") == "OK"
+  })
+}
+
 test "a mark that can't be saved stays due" {
   with_mark_due(() => {
     set_disk_fault(:full)
