@@ -123,3 +123,46 @@ test "whatever fails, a mark that was confirmed or shown is kept" {
     expect was_saved or (was_dropped and not reply.contains("OK") and not shown.contains("RESULT"))
   })
 }
+
+// ## One outcome
+
+type Attempt = mark_60 | mark_70 | skip | redial | slow_disk | full_disk | bad_disk | mend_disk
+type Attempts = List<Attempt> where it.size <= 8
+
+test "whatever the examiner tries, the student is told one outcome, and it's the one that's saved" (
+  is_slow: Bool,
+  attempts: Attempts,
+) {
+  with_mark_due(() => {
+    // Random attempts seldom leave a save running from an earlier call.
+    opening: List<Attempt> = if is_slow { [:slow_disk, :mark_60, :redial] } else { [] }
+    for attempt in opening + attempts { make(attempt) }
+
+    // Once the disk is well, she skips whatever may still be due.
+    make(:mend_disk)
+    scenarios.wait(2m)
+    make(:skip)
+
+    told = receive("sam")
+    saved = send("sam", "RESULTS")
+    if saved == "OK" { expect told == "UNMARKED 1" } else { expect saved == "{told}\nOK" }
+
+    expect send("eve", "READY") == "OK"
+  })
+}
+
+fn make(attempt: Attempt) {
+  match attempt {
+    :mark_60 => _ = send("eve", "MARK 1 60")
+    :mark_70 => _ = send("eve", "MARK 1 70")
+    :skip => _ = send("eve", "SKIP 1")
+    :redial => {
+      close("eve")
+      dial_in(["eve"])
+    }
+    :slow_disk => set_disk_fault(:slow(10s), optional: true)
+    :full_disk => set_disk_fault(:full, optional: true)
+    :bad_disk => set_disk_fault(:error, optional: true)
+    :mend_disk => set_disk_fault(:ok, optional: true)
+  }
+}
