@@ -24,7 +24,7 @@
 - A second marker is only attached as an interview begins, and loses their turn to mark if they hang up.
 - Marks are taken only after the interview has ended, when the second marker can no longer hear it. The relay can't stop an examiner from saying a mark aloud before then.
 - No examiner is ever shown another's mark, or their own strictness. A student is never shown the second mark, which counts only toward strictness.
-- An examiner has to mark or skip an interview before their next one. If they hang up first, they're asked again when they dial in.
+- An examiner has to mark or skip an interview before their next one. If they hang up first, they're asked again when they dial in. If their mark is still being saved, `SKIP` waits for that, and is refused if it's saved.
 - A restart ends all calls, and forgets the line and the marks that are still due.
 - An adjusted mark is rounded and kept within 0 to 100. It can move as evidence comes in, and `RESULTS` gives the latest. It's never withdrawn.
 - A caller has one call at a time, and a new one replaces the old. A name that the roster gives two roles can't dial in, and nor can a token whose role isn't 1, 2 or 3.

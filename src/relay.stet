@@ -28,13 +28,14 @@ data Line {
   pass: Pass,
   outbox: Outbox = Outbox(),
   has_new_results: Bool = false,  // A student's own task reads these from the gradebook.
-  is_saving: Bool = false,        // The caller's mark is on its way to the disk.
   cutoff: Cutoff? = none,
 }
 
 pub type Relay {
   lines: Table<Name, Line> = Table(),
   call_count: Int = 0,
+  saves: Table<Int, Call> = Table(),  // one for each mark that's on its way to the disk
+  save_count: Int = 0,
 
   // These are frozen so that only the changes that edit them have to copy them.
   board: Frozen<Switchboard>,
@@ -46,6 +47,7 @@ fn Line.visit_tables(edit self, edit visitor: Visitor) { @outbox.visit_tables(ed
 
 fn Relay.visit_tables(edit self, edit visitor: Visitor) {
   @lines.visit_with_rows(edit visitor, Line.visit_tables)
+  @saves.visit(edit visitor)
 }
 
 pub fn new(last_id: InterviewId, take scale: Scale, take roster: Roster) -> SharedState<Relay> {
@@ -163,17 +165,8 @@ pub fn Relay.end(edit self, edit tx: Tx, call: Call, id: InterviewId) {
   @announce(edit tx, @board.edit_value(board => board.end(call.caller.name, id)))
 }
 
-pub fn Relay.is_speaking(self, call: Call) -> Bool { @board.is_speaking(call.caller.name) }
-
-pub fn Relay.is_saving(self, call: Call) -> Bool {
-  @cutoff(call) is none and @lines.at(call.caller.name).is_saving
-}
-
-// Does nothing if the call is over.
-pub fn Relay.set_saving(edit self, edit tx: Tx, call: Call, is_saving: Bool) {
-  if @cutoff(call) is not none { return }
-  @lines.at_to_edit(call.caller.name).is_saving = is_saving
-  tx.wake_all(wake_key(call.caller.name))
+pub fn Relay.is_speaking(self, call: Call) -> Bool {
+  @cutoff(call) is none and @board.is_speaking(call.caller.name)
 }
 
 pub fn Relay.mark_due(self, call: Call, id: InterviewId) -> Interview {
@@ -193,6 +186,30 @@ pub fn Relay.settle(edit self, edit tx: Tx, examiner: Name, interview: Interview
 pub fn Relay.skip(edit self, edit tx: Tx, call: Call, id: InterviewId) {
   @check_connected(call)
   @announce(edit tx, @board.edit_value(board => board.skip(call.caller.name, id)))
+}
+
+// ## Saves
+// A save can outlast its call.
+
+// Returns the save's number.
+pub fn Relay.begin_save(edit self, call: Call) -> Int {
+  @save_count += 1
+  @saves.put(@save_count, call)
+  @save_count
+}
+
+// It's safe to repeat this.
+pub fn Relay.end_save(edit self, edit tx: Tx, number: Int) {
+  call = @saves.get(number) else return
+  tx.wake_all(wake_key(call.caller.name))
+  @saves.remove(number)
+}
+
+pub fn Relay.is_saving(self, call: Call) -> Bool { @saves.any((_, saver) => saver == call) }
+
+// In this call of theirs, or an earlier one.
+pub fn Relay.is_saving_for(self, examiner: Name) -> Bool {
+  @saves.any((_, saver) => saver.caller.name == examiner)
 }
 
 // ## Outboxes

@@ -158,25 +158,17 @@ fn answer_mark(
       or (any reply_to returned reply { bytes == reply.bytes })
   }
 
-  set_saving(call, true)
+  // The second task starts first, so its save has begun by the time that the first one looks.
   (has_answered, reply) = tasks.all(
     () => {
       is_needed = is_recalled_while_saving(call)
       if is_needed { carry_on_while_saving(edit connection, edit session, call) }
       is_needed
     },
-    () => {
-      text = reply_to(call, request)
-      set_saving(call, false)
-      text
-    },
+    () => reply_to(call, request),
   )
 
   if not has_answered { connection.send(reply) }
-}
-
-fn set_saving(call: Call, is_saving: Bool) {
-  shared_state.change(Shared, (state, tx) => state.set_saving(edit tx, call, is_saving))
 }
 
 fn is_saving(call: Call) -> Bool { shared_state.read(Shared, state => state.is_saving(call)) }
@@ -275,7 +267,7 @@ fn respond(call: Call, request: Request) -> Text {
     }
     :end(id) => shared_state.change(Shared, (state, tx) => state.end(edit tx, call, id))
     :mark(id, mark) => give_mark(call, id, mark else fail Refusal.bad_mark)
-    :skip(id) => shared_state.change(Shared, (state, tx) => state.skip(edit tx, call, id))
+    :skip(id) => skip(call, id)
     :results(before) => return result_lines(read_results(call, before)) + "OK\n"
     :scale => return standing_lines(call) + "OK\n"
   }
@@ -299,10 +291,11 @@ fn give_mark(call: Call, id: InterviewId, mark: Mark) {
   claim before settle { saved_state.Database.change returned _ }
 
   // **The mark isn't passed to the state that callers share,** from which their mail comes.
-  claim never uses Shared except [interview_to_mark, settle]
+  claim never uses Shared except [interview_to_mark, begin_save, end_save, settle]
   claim if succeeds { settle.calls.size == 1 }
 
   interview = interview_to_mark(call, id)
+  _save = begin_save(call)
   database.change(
     rules.no_caller(),
     (book, _) => book.add_mark(interview, call.caller.name, mark),
@@ -312,6 +305,30 @@ fn give_mark(call: Call, id: InterviewId, mark: Mark) {
   }
 
   settle(call, interview)
+}
+
+// A mark stays due while it's being saved, perhaps by an earlier call. So this waits to see, or the
+// student could be told that there's no mark and then get one.
+fn skip(call: Call, id: InterviewId) {
+  name = call.caller.name
+  if interview_to_mark(call, id).examiner == name {
+    is_clear = relay.wake_key(name)
+      .wait_until(forever, () => shared_state.read(Shared, state => not state.is_saving_for(name)))
+    if not is_clear { fail Refusal.try_again }
+  }
+
+  shared_state.change(Shared, (state, tx) => state.skip(edit tx, call, id))
+}
+
+// A save is under way until this is dropped.
+unique type Save { number: Int } cleanup end_save(number)
+
+fn begin_save(call: Call) -> Save {
+  Save { number: shared_state.change(Shared, (state, _) => state.begin_save(call)) }
+}
+
+fn end_save(number: Int) {
+  shared_state.change(Shared, (state, tx) => state.end_save(edit tx, number))
 }
 
 fn interview_to_mark(call: Call, id: InterviewId) -> Interview {

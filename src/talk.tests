@@ -54,8 +54,17 @@ test "an examiner whose line drops while her mark is being saved can't then skip
     reply = send("eve", "SKIP 1")
     scenarios.wait(1m)
     expect receive("sam") == "RESULT 1 eve raw 60"
-    expect reply + receive("eve") == "ERR already_marked"
+    expect reply + receive("eve") == "ERR no_mark_due"
     expect send("eve", "READY") == "OK"
+  })
+}
+
+test "an examiner can skip a mark that can't be saved, and go on to her next interview" {
+  with_mark_due(() => {
+    set_disk_fault(each(:full, :error))
+    expect send("eve", "MARK 1 60") == "ERR try_again"
+    expect send("eve", "SKIP 1\nREADY") == "OK\nOK"
+    expect receive("sam") == "UNMARKED 1"
   })
 }
 
