@@ -15,6 +15,9 @@ test parse {
 // Persian spelling and some emoji need these joiners.
 expect parse("SAY 7 a\u{200c}b\u{200d}c") == :speak(7, :words("a\u{200c}b\u{200d}c"))
 
+// Arabic and Hebrew keyboards type these direction marks.
+expect parse("SAY 7 a\u{200e}b\u{200f}c") == :speak(7, :words("a\u{200e}b\u{200f}c"))
+
 test "no line makes the parser panic" (first: [u8], second: [u8]) {
   _ = parse(concat([each("", "SAY ", "SAY 1 ", "VOICE 1 "), first, " ", second]))
 }
