@@ -28,7 +28,7 @@
 - A restart ends all calls, and forgets the line and the marks that are still due.
 - An adjusted mark is rounded and kept within 0 to 100. It can move as evidence comes in, and `RESULTS` gives the latest. It's never withdrawn.
 - A caller has one call at a time, and a new one replaces the old. A name that the roster gives two roles can't dial in, and nor can a token whose role isn't 1, 2 or 3.
-- A line that isn't a request ends the call, as does a `SAY` with a control character in it.
+- A line that isn't a request ends the call, as does a `SAY` with a control character (even a tab) or a line break in it.
 - A caller who sends over 64 KB a second is slowed down, and one who falls 512 KB behind in reading is cut off.
 - A caller who is behind when an interview of theirs begins misses the rest of the speech from the one before.
 - A caller has 30 seconds to begin `HELLO`, and can then be silent for any time.

@@ -50,8 +50,12 @@ fn parse_say(arguments: Str) -> Request? {
   (id, rest) = arguments.cut(' ')
   words = try rest
 
-  // With a control character, such as CR, words could pass for a line from the relay.
-  if words.char_list().any(char => char.is_unsafe_to_print()) { return none }
+  // With a control character, such as CR, or one of Unicode's line breaks, words could pass for a
+  // line from the relay.
+  if words.has_controls() or words.contains("\u{2028}") or words.contains("\u{2029}") {
+    return none
+  }
+
   :speak(try id.parse_digits(10), :words(words))
 }
 
