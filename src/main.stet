@@ -11,6 +11,7 @@ import tasks
 import server/listener
 import server/saved_state
 import ./gradebook { database }
+import ./outbox
 import ./refit
 import ./relay
 import ./results
@@ -41,6 +42,8 @@ claim never uses relay.Relay.post except [
   relay.Relay.announce,
   relay.Relay.pass_on,
 ]
+
+claim never uses outbox.Outbox.push except [relay.Relay.post]
 
 spec fn is_signed_in(caller: Caller) -> Bool {
   any roster.Roster.sign_in(_, _, _) returned pass { pass.caller == caller }
