@@ -138,6 +138,24 @@ test "a student is told at once if their examiner hangs up while a second mark i
   })
 }
 
+test "a recalled examiner can finish a whole interview before their second mark is saved"
+    with scenarios {
+  with_second_marker(() => {
+    end_for_all()
+    set_disk_fault(:slow(20s))
+    expect send("eli", "MARK 1 50") == ""
+    expect send("sue", "READY") == "OK\nINTERVIEW 2 eli"
+    expect receive("eli").ends_with("INTERVIEW 2 sue")
+    end(2, "sue", "eli")
+
+    (request, outcome) = each(("MARK 2 70", "RESULT 2 eli raw 70"), ("SKIP 2", "UNMARKED 2"))
+    expect send("eli", "{request}\nREADY") == ""
+    scenarios.wait(2m)
+    expect receive("eli") == "OK\nOK"
+    expect receive("sue") == outcome
+  })
+}
+
 test "a second marker who isn't recalled waits for a slow disk, and gets their replies in order"
     with scenarios {
   with_second_marker(() => {
