@@ -7,7 +7,9 @@
 - **What are marks out of?** They're whole numbers from 0 to 100.
 - **Should old evidence fade?** All shared interviews count equally, so an examiner who changes their ways is slow to show it.
 - **Can a name be given to someone new?** Marks are filed under the roster's names, so a student who gets an old name sees its results, and an examiner inherits its strictness. The center should never reuse one.
-- **May someone who is no longer an examiner give a mark that they still owe?** For now they may, if the roster keeps their name under another role.
+- **May someone who is no longer an examiner give a mark that they still owe?** For now they may, if the roster keeps their name under another role, and as a student they can't get in line until they have. If they're taken off the roster, their student is never told that no mark is coming. The alternative is to drop the mark and send `UNMARKED`.
+- **Should a student always be told that they have no mark?** `UNMARKED` only reaches one who is on a call. One who has hung up, or whose mark was still due at a restart, never hears. Telling them would mean saving unmarked interviews too.
+- **Should there be a limit on how many interviews a student may start?** There's none. A student who keeps starting and ending them takes every examiner out of line, until each has skipped and got in line again.
 
 ## Rules that must always hold
 1. **A second marker is never heard.** Nothing that they say reaches the student or the examiner, who aren't told when they come or go.
@@ -25,7 +27,7 @@
 - Marks are taken only after the interview has ended, when the second marker can no longer hear it. The relay can't stop an examiner from saying a mark aloud before then.
 - No examiner is ever shown another's mark, or their own strictness. A student is never shown the second mark, which counts only toward strictness.
 - An examiner has to mark or skip an interview before their next one. If they hang up first, they're asked again when they dial in. If their mark is still being saved, `SKIP` waits for that, and is refused if it's saved.
-- A restart ends all calls, and forgets the line and the marks that are still due.
+- A restart ends all calls, and forgets the line and the marks that are still due. The numbers of the last unmarked interviews are used again.
 - An adjusted mark is rounded and kept within 0 to 100. It can move as evidence comes in, and `RESULTS` gives the latest. It's never withdrawn.
 - A caller has one call at a time, and a new one replaces the old. A name that the roster gives two roles can't dial in, and nor can a token whose role isn't 1, 2 or 3.
 - A line that isn't a request ends the call, as does a `SAY` with a control character (even a tab) or a line break in it.

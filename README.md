@@ -49,7 +49,7 @@ Any client that sends lines will do. Here `>` is sent and `<` is received, and T
 After four such interviews, Sam also gets `RESULT 1 eve raw 70 adjusted 65 among 2`.
 
 ## The protocol
-Lines are UTF-8, of up to 8,192 bytes. The first is `HELLO token`, which gets `WELCOME name role`. Each request after that gets `OK` or `ERR reason`, except that speech gets no `OK`. src/terms.stet explains the reasons.
+Lines are UTF-8. A caller's may have up to 8,192 bytes, and the relay's a few more, since it adds the speaker's role to speech. The first is `HELLO token`, which gets `WELCOME name role`. Each request after that gets `OK` or `ERR reason`, except that speech gets no `OK`. src/terms.stet explains the reasons.
 
 | Request | From | What it does |
 |-|-|-|
@@ -57,7 +57,7 @@ Lines are UTF-8, of up to 8,192 bytes. The first is `HELLO token`, which gets `W
 | `CANCEL` | anyone in line | Leaves the line, and any second marking |
 | `SAY id words`, `VOICE id base64` | an interview's student or examiner | Passes on typed words, or a frame of sound in whatever format the clients share |
 | `END id` | the same | Ends the interview, as hanging up also does |
-| `MARK id mark`, `SKIP id` | an examiner who got `ASSESS` | Gives a mark from 0 to 100, or none. After `ERR try_again`, send the same mark again |
+| `MARK id mark`, `SKIP id` | an examiner who got `ASSESS` | Gives a mark from 0 to 100, or none. After `ERR try_again`, send the same mark again, unless you're then recalled |
 | `RESULTS`, `RESULTS id` | a student | Lists their last 100 results, or the last 100 before that interview |
 | `SCALE` | a manager | Lists `EXAMINER name shared count`, followed by `strictness points panel name` once that's known. A positive strictness is strict |
 | `PING`, `BYE` | anyone | Does nothing, or hangs up |
@@ -104,11 +104,11 @@ The numbers are those of the rules in NOTES.md. The proofs take the store and th
 
 **5. Nobody hears an interview, or sees a mark, who isn't meant to.**
 - *Proved:* Speech is posted only to the speaker's partner and whoever is listening to that interview. Results are given to students alone, and each is the saved mark of the student who signed in on that connection. The scale is given to managers alone.
-- *Tested:* Signing in, changes to the roster, that an outbox reaches only its owner's latest call, and the wording of each line.
+- *Tested:* Signing in, that losing a place on the roster is the same as hanging up, that an outbox reaches only its owner's latest call, and the wording of each line.
 
 **6. A confirmed mark is never lost or changed.**
 - *Proved:* No change to the gradebook edits or removes a mark, which is also checked on every save. `MARK` gets `OK` only after the store has accepted that examiner's mark for that interview. After a restart, interviews are numbered from above every saved mark.
-- *Tested:* First and second marks survive crashes, power cuts and disk faults.
+- *Tested:* First and second marks survive crashes, power cuts and disk faults. Among new calls and disk faults, a student is told one outcome of their interview, and it's the one that's saved.
 
 **The choice of second marker.**
 - *Proved:* When an interview begins, and some idle examiner has never shared one with its examiner, one such is attached. Of the idle examiners, one who has no chain to the examiner is chosen first. Both go by the latest scale, which doesn't count interviews that are still to be marked.
