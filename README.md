@@ -12,6 +12,12 @@ Build it with `stet build`. Then list who may dial in, with a name, a role and a
 
 Changes to the roster apply within a few seconds, even to open calls. To change it, write a new file and rename that over it, since a half-written roster would end the calls of everyone who isn't in it yet. A roster that's empty or has a bad line is ignored, and the log says so. Marks are saved in the data folder. Connections aren't encrypted, so keep the relay on the center's own network, or behind a TLS tunnel.
 
+## The center's duties
+The relay can't see to these itself.
+- **Never reuse a name.** Marks are filed under the roster's names, so a student who got an old name would see its results, and an examiner would inherit its strictness.
+- **Remove a student who abuses the line.** A student may start any number of interviews, and each takes an examiner out of line until they've marked or skipped it.
+- **See that examiners never say a mark aloud.** A second marker would hear it, and nobody is told when there is one.
+
 ## An interview
 Any client that sends lines will do. Here `>` is sent and `<` is received, and TOKEN is the caller's own.
 
