@@ -1,5 +1,5 @@
 // Scenes about how students learn the outcome of an interview: a result, or UNMARKED.
-import server/scenarios { close }
+import server/scenarios { close, wait }
 import ./scenes { begin, dial_in, end, hello, receive, send, with_server }
 
 with scenarios
@@ -54,5 +54,114 @@ test "unmarked interviews count toward a page's 100" {
     expect send("sam", "RESULTS 2") == "RESULT 1 eve raw 60\nOK"
     close("sam")
     expect hello("sam") == "WELCOME sam student\n{latest}"
+  })
+}
+
+// ## Any order of events
+// A model that follows each interview to its outcome.
+
+type Student = sam | sue
+type Examiner = eve | eli
+
+// A step that doesn't apply is passed over.
+type Step =
+  | begin(Student, Examiner)
+  | end(Examiner)
+  | mark(Examiner)  // This and `skip` end the interview first, if it's under way.
+  | skip(Examiner)
+  | hang_up(Student)
+  | dial_in(Student)
+
+type Steps = List<Step> where it.size <= 12
+
+type Stage = under_way | due | marked | unmarked
+
+data Entry { id: Int, student: Student, examiner: Examiner, stage: Stage = :under_way }
+
+type Model {
+  entries: List<Entry> = [],
+  told: Map<Student, List<Text>> = Map(),  // the outcomes that each open call has been sent
+}
+
+fn Entry.outcome(self) -> Text? {
+  match @stage {
+    :under_way | :due => none
+    :marked => "RESULT {@id} {@examiner.name} raw 60"
+    :unmarked => "UNMARKED {@id}"
+  }
+}
+
+fn Model.find_open(self, examiner: Examiner) -> Size? {
+  @entries.find_where(entry => entry.examiner == examiner and entry.outcome() is none)
+}
+
+fn Model.find_under_way(self, student: Student) -> Size? {
+  @entries.find_where(entry => entry.student == student and entry.stage is :under_way)
+}
+
+fn Model.hear(edit self, student: Student, text: Str) {
+  outcomes = text.lines().filter(line => line.starts_with("RESULT") or line.starts_with("UNMARKED"))
+  for line in outcomes { @told.get_or_insert(student, []).push(line) }
+}
+
+fn Model.play(edit self, step: Step) {
+  match step {
+    :begin(student, examiner) => {
+      if @find_open(examiner) is not none or @find_under_way(student) is not none { return }
+      @play(:dial_in(student))
+      _ = receive(examiner.name)
+      id = @entries.size + 1
+      begin(id, student.name, examiner.name)
+      @entries.push(Entry { id, student, examiner })
+    }
+    :end(examiner) => {
+      edit entry = @entries[@find_open(examiner) else return]
+      if entry.stage is :under_way { end(entry.id, entry.student.name, examiner.name) }
+      entry.stage = :due
+    }
+    :mark(examiner) | :skip(examiner) => {
+      @play(:end(examiner))
+      edit entry = @entries[@find_open(examiner) else return]
+      request = if step is :mark(_) { "MARK {entry.id} 60" } else { "SKIP {entry.id}" }
+      expect send(examiner.name, request).ends_with("OK")
+      entry.stage = if step is :mark(_) { :marked } else { :unmarked }
+    }
+    :hang_up(student) => {
+      if @told.swap_remove(student) is not none { close(student.name) }
+      if @find_under_way(student) is some(at) { @entries[at].stage = :due }
+      wait(1s)
+      for examiner in Examiner.all { _ = receive(examiner.name) }
+    }
+    :dial_in(student) => {
+      if @told.has(student) { return }
+      @told[student] = []
+      @hear(student, hello(student.name))
+    }
+  }
+}
+
+fn Model.check(edit self) {
+  for student in @told.keys() {
+    @hear(student, receive(student.name))
+    outcomes = @entries.filter(entry => entry.student == student).filter_map(Entry.outcome)
+    expect @told.get(student)?.sorted() == outcomes.sorted()
+    expect send(student.name, "RESULTS") == (outcomes + ["OK"]).join("\n")
+  }
+}
+
+test "whatever happens, each call of a student's is told each outcome once, and can look it up" (
+  steps: Steps,
+) {
+  with_server(() => {
+    dial_in(["eve", "eli"])
+    var model = Model {}
+
+    // Random steps seldom see an interview through, so one is opened and then they're all closed.
+    opening: List<Step> = [:begin(:sam, :eve)]
+    closing: List<Step> = [:skip(:eve), :mark(:eli), :dial_in(:sam), :dial_in(:sue)]
+    for step in opening + steps + closing {
+      model.play(step)
+      model.check()
+    }
   })
 }
