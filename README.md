@@ -64,7 +64,7 @@ Lines are UTF-8. A caller's may have up to 8,192 bytes, and the relay's a few mo
 | `SAY id words`, `VOICE id base64` | an interview's student or examiner | Passes on typed words, or a frame of sound in whatever format the clients share |
 | `END id` | the same | Ends the interview, as hanging up also does |
 | `MARK id mark`, `SKIP id` | an examiner who got `ASSESS` | Gives a mark from 0 to 100, or none. After `ERR try_again`, send the same mark again, unless you're then recalled |
-| `RESULTS`, `RESULTS id` | a student | Lists their last 100 results, or the last 100 before that interview |
+| `RESULTS`, `RESULTS id` | a student | Lists their last 100 outcomes, or the last 100 before that interview. Each is a `RESULT` or an `UNMARKED` line, in order of id. An interview isn't listed while it's under way, or its mark is due or being saved |
 | `SCALE` | a manager | Lists `EXAMINER name shared count`, followed by `strictness points panel name` once that's known. A positive strictness is strict |
 | `PING`, `BYE` | anyone | Does nothing, or hangs up |
 
@@ -76,8 +76,8 @@ Lines are UTF-8. A caller's may have up to 8,192 bytes, and the relay's a few mo
 | `SAY id role words`, `VOICE id role base64` | The student or the examiner spoke |
 | `ENDED id` | The interview is over |
 | `ASSESS id student` | Give your mark |
-| `RESULT id examiner raw mark`, perhaps with `adjusted mark among count` | A student's result. It's sent when it's marked and when it's first adjusted, and the last 100 are sent on dialing in |
-| `UNMARKED id` | The examiner gave no mark |
+| `RESULT id examiner raw mark`, perhaps with `adjusted mark among count` | A student's result. It's sent when it's marked and when it's first adjusted. A student's last 100 outcomes are also sent on dialing in |
+| `UNMARKED id` | The other outcome: this interview has no mark, and won't get one |
 | `BYE reason` | The call is over: `goodbye`, `denied`, `try_later`, `bad_line`, `replaced`, `too_slow`, `full` or `shutdown` |
 
 ## How marks are adjusted

@@ -7,7 +7,7 @@ limits src/main.stet
   may edit $--data, data
 
   // A mark leaves the gradebook only as a student's own result, or with its second mark for the scale.
-  only src/results may use src/gradebook.Gradebook.marks_of
+  only src/results may use src/gradebook.Gradebook.get_first_mark
   only src/main, src/refit, src/secrecy may use src/gradebook.Gradebook.shared_interviews
 
   // Strictness is only shown through src/results, which checks the caller's role.

@@ -3,7 +3,7 @@ import server/saved_state
 import server/store
 import ./scale { SharedInterview }
 import ./switchboard { Interview }
-import ./terms { InterviewId, Mark, Name, Refusal }
+import ./terms { InterviewId, is_before, Mark, Name, Refusal }
 
 pub data FirstMark { student: Name, examiner: Name, mark: Mark }
 data SecondMark { examiner: Name, mark: Mark }
@@ -33,6 +33,10 @@ pub Gradebook is saved_state.Stored {
 }
 
 pub spec fn Gradebook.first_mark(self, id: InterviewId) -> FirstMark? { @first_marks.row(id) }
+
+pub spec fn Gradebook.has_interview(self, student: Name, id: InterviewId) -> Bool {
+  @first_marks.row(id) is some(row) and row.student == student
+}
 
 pub spec fn Gradebook.has_second_mark(self, id: InterviewId) -> Bool {
   @second_marks.row(id) is not none
@@ -87,35 +91,21 @@ pub fn Gradebook.last_id(self) -> InterviewId {
   last_ids.max() else 0
 }
 
-// Returns a student's last `count` marks, from oldest to newest.
-pub fn Gradebook.marks_of(
-  self,
-  student: Name,
-  before: InterviewId?,
-  count: Size,
-) -> List<(InterviewId, FirstMark)> {
-  claim every (id, row) in result { @first_marks.row(id) == row and row.student == student }
-
-  // A mark is only left out for being too old or too new, and never for lack of a second mark.
+// Returns the id of a student's last interview, or their last before another.
+pub fn Gradebook.last_of(self, student: Name, before: InterviewId?) -> InterviewId? {
+  claim if result is some(id) { @has_interview(student, id) and is_before(id, before) }
   claim every id: InterviewId {
-    if @first_marks.row(id) is some(row) and row.student == student and not result.has((id, row)) {
-      (before is some(limit) and id >= limit)
-        or (result.size == count and every (listed, _) in result { id < listed })
-    }
+    if @has_interview(student, id) and is_before(id, before) { result is some(last) and id <= last }
   }
 
-  newest_first = @first_marks.all_with_key(it => it.student, student).before(before).reversed()
-  marks = newest_first.limit(count).to_list()
+  marked = @first_marks.all_with_key(it => it.student, student).before(before).reversed()
+  marked.limit(1).keys().max()
+}
 
-  // This step makes the proof much quicker.
-  prove every id: InterviewId {
-    if @first_marks.row(id) is some(row) and row.student == student and id < (before else id + 1) {
-      marks.map(mark => mark.0).has(id)
-        or (marks.size == count and every (listed, _) in marks { id < listed })
-    }
-  }
+pub fn Gradebook.get_first_mark(self, id: InterviewId) -> FirstMark? {
+  claim result == @first_mark(id)
 
-  marks.reversed()
+  @first_marks.get(id)
 }
 
 pub fn Gradebook.mark_count(self) -> Int { @first_marks.size() + @second_marks.size() }

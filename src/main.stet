@@ -23,7 +23,7 @@ import ./terms { Caller }
 
 // **Results and the scale are only ever looked up for the caller who signed in on that
 // connection.**
-claim before results.page(_, _, caller, _) inside talk.handle_connection { is_signed_in(caller) }
+claim before results.page(_, _, caller, _, _) inside talk.handle_connection { is_signed_in(caller) }
 claim before results.standings(_, caller) inside talk.handle_connection { is_signed_in(caller) }
 
 // **A caller only speaks, and collects mail, as themselves.**

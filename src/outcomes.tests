@@ -57,6 +57,21 @@ test "unmarked interviews count toward a page's 100" {
   })
 }
 
+test "a student is sent an outcome that comes too late for the latest page" {
+  with_server(() => {
+    dial_in(["sam", "eve", "eli"])
+    interview(1, "sam", "eve")
+    for id in 2..=101 {
+      interview(id, "sam", "eli")
+      skip_sams(id, "eli")
+    }
+
+    if each(false, true) { mark_sams(1, "eve", 60) } else { skip_sams(1, "eve") }
+    interview(102, "sam", "eve")
+    skip_sams(102, "eve")
+  })
+}
+
 // ## Any order of events
 // A model that follows each interview to its outcome.
 

@@ -1,6 +1,6 @@
 // The lines that callers send and receive. README.md describes them.
 import codec
-import ./results { Result }
+import ./results { Outcome, Result }
 import ./scale { Standing }
 import ./switchboard { Event }
 import ./terms { InterviewId, Mark, Role }
@@ -73,11 +73,17 @@ pub fn event_line(event: Event) -> Text {
     :recalled(id) => "RECALLED {id}"
     :ended(id) => "ENDED {id}"
     :assess(id, student) => "ASSESS {id} {student}"
+  }
+}
+
+pub fn outcome_line(outcome: Outcome) -> Text {
+  match outcome {
+    :marked(result) => result_line(result)
     :unmarked(id) => "UNMARKED {id}"
   }
 }
 
-pub fn result_line(result: Result) -> Text {
+fn result_line(result: Result) -> Text {
   line = "RESULT {result.id} {result.examiner} raw {result.raw}"
   adjusted = result.adjusted else return line
   "{line} adjusted {adjusted.mark} among {adjusted.among}"

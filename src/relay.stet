@@ -1,10 +1,11 @@
 // The state that connections share, none of which is saved. Each caller has one line, with an
 // outbox that only their own task sends from, so a slow caller holds up nobody else.
-import shared_state { SharedState, Table, Tx, Visitor }
+import shared_state { Queue, SharedState, Table, Tx, Visitor }
 import tasks
 import ./outbox { Kind, Outbox }
 import ./overlaps
 import ./protocol { Speech }
+import ./results { Progress }
 import ./roster { Pass, Roster }
 import ./scale { Scale }
 import ./switchboard { Interview, Notice, Switchboard }
@@ -21,13 +22,17 @@ pub data Call { caller: Caller, number: Int }
 // Why a call is over, though its connection may still be open.
 pub type Cutoff = replaced | too_slow | denied
 
-pub data Mail { text: Text, has_new_results: Bool }
+pub data Mail { text: Text, news: News? }
+
+// A student's own task looks up their outcomes. It looks at their latest, and at these, which may
+// be older.
+pub data News { ids: Set<InterviewId> = Set() }
 
 data Line {
   call_number: Int,
   pass: Pass,
   outbox: Outbox = Outbox(),
-  has_new_results: Bool = false,  // A student's own task reads these from the gradebook.
+  news: News? = none,
   cutoff: Cutoff? = none,
 }
 
@@ -36,6 +41,7 @@ pub type Relay {
   call_count: Int = 0,
   saves: Table<Int, Call> = Table(),  // one for each mark that's on its way to the disk
   save_count: Int = 0,
+  begun: Queue<Interview> = Queue(),
 
   // These are frozen so that only the changes that edit them have to copy them.
   board: Frozen<Switchboard>,
@@ -48,6 +54,7 @@ fn Line.visit_tables(edit self, edit visitor: Visitor) { @outbox.visit_tables(ed
 fn Relay.visit_tables(edit self, edit visitor: Visitor) {
   @lines.visit_with_rows(edit visitor, Line.visit_tables)
   @saves.visit(edit visitor)
+  @begun.visit(edit visitor)
 }
 
 pub fn new(last_id: InterviewId, take scale: Scale, take roster: Roster) -> SharedState<Relay> {
@@ -69,7 +76,7 @@ pub fn current_scale() -> Frozen<Scale> { shared_state.read(Shared, state => sta
 
 pub fn Relay.set_scale(edit self, edit tx: Tx, scale: Frozen<Scale>) {
   if scale.merge_count() != @scale.merge_count() {
-    for name in @lines.keys() { @flag_results(edit tx, name) }
+    for name in @lines.keys() { @flag_results(edit tx, name, none) }
   }
 
   @scale = scale
@@ -102,7 +109,7 @@ pub fn Relay.dial_in(edit self, edit tx: Tx, pass: Pass) -> Call {
   @leave_board(edit tx, caller.name)
   @call_count += 1
   @lines.put(caller.name, Line { call_number: @call_count, pass })
-  @flag_results(edit tx, caller.name)
+  @flag_results(edit tx, caller.name, none)
   @welcome(edit tx, caller)
   @announce(edit tx, @board.reminders(caller.name))
   Call { caller, number: @call_count }
@@ -143,6 +150,7 @@ pub fn Relay.join(edit self, edit tx: Tx, call: Call) {
   is_spot_check = Random.below(overlaps.spot_check_odds) == 0
   notices =
     @board.edit_value(board => overlaps.join(edit board, @scale, call.caller, is_spot_check))
+  if @board.speaking_in(call.caller.name) is some(interview) { @begun.push_back(interview) }
   @announce(edit tx, notices)
 }
 
@@ -166,7 +174,7 @@ pub fn Relay.end(edit self, edit tx: Tx, call: Call, id: InterviewId) {
 }
 
 pub fn Relay.is_speaking(self, call: Call) -> Bool {
-  @cutoff(call) is none and @board.is_speaking(call.caller.name)
+  @cutoff(call) is none and @board.speaking_in(call.caller.name) is not none
 }
 
 pub fn Relay.mark_due(self, call: Call, id: InterviewId) -> Interview {
@@ -174,18 +182,39 @@ pub fn Relay.mark_due(self, call: Call, id: InterviewId) -> Interview {
   @board.mark_due(call.caller.name, id) else fail Refusal.no_mark_due
 }
 
-// The mark has been saved, so this goes ahead even if the examiner's call is over.
+// The mark has been saved or skipped, so this goes ahead even if the examiner's call is over.
 pub fn Relay.settle(edit self, edit tx: Tx, examiner: Name, interview: Interview) {
-  // **A student's result is sent as soon as their examiner has marked it.**
-  claim if examiner == interview.examiner { Relay.flag_results(name: interview.student) called }
+  // **A student's outcome is sent as soon as their examiner has settled it,** and they get nothing
+  // for what a second marker does.
+  claim if examiner == interview.examiner {
+    Relay.flag_results(name: interview.student, id: some(interview.id)) called
+  } else {
+    Relay.flag_results never called
+  }
+
+  claim never uses Relay.post
 
   @board.edit_value(board => board.settle(examiner, interview.id))
-  if examiner == interview.examiner { @flag_results(edit tx, interview.student) }
+  if examiner == interview.examiner { @flag_results(edit tx, interview.student, interview.id) }
 }
 
+// An examiner may give no mark, as when the line dropped in the first minute.
 pub fn Relay.skip(edit self, edit tx: Tx, call: Call, id: InterviewId) {
-  @check_connected(call)
-  @announce(edit tx, @board.edit_value(board => board.skip(call.caller.name, id)))
+  claim if succeeds {
+    last Relay.mark_due(call: call, id: id) returned interview
+      and Relay.settle(examiner: call.caller.name, interview: interview) called
+  }
+
+  @settle(edit tx, call.caller.name, @mark_due(call, id))
+}
+
+pub fn Relay.progress_of(self, student: Name) -> Progress {
+  var begun = List<InterviewId>()
+  @begun.each(interview => {
+    if interview.student == student { begun.push(interview.id) }
+  })
+
+  Progress { begun, open: @board.open_interviews(student) }
 }
 
 // ## Saves
@@ -263,16 +292,19 @@ fn Relay.post(edit self, edit tx: Tx, name: Name, text: Str, kind: Kind) {
 }
 
 // Does nothing unless a student of that name has a line.
-fn Relay.flag_results(edit self, edit tx: Tx, name: Name) {
+fn Relay.flag_results(edit self, edit tx: Tx, name: Name, id: InterviewId?) {
   edit line = @lines.get_to_edit(name) else return
-  line.has_new_results = line.pass.caller.role is :student
+  if line.pass.caller.role is not :student { return }
+  var news = line.news.take() else News {}
+  if id is some(changed) { news.ids.add(changed) }
+  line.news = news
   tx.wake_all(wake_key(name))
 }
 
 pub fn Relay.needs_attention(self, call: Call) -> Bool {
   if @cutoff(call) is not none { return true }
   line = @lines.at(call.caller.name)
-  line.has_new_results or not line.outbox.is_empty()
+  line.news is not none or not line.outbox.is_empty()
 }
 
 pub fn Relay.collect_mail(edit self, call: Call) -> Mail {
@@ -280,7 +312,6 @@ pub fn Relay.collect_mail(edit self, call: Call) -> Mail {
   edit line = @lines.at_to_edit(call.caller.name)
   text = line.outbox.take_batch()
 
-  // A result mustn't come before the end of its interview.
-  has_new_results = line.outbox.is_empty() and replace(edit line.has_new_results, false)
-  Mail { text, has_new_results }
+  // An outcome mustn't come before the end of its interview.
+  Mail { text, news: if line.outbox.is_empty() { line.news.take() } else { none } }
 }

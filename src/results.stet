@@ -2,48 +2,146 @@
 // ways that a mark, or anything that's worked out from one, leaves the relay.
 import ./gradebook { Gradebook }
 import ./scale { Adjusted, Scale, Standing }
-import ./terms { Caller, InterviewId, Mark, Name, Refusal }
+import ./terms { Caller, InterviewId, is_before, Mark, Name, Refusal }
 
 const page_size = 100
 
 pub data Result { id: InterviewId, examiner: Name, raw: Mark, adjusted: Adjusted? }
 
-// Returns the caller's latest results, or the latest that came before an interview, oldest first.
-pub fn page(book: Gradebook, scale: Scale, caller: Caller, before: InterviewId?) -> List<Result>
-    fails Refusal {
+pub type Outcome = marked(Result) | unmarked(InterviewId)
+
+pub fn Outcome.id(self) -> InterviewId {
+  match self {
+    :marked(result) => result.id
+    :unmarked(id) => id
+  }
+}
+
+// What the relay knows of one student's interviews, and the gradebook may not.
+pub data Progress {
+  begun: List<InterviewId> = [],
+  open: List<InterviewId> = [],  // those that may yet get a first mark
+} where begun.is_sorted()
+
+spec fn is_known(book: Gradebook, progress: Progress, student: Name, id: InterviewId) -> Bool {
+  book.has_interview(student, id) or progress.begun.has(id)
+}
+
+// A student's own interview is unmarked if it has no first mark, and can no longer get one.
+spec fn is_unmarked(book: Gradebook, progress: Progress, student: Name, id: InterviewId) -> Bool {
+  is_known(book, progress, student, id)
+    and book.first_mark(id) is none
+    and not progress.open.has(id)
+}
+
+spec fn has_outcome(book: Gradebook, progress: Progress, student: Name, id: InterviewId) -> Bool {
+  (book.first_mark(id) is some(saved) and saved.student == student)
+    or is_unmarked(book, progress, student, id)
+}
+
+// Returns the caller's latest outcomes, or the latest that came before an interview, oldest first.
+pub fn page(
+  book: Gradebook,
+  scale: Scale,
+  caller: Caller,
+  progress: Progress,
+  before: InterviewId?,
+) -> List<Outcome> fails Refusal {
   // **Only students see marks.** So a second marker never does.
   claim succeeds == (caller.role is :student)
+  claim if fails { fails :forbidden }
 
   // **Each result is the caller's own,** with the mark that was saved for it and that mark's own
-  // examiner's adjustment.
+  // examiner's adjustment. **No interview is called unmarked if it has a mark, or is still open.**
   claim if succeeds {
-    every entry in result {
-      book.first_mark(entry.id) is some(saved)
-        and (saved.student, saved.examiner, saved.mark) == (caller.name, entry.examiner, entry.raw)
-        and scale.is_adjustment(saved.examiner, saved.mark, entry.adjusted)
+    every outcome in result {
+      match outcome {
+        :marked(entry) => book.first_mark(entry.id) is some(saved)
+          and (saved.student, saved.examiner, saved.mark)
+            == (caller.name, entry.examiner, entry.raw)
+          and scale.is_adjustment(saved.examiner, saved.mark, entry.adjusted)
+        :unmarked(id) => is_unmarked(book, progress, caller.name, id)
+      }
     }
   }
 
   // **None is held back,** unless it belongs on another page.
   claim if succeeds {
     every id: InterviewId {
-      if book.first_mark(id) is some(saved) and saved.student == caller.name {
-        (any entry in result { entry.id == id })
-          or (before is some(limit) and id >= limit)
-          or (result.size == 100 and every entry in result { id < entry.id })
+      if has_outcome(book, progress, caller.name, id) and is_before(id, before) {
+        (any outcome in result { outcome.id() == id })
+          or (result.size == 100 and every outcome in result { id < outcome.id() })
       }
     }
   }
 
-  if caller.role is not :student { fail Refusal.forbidden }
-  book.marks_of(caller.name, before, page_size).map(((id, row)) => {
-    Result {
-      id,
-      examiner: row.examiner,
-      raw: row.mark,
-      adjusted: scale.adjust(row.examiner, row.mark),
+  // **No interview is listed twice,** and they're in order.
+  claim if succeeds {
+    every j in 0..result.size {
+      every i in 0..j { result[i].id() < result[j].id() }
     }
-  })
+  }
+
+  if caller.role is not :student { fail Refusal.forbidden }
+  var outcomes = List<Outcome>(), limit = before
+  while outcomes.size < page_size {
+    invariant outcomes.size <= page_size
+    invariant every outcome in outcomes { not is_before(outcome.id(), limit) }
+    invariant every j in 0..outcomes.size {
+      every i in 0..j { outcomes[i].id() > outcomes[j].id() }
+    }
+
+    invariant every id: InterviewId {
+      if has_outcome(book, progress, caller.name, id) and is_before(id, before) {
+        is_before(id, limit) or any outcome in outcomes { outcome.id() == id }
+      }
+    }
+
+    id = last_known(book, progress, caller.name, limit) else break
+    if outcome_of(book, scale, progress, caller.name, id) is some(outcome) {
+      outcomes.push(outcome)
+    }
+
+    limit = id
+  }
+
+  outcomes.reverse()
+  outcomes
+}
+
+fn last_known(
+  book: Gradebook,
+  progress: Progress,
+  student: Name,
+  before: InterviewId?,
+) -> InterviewId? {
+  claim if result is some(id) {
+    is_known(book, progress, student, id) and is_before(id, before)
+  }
+
+  claim every id: InterviewId {
+    if is_known(book, progress, student, id) and is_before(id, before) {
+      result is some(last) and id <= last
+    }
+  }
+
+  count = progress.begun.partition_point(id => not (before is some(limit) and id >= limit))
+  begun = progress.begun[..count].last()
+  saved = book.last_of(student, before) else return begun
+  max(saved, begun else saved)
+}
+
+fn outcome_of(
+  book: Gradebook,
+  scale: Scale,
+  progress: Progress,
+  student: Name,
+  id: InterviewId,
+) -> Outcome? {
+  row = book.get_first_mark(id) else return if progress.open.has(id) { none } else { :unmarked(id) }
+  if row.student != student { panic("an id is never shared by two interviews") }
+  adjusted = scale.adjust(row.examiner, row.mark)
+  :marked(Result { id, examiner: row.examiner, raw: row.mark, adjusted })
 }
 
 // An examiner who knew their strictness would make up for it, and be adjusted twice.
@@ -56,23 +154,25 @@ pub fn standings(scale: Scale, caller: Caller) -> List<Standing> fails Refusal {
 }
 
 // What a student has been told during one call.
-pub type Feed { told: List<Result> = [] }
+pub type Feed { told: List<Outcome> = [] }
 
 pub fn Feed.new() -> Feed { Feed {} }
 
-// Returns those of the `latest` results that the student has to be told about, because they're new
+// Returns those of the `latest` outcomes that the student has to be told about, because they're new
 // or have just been adjusted for the first time.
-pub fn Feed.update(edit self, take latest: List<Result>) -> List<Result> {
+pub fn Feed.update(edit self, take latest: List<Outcome>) -> List<Outcome> {
   claim every entry in result { (old latest).has(entry) }
   claim every entry in old latest {
-    result.has(entry) or any told in old @told { told.id == entry.id }
+    result.has(entry) or any told in old @told { told.id() == entry.id() }
   }
 
-  news = latest.filter(result => {
-    earlier = @told.first_where(told => told.id == result.id) else return true
-    earlier.adjusted is none and result.adjusted is not none
+  news = latest.filter(outcome => {
+    earlier = @told.first_where(told => told.id() == outcome.id()) else return true
+    outcome.is_adjusted() and not earlier.is_adjusted()
   })
 
   @told = latest
   news
 }
+
+fn Outcome.is_adjusted(self) -> Bool { self is :marked(result) and result.adjusted is not none }

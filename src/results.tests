@@ -10,19 +10,20 @@ test "a student can page back through all of their own results" {
   }
 
   scale = Scale([])
-  expect page(book, scale, sam, none).map(result => result.id)
+  expect page(book, scale, sam, Progress {}, none).map(Outcome.id)
     == List.filled_by(100, i => 302 + 2 * i)
-  expect page(book, scale, sam, 302).map(result => result.id)
+  expect page(book, scale, sam, Progress {}, 302).map(Outcome.id)
     == List.filled_by(100, i => 102 + 2 * i)
-  expect page(book, scale, sam, 102).size == 50
-  expect page(book, scale, sam, 2).is_empty()
+  expect page(book, scale, sam, Progress {}, 102).size == 50
+  expect page(book, scale, sam, Progress {}, 2).is_empty()
 }
 
 // Sending it each time that it moved would tell a student when a second mark had been given.
 test "a result is sent when it's new and when it's first adjusted, and not when that moves" {
-  raw = Result { id: 1, examiner: "eve", raw: 70, adjusted: none }
-  adjusted = Result { ..raw, adjusted: Adjusted { mark: 65, among: 2 } }
-  moved = Result { ..raw, adjusted: Adjusted { mark: 64, among: 3 } }
+  result = Result { id: 1, examiner: "eve", raw: 70, adjusted: none }
+  raw = Outcome.marked(result)
+  adjusted = Outcome.marked(Result { ..result, adjusted: Adjusted { mark: 65, among: 2 } })
+  moved = Outcome.marked(Result { ..result, adjusted: Adjusted { mark: 64, among: 3 } })
 
   var feed = Feed()
   expect feed.update([raw]) == [raw]

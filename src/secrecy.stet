@@ -1,16 +1,16 @@
 // Proves that the gradebook tells an examiner nothing about a first mark until that interview's
 // second mark has been saved. Nothing calls this code.
 import ./gradebook { Gradebook }
-import ./results { Result }
+import ./results { Progress }
 import ./scale { Scale, Standing }
 import ./switchboard { Interview }
 import ./terms { Caller, InterviewId, Mark, Name, Refusal }
 
 // The requests whose answers come from the gradebook or the scale. Claims in talk.stet show that
 // there are no others, so add a case for each exception that's added there.
-pub type Question = results(before: InterviewId?) | scale | mark(Interview, Mark)
+pub type Question = results(Progress, before: InterviewId?) | scale | mark(Interview, Mark)
 
-type Answer = results(List<Result>) | standings(List<Standing>) | saved
+type Answer = results(List<results.Outcome>) | standings(List<Standing>) | saved
 
 type Outcome = answered(Answer) | refused(Refusal)
 
@@ -54,7 +54,7 @@ fn outcome_of(edit book: Gradebook, scale: Scale, caller: Caller, question: Ques
 
 fn answer(edit book: Gradebook, scale: Scale, caller: Caller, question: Question) -> Answer {
   match question {
-    :results(before) => :results(results.page(book, scale, caller, before))
+    :results(progress, before) => :results(results.page(book, scale, caller, progress, before))
     :scale => :standings(results.standings(scale, caller))
     :mark(interview, mark) => {
       book.add_mark(interview, caller.name, mark)

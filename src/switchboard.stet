@@ -23,7 +23,6 @@ pub type Event =
   | recalled(id: InterviewId)
   | ended(id: InterviewId)
   | assess(id: InterviewId, student: Name)
-  | unmarked(id: InterviewId)
 
 // Only this module can make one, so no other can tell a caller something of its own.
 pub type Notice { pub readonly to: Name, pub readonly event: Event }
@@ -293,8 +292,9 @@ fn Switchboard.begin(edit self, student: Name, examiner: Name, choose: Chooser) 
   notices
 }
 
-pub fn Switchboard.is_speaking(self, name: Name) -> Bool {
-  @activities.get(name) is some(:speaking(_))
+pub fn Switchboard.speaking_in(self, name: Name) -> Interview? {
+  some(:speaking(interview)) = @activities.get(name) else return none
+  interview
 }
 
 fn Switchboard.spoken_in(self, name: Name, id: InterviewId) -> Interview fails Refusal {
@@ -420,7 +420,7 @@ pub fn Switchboard.mark_due(self, name: Name, id: InterviewId) -> Interview? {
   }
 }
 
-// Call this once the mark has been saved. It may no longer be due by then.
+// Call this once the mark has been saved or skipped. It may no longer be due by then.
 pub fn Switchboard.settle(edit self, name: Name, id: InterviewId) {
   claim @differs_only_for(old self, name)
   claim @is_in_line(name) == (old self).is_in_line(name)
@@ -438,22 +438,20 @@ pub fn Switchboard.settle(edit self, name: Name, id: InterviewId) {
   }
 }
 
-// An examiner may give no mark, as when the line dropped in the first minute.
-pub fn Switchboard.skip(edit self, name: Name, id: InterviewId) -> List<Notice> fails Refusal {
-  claim @differs_only_for(old self, name)
-  claim if succeeds and (old self).is_second_marker(name) { result.is_empty() }
-  claim succeeds == ((old self).mark_due(name, id) is not none)
-  claim if succeeds and (old @activities).get(name) is some(:marking(interview)) {
-    result == [Notice { to: interview.student, event: :unmarked(id) }]
+// Returns the ids of a student's interviews that are under way, or whose first mark is due.
+pub fn Switchboard.open_interviews(self, student: Name) -> List<InterviewId> {
+  // A second marker makes no difference.
+  claim every id: InterviewId {
+    result.has(id) == any name: Name {
+      @activities.get(name) is some(:speaking(interview) | :marking(interview))
+        and (interview.id, interview.student) == (id, student)
+    }
   }
 
-  interview = @mark_due(name, id) else fail Refusal.no_mark_due
-  @settle(name, id)
-  if name == interview.examiner {
-    [Notice { to: interview.student, event: :unmarked(id) }]
-  } else {
-    []
-  }
+  @activities.filter_map((_, activity) => match activity {
+    :speaking(interview) | :marking(interview) if interview.student == student => interview.id
+    else => none
+  })
 }
 
 // ## Connections

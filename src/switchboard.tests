@@ -389,8 +389,7 @@ type Step =
   | join(Person)
   | cancel(Person)
   | end(Person)
-  | mark(Person)
-  | skip(Person)
+  | settle(Person)  // marks or skips
   | hang_up(Person)
 
 type Model {
@@ -427,7 +426,6 @@ fn Model.hear(edit self, notices: [Notice]) {
       :recalled(id) => expect (@listening.swap_remove(to) else @owing.swap_remove(to)) == id
       :ended(id) => expect (@listening.swap_remove(to) else @speaking.swap_remove(to)) == id
       :assess(id, _) => @owing[to] = id
-      :unmarked(_) => expect to.starts_with("s")
     }
   }
 }
@@ -459,10 +457,8 @@ fn take_step(edit board: Switchboard, edit model: Model, step: Step) {
     }
     :end(person) =>
       model.hear(board.end(person.name, model.speaking.get(person.name) else model.last_id))
-    :mark(person) =>
+    :settle(person) =>
       board.settle(person.name, model.owing.swap_remove(person.name) else model.last_id)
-    :skip(person) =>
-      model.hear(board.skip(person.name, model.owing.swap_remove(person.name) else model.last_id))
     :hang_up(person) => {
       model.leave_line(person.name)
       model.hear(board.hang_up(person.name))

@@ -13,7 +13,7 @@ import ./gradebook { database }
 import ./outbox
 import ./protocol { Request }
 import ./relay { Call, Cutoff, Relay, Shared }
-import ./results { Feed, Result }
+import ./results { Feed, Outcome }
 import ./roster { Pass }
 import ./switchboard { Interview }
 import ./terms { InterviewId, Mark, Refusal }
@@ -85,7 +85,7 @@ pub fn handle_connection(edit connection: listener.Connection) {
 fn serve_call(edit connection: listener.Connection, pass: Pass) -> never {
   claim before relay.Relay.speak(_, _, call, _, _) { call.caller == pass.caller }
   claim before relay.Relay.collect_mail(_, call) { call.caller == pass.caller }
-  claim before results.page(_, _, caller, _) { caller == pass.caller }
+  claim before results.page(_, _, caller, _, _) { caller == pass.caller }
   claim before results.standings(_, caller) { caller == pass.caller }
 
   // **A caller is sent their mail, and the replies to their own requests, and nothing else.**
@@ -212,17 +212,34 @@ fn collect_mail(call: Call, edit feed: Feed) -> Text {
   }
 
   mail = shared_state.change(Shared, (state, _) => state.collect_mail(call))
-  if not mail.has_new_results { return mail.text }
-  latest = read_results(call, none) catch _ { panic("only a student's line has results") }
-  mail.text + result_lines(feed.update(latest))
+  news = mail.news else return mail.text
+  latest = read_news(call, news) catch _ { panic("only a student's line has news") }
+  mail.text + outcome_lines(feed.update(latest))
 }
 
-fn read_results(call: Call, before: InterviewId?) -> List<Result> {
-  results.page(database.state(), relay.current_scale(), call.caller, before)
+// A mark may be settled so late that its interview is no longer on the latest page.
+fn read_news(call: Call, news: relay.News) -> List<Outcome> {
+  latest = read_results(call, none)
+  var older = List<Outcome>()
+  for id in news.ids {
+    if latest.any(outcome => outcome.id() == id) { continue }
+    older += read_results(call, id + 1).filter(outcome => outcome.id() == id)
+  }
+
+  older + latest
 }
 
-fn result_lines(list: [Result]) -> Text {
-  list.map(result => "{protocol.result_line(result)}\n").join("")
+fn read_results(call: Call, before: InterviewId?) -> List<Outcome> {
+  claim before results.page(_, _, caller, progress, _) {
+    last relay.Relay.progress_of(student: caller.name) returned progress
+  }
+
+  progress = shared_state.read(Shared, state => state.progress_of(call.caller.name))
+  results.page(database.state(), relay.current_scale(), call.caller, progress, before)
+}
+
+fn outcome_lines(outcomes: [Outcome]) -> Text {
+  outcomes.map(outcome => "{protocol.outcome_line(outcome)}\n").join("")
 }
 
 fn standing_lines(call: Call) -> Text {
@@ -244,7 +261,7 @@ fn keep_to_pace(edit connection: listener.Connection, edit allowance: Bucket, co
 
 fn respond(call: Call, request: Request) -> Text {
   claim before relay.Relay.speak(_, _, speaker, _, _) { speaker.caller == call.caller }
-  claim before results.page(_, _, caller, _) { caller == call.caller }
+  claim before results.page(_, _, caller, _, _) { caller == call.caller }
   claim before results.standings(_, caller) { caller == call.caller }
 
   // **A reply to an examiner is a bare OK, if it isn't a refusal.**
@@ -268,7 +285,7 @@ fn respond(call: Call, request: Request) -> Text {
     :end(id) => shared_state.change(Shared, (state, tx) => state.end(edit tx, call, id))
     :mark(id, mark) => give_mark(call, id, mark else fail Refusal.bad_mark)
     :skip(id) => skip(call, id)
-    :results(before) => return result_lines(read_results(call, before)) + "OK\n"
+    :results(before) => return outcome_lines(read_results(call, before)) + "OK\n"
     :scale => return standing_lines(call) + "OK\n"
   }
 

@@ -153,8 +153,8 @@ test "whatever the examiner tries, the student is told one outcome, and it's the
     make(:skip)
 
     told = receive("sam")
-    saved = send("sam", "RESULTS")
-    if saved == "OK" { expect told == "UNMARKED 1" } else { expect saved == "{told}\nOK" }
+    expect told is "UNMARKED 1" | "RESULT 1 eve raw 60" | "RESULT 1 eve raw 70"
+    expect send("sam", "RESULTS") == "{told}\nOK"
 
     expect send("eve", "READY") == "OK"
   })

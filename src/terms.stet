@@ -14,6 +14,8 @@ pub data Caller { name: Name, role: Role }
 // Interviews count from 1.
 pub type InterviewId = Int
 
+pub spec fn is_before(id: InterviewId, limit: InterviewId?) -> Bool { id < (limit else id + 1) }
+
 pub const max_mark = 100
 pub type Mark = Int where 0 <= it <= max_mark
 
