@@ -1,5 +1,5 @@
 // Scenes about how students learn the outcome of an interview: a result, or UNMARKED.
-import server/scenarios { close, wait }
+import server/scenarios { close, kill, power_loss, send_sigterm, set_disk_fault, start, wait }
 import ./scenes { begin, dial_in, end, hello, receive, send, with_server }
 
 with scenarios
@@ -69,6 +69,68 @@ test "a student is sent an outcome that comes too late for the latest page" {
     if each(false, true) { mark_sams(1, "eve", 60) } else { skip_sams(1, "eve") }
     interview(102, "sam", "eve")
     skip_sams(102, "eve")
+  })
+}
+
+// ## Restarts
+
+type Stop = signal | crash | power_cut
+
+// A crash may forget an interview that began in its last second.
+fn restart(stop: Stop, callers: [Str]) {
+  if stop is not :signal { wait(1s) }
+  match stop {
+    :signal => send_sigterm()
+    :crash => kill()
+    :power_cut => power_loss()
+  }
+
+  for name in callers { close(name) }
+  start([])
+}
+
+test "a restart leaves open interviews unmarked, and doesn't use their numbers again" {
+  with_server(() => {
+    dial_in(["sam", "sue", "eve", "eli"])
+    interview(1, "sam", "eve")
+    begin(2, "sue", "eli")
+    restart(each(Stop.all), ["sam", "sue", "eve", "eli"])
+    expect hello("sam") == "WELCOME sam student\nUNMARKED 1"
+    expect hello("sue") == "WELCOME sue student\nUNMARKED 2"
+    expect hello("eve") == "WELCOME eve examiner"
+    expect send("eve", "MARK 1 70") == "ERR no_mark_due"
+    begin(3, "sue", "eve")
+  })
+}
+
+test "interviews don't wait for a bad disk, and are kept once it's mended" {
+  with_server(() => {
+    dial_in(["sam", "eve"])
+    set_disk_fault(each(:slow(20s), :full, :error), optional: true)
+    for id in 1..=2 {
+      interview(id, "sam", "eve")
+      skip_sams(id, "eve")
+    }
+
+    expect send("sam", "RESULTS") == "UNMARKED 1\nUNMARKED 2\nOK"
+    wait(each(1s, 5m))
+    set_disk_fault(:ok, optional: true)
+    wait(20s)
+    restart(:power_cut, ["sam", "eve"])
+    expect hello("sam") == "WELCOME sam student\nUNMARKED 1\nUNMARKED 2"
+  })
+}
+
+test "a signal waits for the interviews that the disk hasn't taken yet" {
+  with_server(() => {
+    dial_in(["sam", "eve"])
+    set_disk_fault(each(:slow(2s), :full), optional: true)
+    interview(1, "sam", "eve")
+    skip_sams(1, "eve")
+    begin(2, "sam", "eve")
+    set_disk_fault(:ok, optional: true)
+    restart(:signal, ["sam", "eve"])
+    expect hello("sam") == "WELCOME sam student\nUNMARKED 1\nUNMARKED 2"
   })
 }
 
