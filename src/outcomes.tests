@@ -1,6 +1,6 @@
 // Scenes about how students learn the outcome of an interview: a result, or UNMARKED.
 import server/scenarios { close, kill, power_loss, send_sigterm, set_disk_fault, start, wait }
-import ./scenes { begin, dial_in, end, hello, receive, send, with_server }
+import ./scenes { begin, dial_in, end, hello, receive, send, token_of, with_server }
 
 with scenarios
 
@@ -134,6 +134,23 @@ test "a signal waits for the interviews that the disk hasn't taken yet" {
   })
 }
 
+// This runs many times, with a crash, a power loss or a bad disk at each step in turn.
+test "whatever fails, an interview has one outcome after a restart, and it's the one that was told" {
+  with_server(() => {
+    dial_in(["sam", "eve"])
+    interview(1, "sam", "eve")
+    requests = each("SKIP 1", "MARK 1 60\nSKIP 1")
+    (_, told) = simulate(() => (send("eve", requests), receive("sam")))
+    power_loss()
+    start([])
+    [_, outcome] = send("again", "HELLO {token_of("sam")}").lines() else panic("not one outcome")
+    expect outcome is "UNMARKED 1" | "RESULT 1 eve raw 60"
+    if told.contains("UNMARKED") or told.contains("RESULT") { expect told.starts_with(outcome) }
+    dial_in(["sue", "eli"])
+    begin(2, "sue", "eli")
+  })
+}
+
 // ## Any order of events
 // A model that follows each interview to its outcome.
 
@@ -148,6 +165,7 @@ type Step =
   | skip(Examiner)
   | hang_up(Student)
   | dial_in(Student)
+  | restart(Stop)
 
 type Steps = List<Step> where it.size <= 12
 
@@ -213,6 +231,17 @@ fn Model.play(edit self, step: Step) {
       if @told.has(student) { return }
       @told[student] = []
       @hear(student, hello(student.name))
+    }
+    :restart(stop) => {
+      restart(stop, @told.keys().map(student => student.name) + ["eve", "eli"])
+      @told = Map()
+      for edit entry in @entries {
+        if entry.stage is not :marked { entry.stage = :unmarked }
+      }
+
+      for examiner in Examiner.all {
+        expect hello(examiner.name) == "WELCOME {examiner.name} examiner"
+      }
     }
   }
 }
