@@ -2,7 +2,6 @@
 
 ## Open questions
 - **May someone who is no longer an examiner give a mark that they still owe?** For now they may, if the roster keeps their name under another role, and as a student they can't get in line until they have. If they're taken off the roster, their student is never told that no mark is coming. The alternative is to drop the mark and send `UNMARKED`.
-- **Should a student always be told that they have no mark?** `UNMARKED` only reaches one who is on a call. One who has hung up, or whose mark was still due at a restart, never hears. Telling them would mean saving unmarked interviews too.
 
 ## Rules that must always hold
 1. **A second marker is never heard.** Nothing that they say reaches the student or the examiner, who aren't told when they come or go.
@@ -11,6 +10,7 @@
 4. **I'm never kept waiting just to provide a second marker,** either for my interview or for my mark.
 5. **Nobody hears my interview, or sees my marks, who isn't meant to.**
 6. **A mark that was confirmed is never lost or changed.**
+7. **Once my interview's mark is no longer due, I can look up its one outcome,** a result or `UNMARKED`, and I'm never told both.
 
 ## Other rules
 - Nobody is told of a second marker, though a student may guess.
@@ -25,7 +25,7 @@
 - Marks are taken only after the interview has ended, when the second marker can no longer hear it.
 - No examiner is ever shown another's mark, or their own strictness. A student is never shown the second mark, which counts only toward strictness.
 - An examiner has to mark or skip an interview before their next one. If they hang up first, they're asked again when they dial in. If their mark is still being saved, `SKIP` waits for that, and is refused if it's saved.
-- A restart ends all calls, and forgets the line and the marks that are still due. The numbers of the last unmarked interviews are used again.
+- A restart ends all calls, and forgets the line and the marks that are still due. A relay that's stopped by a signal first waits for a slow disk to take its last interviews.
 - An adjusted mark is rounded and kept within 0 to 100. It can move as evidence comes in, and `RESULTS` gives the latest. It's never withdrawn.
 - A caller has one call at a time, and a new one replaces the old. A name that the roster gives two roles can't dial in, and nor can a token whose role isn't 1, 2 or 3.
 - A line that isn't a request ends the call, as does a `SAY` with a control character (even a tab) or a line break in it.

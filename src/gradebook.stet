@@ -1,4 +1,4 @@
-// The marks, which are all that's saved.
+// All that's saved: the marks, and the interviews that don't have one.
 import server/saved_state
 import server/store
 import ./scale { SharedInterview }
@@ -13,10 +13,19 @@ FirstMarkIndexes is store.Indexes<InterviewId, FirstMark> {
   fn add_keys(edit self, _id: InterviewId, row: FirstMark) { @student.add(row.student) }
 }
 
+// An interview that has begun and has no first mark, though it may yet get one.
+data Unmarked { student: Name }
+data UnmarkedIndexes { student: store.Index<Name> }
+
+UnmarkedIndexes is store.Indexes<InterviewId, Unmarked> {
+  fn add_keys(edit self, _id: InterviewId, row: Unmarked) { @student.add(row.student) }
+}
+
 pub type Gradebook {
   first_marks: store.Table<InterviewId, FirstMark, store.InMemory, FirstMarkIndexes> =
     store.Table(),
   second_marks: store.Table<InterviewId, SecondMark> = store.Table(),
+  unmarked: store.Table<InterviewId, Unmarked, store.InMemory, UnmarkedIndexes> = store.Table(),
 }
 
 pub Gradebook is store.Tables
@@ -29,13 +38,20 @@ pub Gradebook is saved_state.Stored {
       and after.second_marks.all_old_rows(before.second_marks, _ => false)
     kept_marks_final = tx.keeps_rule("a mark is never changed or removed", marks_are_final)
     proved require kept_marks_final
+
+    interviews_are_kept = after.unmarked.all_changes(before.unmarked, (id, old_row, _) => {
+      old_row is none or after.first_marks.has(id)
+    })
+
+    kept_interviews = tx.keeps_rule("an interview is never forgotten", interviews_are_kept)
+    proved require kept_interviews
   }
 }
 
 pub spec fn Gradebook.first_mark(self, id: InterviewId) -> FirstMark? { @first_marks.row(id) }
 
 pub spec fn Gradebook.has_interview(self, student: Name, id: InterviewId) -> Bool {
-  @first_marks.row(id) is some(row) and row.student == student
+  @first_marks.row(id)?.student == student or @unmarked.row(id)?.student == student
 }
 
 pub spec fn Gradebook.has_second_mark(self, id: InterviewId) -> Bool {
@@ -43,6 +59,14 @@ pub spec fn Gradebook.has_second_mark(self, id: InterviewId) -> Bool {
 }
 
 pub fn Gradebook.new() -> Gradebook { Gradebook {} }
+
+// Its mark may have been saved first, and so may the interview, by a change that seemed to fail.
+pub fn Gradebook.add_interview(edit self, interview: Interview) {
+  claim @first_marks.row(interview.id) is not none or @unmarked.row(interview.id) is not none
+
+  if @first_marks.has(interview.id) or @unmarked.has(interview.id) { return }
+  @unmarked.insert(interview.id, Unmarked { student: interview.student })
+}
 
 // An interview's two marks may come in either order. The same mark can be given again, since an
 // examiner may not know whether it was saved.
@@ -70,7 +94,11 @@ pub fn Gradebook.add_mark(edit self, interview: Interview, examiner: Name, mark:
 
   if examiner == interview.examiner {
     row = FirstMark { student: interview.student, examiner, mark }
-    saved = @first_marks.get(interview.id) else return @first_marks.insert(interview.id, row)
+    saved = @first_marks.get(interview.id) else {
+      @unmarked.remove(interview.id)
+      return @first_marks.insert(interview.id, row)
+    }
+
     if saved != row { fail Refusal.already_marked }
   } else {
     row = SecondMark { examiner, mark }
@@ -79,15 +107,20 @@ pub fn Gradebook.add_mark(edit self, interview: Interview, examiner: Name, mark:
   }
 }
 
-// Returns the highest id that has a mark, or 0.
+// Returns the highest id that has been saved, or 0.
 pub fn Gradebook.last_id(self) -> InterviewId {
-  // So after a restart, no new interview's mark can clash with a saved one.
+  // So after a restart, no new interview can clash with a saved one.
   claim every id: InterviewId {
-    if @first_marks.row(id) is not none or @second_marks.row(id) is not none { id <= result }
+    if @first_marks.row(id) is not none
+        or @second_marks.row(id) is not none
+        or @unmarked.row(id) is not none {
+      id <= result
+    }
   }
 
-  last_ids =
-    @first_marks.all().reversed().limit(1).keys() + @second_marks.all().reversed().limit(1).keys()
+  last_ids = @first_marks.all().reversed().limit(1).keys()
+    + @second_marks.all().reversed().limit(1).keys()
+    + @unmarked.all().reversed().limit(1).keys()
   last_ids.max() else 0
 }
 
@@ -99,7 +132,8 @@ pub fn Gradebook.last_of(self, student: Name, before: InterviewId?) -> Interview
   }
 
   marked = @first_marks.all_with_key(it => it.student, student).before(before).reversed()
-  marked.limit(1).keys().max()
+  unmarked = @unmarked.all_with_key(it => it.student, student).before(before).reversed()
+  (marked.limit(1).keys() + unmarked.limit(1).keys()).max()
 }
 
 pub fn Gradebook.get_first_mark(self, id: InterviewId) -> FirstMark? {

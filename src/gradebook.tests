@@ -21,8 +21,15 @@ test "an interview that has only its second mark still keeps its id" {
   expect book.last_id() == 9
 }
 
+test "an interview's mark may be saved before the interview is" {
+  var book = book_with_marks()
+  book.add_interview(interview)
+  expect book.get_first_mark(7) == sams_mark and book.unmarked.size() == 0
+}
+
 fn is_allowed(make_edit: fn(edit Gradebook)) -> Bool {
-  before = book_with_marks()
+  var before = book_with_marks()
+  before.add_interview(Interview { ..interview, id: 6 })
   var after = copy before, tx = saved_state.fake_tx("", Moment.epoch())
   make_edit(edit after)
   saved_state.run_rules(before, after, edit tx)
@@ -34,4 +41,10 @@ test "the store's rule refuses a change that edits or removes a mark" {
   expect not is_allowed(book => book.first_marks.put(7, FirstMark { ..sams_mark, mark: 61 }))
   expect not is_allowed(book => book.first_marks.remove(7))
   expect not is_allowed(book => book.second_marks.remove(7))
+}
+
+test "the store's rule refuses a change that forgets an interview, or gives it to someone else" {
+  expect is_allowed(book => book.add_mark(Interview { ..interview, id: 6 }, "eve", 60) catch _ {})
+  expect not is_allowed(book => book.unmarked.remove(6))
+  expect not is_allowed(book => book.unmarked.put(6, Unmarked { student: "sue" }))
 }

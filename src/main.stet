@@ -13,6 +13,7 @@ import server/saved_state
 import ./gradebook { database }
 import ./outbox
 import ./refit
+import ./register
 import ./relay
 import ./results
 import ./roster
@@ -52,7 +53,7 @@ spec fn is_signed_in(caller: Caller) -> Bool {
 data Options is cli.Cli {
   listen: net.Address,  // where callers dial in
   roster: cli.File,     // the file that lists each caller's name, role and token
-  data: cli.File?,      // the folder that holds the marks (data by default)
+  data: cli.File?,      // the folder that holds the interviews and marks (data by default)
 }
 
 fn serve(address: net.Address, background: concurrent fn()) {
@@ -83,7 +84,7 @@ fn follow_roster(file: Path) {
 // The exit code is 2 for a bad option or roster, 3 if the data is in use, 4 if it's damaged, and 1
 // for any other failure.
 fn main() {
-  // New interviews are numbered from above every saved mark.
+  // New interviews are numbered from above every saved one.
   claim before relay.new(last_id, _, _) { gradebook.Gradebook.last_id returned last_id }
   claim before relay.new(_, scale, _) {
     any gradebook.Gradebook.shared_interviews returned saved { scale.interviews == saved }
@@ -97,9 +98,17 @@ fn main() {
   with saved_state.Store = database.open_in(data) {
     scale = Scale(database.state().shared_interviews())
     with relay.Shared = relay.new(database.state().last_id(), scale, first_roster) {
-      database.upkeep().run(() => serve(options.listen, () => {
-        _ = tasks.all(refit.follow_gradebook, () => follow_roster(roster_file))
-      }))
+      database.upkeep().run(() => {
+        serve(options.listen, () => {
+          _ = tasks.all(
+            refit.follow_gradebook,
+            register.follow_relay,
+            () => follow_roster(roster_file),
+          )
+        })
+
+        register.finish()
+      })
     }
   }
 }

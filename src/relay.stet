@@ -13,6 +13,7 @@ import ./terms { Caller, InterviewId, Name, Refusal }
 
 pub const max_outbox_size = 512 << 10  // A caller who falls further behind is cut off.
 const line_changed = tasks.Notify.new()
+pub const interview_begun = tasks.Notify.new()
 
 pub shared port Shared = SharedState<Relay>
 
@@ -41,7 +42,7 @@ pub type Relay {
   call_count: Int = 0,
   saves: Table<Int, Call> = Table(),  // one for each mark that's on its way to the disk
   save_count: Int = 0,
-  begun: Queue<Interview> = Queue(),
+  unsaved: Queue<Interview> = Queue(),  // those that have begun, until the gradebook has them
 
   // These are frozen so that only the changes that edit them have to copy them.
   board: Frozen<Switchboard>,
@@ -54,7 +55,7 @@ fn Line.visit_tables(edit self, edit visitor: Visitor) { @outbox.visit_tables(ed
 fn Relay.visit_tables(edit self, edit visitor: Visitor) {
   @lines.visit_with_rows(edit visitor, Line.visit_tables)
   @saves.visit(edit visitor)
-  @begun.visit(edit visitor)
+  @unsaved.visit(edit visitor)
 }
 
 pub fn new(last_id: InterviewId, take scale: Scale, take roster: Roster) -> SharedState<Relay> {
@@ -150,7 +151,11 @@ pub fn Relay.join(edit self, edit tx: Tx, call: Call) {
   is_spot_check = Random.below(overlaps.spot_check_odds) == 0
   notices =
     @board.edit_value(board => overlaps.join(edit board, @scale, call.caller, is_spot_check))
-  if @board.speaking_in(call.caller.name) is some(interview) { @begun.push_back(interview) }
+  if @board.speaking_in(call.caller.name) is some(interview) {
+    @unsaved.push_back(interview)
+    tx.wake_all(interview_begun)
+  }
+
   @announce(edit tx, notices)
 }
 
@@ -209,15 +214,25 @@ pub fn Relay.skip(edit self, edit tx: Tx, call: Call, id: InterviewId) {
 }
 
 pub fn Relay.progress_of(self, student: Name) -> Progress {
-  var begun = List<InterviewId>()
-  @begun.each(interview => {
-    if interview.student == student { begun.push(interview.id) }
+  var unsaved = List<InterviewId>()
+  @unsaved.each(interview => {
+    if interview.student == student { unsaved.push(interview.id) }
   })
 
-  Progress { begun, open: @board.open_interviews(student) }
+  Progress { unsaved, open: @board.open_interviews(student) }
 }
 
-// ## Saves
+// ## Interviews that aren't saved yet
+
+pub fn Relay.first_unsaved(self, limit: Size) -> List<Interview> {
+  List.filled_by(min(limit, @unsaved.size()), at => @unsaved.get(at) else panic("it's in range"))
+}
+
+pub fn Relay.forget_unsaved(edit self, count: Size) {
+  for _ in 0..count { @unsaved.pop_front() }
+}
+
+// ## Marks that are being saved
 // A save can outlast its call.
 
 // Returns the save's number.

@@ -19,12 +19,12 @@ pub fn Outcome.id(self) -> InterviewId {
 
 // What the relay knows of one student's interviews, and the gradebook may not.
 pub data Progress {
-  begun: List<InterviewId> = [],
-  open: List<InterviewId> = [],  // those that may yet get a first mark
-} where begun.is_sorted()
+  unsaved: List<InterviewId> = [],  // those that have begun, until the gradebook has them
+  open: List<InterviewId> = [],     // those that may yet get a first mark
+} where unsaved.is_sorted()
 
 spec fn is_known(book: Gradebook, progress: Progress, student: Name, id: InterviewId) -> Bool {
-  book.has_interview(student, id) or progress.begun.has(id)
+  book.has_interview(student, id) or progress.unsaved.has(id)
 }
 
 // A student's own interview is unmarked if it has no first mark, and can no longer get one.
@@ -125,10 +125,10 @@ fn last_known(
     }
   }
 
-  count = progress.begun.partition_point(id => not (before is some(limit) and id >= limit))
-  begun = progress.begun[..count].last()
-  saved = book.last_of(student, before) else return begun
-  max(saved, begun else saved)
+  count = progress.unsaved.partition_point(id => not (before is some(limit) and id >= limit))
+  unsaved = progress.unsaved[..count].last()
+  saved = book.last_of(student, before) else return unsaved
+  max(saved, unsaved else saved)
 }
 
 fn outcome_of(

@@ -128,7 +128,7 @@ test "whatever fails, a mark that was confirmed or shown is kept" {
     start([])
     welcome = send("again", "HELLO {token_of("sam")}")
     was_saved = welcome == "WELCOME sam student\nRESULT 1 eve raw 60"
-    was_dropped = welcome == "WELCOME sam student"
+    was_dropped = welcome == "WELCOME sam student\nUNMARKED 1"
     expect was_saved or (was_dropped and not reply.contains("OK") and not shown.contains("RESULT"))
   })
 }
