@@ -1,6 +1,8 @@
 // Scenes about how students learn the outcome of an interview: a result, or UNMARKED.
 import server/scenarios { close, kill, power_loss, send_sigterm, set_disk_fault, start, wait }
-import ./scenes { begin, dial_in, end, hello, receive, send, token_of, with_server }
+import ./scenes {
+  begin, dial_in, end, hello, receive, relist, roster_line, send, token_of, with_server,
+}
 
 with scenarios
 
@@ -148,6 +150,83 @@ test "whatever fails, an interview has one outcome after a restart, and it's the
     if told.contains("UNMARKED") or told.contains("RESULT") { expect told.starts_with(outcome) }
     dial_in(["sue", "eli"])
     begin(2, "sue", "eli")
+  })
+}
+
+// ## The roster
+
+test "an examiner who is made a student no longer owes her mark, and can't give it" {
+  with_server(() => {
+    dial_in(["sam", "eve"])
+    interview(1, "sam", "eve")
+    close("eve")
+    relist("eve", roster_line("eve", 1))
+    expect receive("sam") == "UNMARKED 1"
+    expect hello("eve") == "WELCOME eve student"
+    expect send("eve", "MARK 1 5") == "ERR no_mark_due"
+    expect send("eve", "READY") == "OK"
+  })
+}
+
+test "an examiner who only gets a new token still owes her mark" {
+  with_server(() => {
+    dial_in(["sam", "eve"])
+    interview(1, "sam", "eve")
+    close("eve")
+    relist("eve", "eve 2 {token_of("new")}\n")
+    expect send("sam", "RESULTS") == "OK"
+    expect send("eve", "HELLO {token_of("new")}") == "WELCOME eve examiner\nASSESS 1 sam"
+    mark_sams(1, "eve", 60)
+  })
+}
+
+test "an interview whose examiner is taken off the roster is unmarked for good" {
+  with_server(() => {
+    dial_in(["sam", "eve", "eli"])
+    for examiner in ["eve", "eli"] { expect send(examiner, "READY") == "OK" }
+    expect send("sam", "READY") == "OK\nINTERVIEW 1 eve"
+    expect receive("eve") == "INTERVIEW 1 sam" and receive("eli") == "LISTEN 1 sam"
+    relist("eve", "")
+    expect receive("eve") == "BYE denied"
+    expect receive("sam") == "ENDED 1\nUNMARKED 1"
+    expect receive("eli") == "ENDED 1\nASSESS 1 sam"
+    expect send("eli", "MARK 1 50") == "OK"
+    expect send("sam", "RESULTS") == "UNMARKED 1\nOK"
+
+    if each(false, true) {
+      restart(:crash, ["sam", "eli"])
+      expect hello("sam") == "WELCOME sam student\nUNMARKED 1"
+    }
+
+    relist("eve", roster_line("eve", 2))
+    expect send("again", "HELLO {token_of("eve")}") == "WELCOME eve examiner"
+    expect send("sam", "RESULTS") == "UNMARKED 1\nOK"
+  })
+}
+
+test "a mark that's being saved when its examiner is taken off the roster counts if it's saved" {
+  with_server(() => {
+    dial_in(["sam", "eve"])
+
+    // The mark may have to wait behind the interview itself.
+    is_behind = each(false, true)
+    if is_behind { set_disk_fault(:slow(20s)) }
+    interview(1, "sam", "eve")
+    if not is_behind { set_disk_fault(:slow(20s)) }
+    expect send("eve", "MARK 1 60") == ""
+    relist("eve", "")
+    expect send("sam", "RESULTS") == "OK"
+
+    fails_to_save = is_behind and each(false, true)
+    if fails_to_save { set_disk_fault(:error) }
+    wait(1m)
+    outcome = if fails_to_save { "UNMARKED 1" } else { "RESULT 1 eve raw 60" }
+    expect receive("sam") == outcome
+    expect send("sam", "RESULTS") == "{outcome}\nOK"
+
+    set_disk_fault(:ok)
+    restart(:crash, ["sam"])
+    expect hello("sam") == "WELCOME sam student\n{outcome}"
   })
 }
 

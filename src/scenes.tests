@@ -13,6 +13,14 @@ pub fn roster() -> Text {
   students.join("") + examiners.join("") + roster_line("max", 3)
 }
 
+// Replaces an examiner's line in the first roster, and waits for that to take effect.
+pub fn relist(examiner: Str, line: Str) { change_roster(roster().replace(roster_line(examiner, 2), line)) }
+
+pub fn change_roster(text: Str) {
+  scenarios.write_file("roster", text)
+  scenarios.wait(3s)
+}
+
 pub fn with_server(scene: fn()) {
   scenarios.run(
     main.main,
@@ -73,8 +81,7 @@ pub fn transcript(cues: [Cue]) -> List<Text> {
     for Cue { name, line } in cues {
       if line == "HELLO" and not connected.add(name) { scenarios.close(name) }
       reply = if name == "roster" {
-        scenarios.write_file("roster", line)
-        scenarios.wait(3s)
+        change_roster(line)
         ""
       } else if line == "HELLO" {
         hello(name)
