@@ -236,6 +236,16 @@ test "a mark that's being saved when its examiner is taken off the roster counts
 type Student = sam | sue
 type Examiner = eve | eli
 
+// What a roster may say of someone who was an examiner. OLD and NEW stand for tokens.
+table Listing | lines: Str                 | is_examiner: Bool {
+  removed     | ""                         | false
+  student     | "NAME 1 OLD\n"             | false
+  manager     | "NAME 3 OLD\n"             | false
+  no_role     | "NAME 4 OLD\n"             | false
+  two_roles   | "NAME 2 OLD\nNAME 1 NEW\n" | false
+  new_token   | "NAME 2 NEW\n"             | true
+}
+
 // A step that doesn't apply is passed over.
 type Step =
   | begin(Student, Examiner)
@@ -245,6 +255,7 @@ type Step =
   | hang_up(Student)
   | dial_in(Student)
   | restart(Stop)
+  | relist(Examiner, Listing, has_hung_up: Bool)  // The examiner is then put back.
 
 type Steps = List<Step> where it.size <= 12
 
@@ -322,7 +333,32 @@ fn Model.play(edit self, step: Step) {
         expect hello(examiner.name) == "WELCOME {examiner.name} examiner"
       }
     }
+    :relist(examiner, listing, has_hung_up) => @relist(examiner, listing, has_hung_up)
   }
+}
+
+fn Model.relist(edit self, examiner: Examiner, listing: Listing, has_hung_up: Bool) {
+  name = examiner.name
+  if has_hung_up { close(name) }
+  relist(
+    name,
+    listing.lines
+      .replace("NAME", name)
+      .replace("OLD", token_of(name))
+      .replace("NEW", token_of("new")),
+  )
+  if not has_hung_up { close(name) }
+
+  var welcome = "WELCOME {name} examiner"
+  if @find_open(examiner) is some(at) {
+    edit entry = @entries[at]
+    entry.stage = if listing.is_examiner { :due } else { :unmarked }
+    if listing.is_examiner { welcome += "\nASSESS {entry.id} {entry.student.name}" }
+  }
+
+  @check()
+  relist(name, roster_line(name, 2))
+  expect hello(name) == welcome
 }
 
 fn Model.check(edit self) {

@@ -14,7 +14,9 @@ pub fn roster() -> Text {
 }
 
 // Replaces an examiner's line in the first roster, and waits for that to take effect.
-pub fn relist(examiner: Str, line: Str) { change_roster(roster().replace(roster_line(examiner, 2), line)) }
+pub fn relist(examiner: Str, line: Str) {
+  change_roster(roster().replace(roster_line(examiner, 2), line))
+}
 
 pub fn change_roster(text: Str) {
   scenarios.write_file("roster", text)

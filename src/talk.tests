@@ -1,6 +1,8 @@
 // Scenes about marks.
 import server/scenarios { close, power_loss, set_disk_fault, start }
-import ./scenes { begin, dial_in, end, hello, receive, send, token_of, with_server }
+import ./scenes {
+  begin, dial_in, end, hello, receive, relist, roster_line, send, token_of, with_server,
+}
 
 with scenarios
 
@@ -135,26 +137,45 @@ test "whatever fails, a mark that was confirmed or shown is kept" {
 
 // ## One outcome
 
-type Attempt = mark_60 | mark_70 | skip | redial | slow_disk | full_disk | bad_disk | mend_disk
+type Attempt =
+  | mark_60
+  | mark_70
+  | skip
+  | redial
+  | lose_place  // She's taken off the roster, and then put back.
+  | slow_disk
+  | full_disk
+  | bad_disk
+  | mend_disk
+
 type Attempts = List<Attempt> where it.size <= 8
 
 test "whatever the examiner tries, the student is told one outcome, and it's the one that's saved" (
   is_slow: Bool,
   attempts: Attempts,
+  is_removed: Bool,
 ) {
   with_mark_due(() => {
     // Random attempts seldom leave a save running from an earlier call.
     opening: List<Attempt> = if is_slow { [:slow_disk, :mark_60, :redial] } else { [] }
-    for attempt in opening + attempts { make(attempt) }
+    var told = List<Text>(), listed = Set<Text>()
+    for attempt in opening + attempts {
+      make(attempt)
+      told += receive("sam").lines().map(line => Text(line))
+      listed.add(send("sam", "RESULTS"))
+    }
 
-    // Once the disk is well, she skips whatever may still be due.
+    // Once the disk is well, she skips whatever may still be due, if she's still an examiner.
+    if is_removed { make(:lose_place) }
     make(:mend_disk)
     scenarios.wait(2m)
-    make(:skip)
+    if not is_removed { make(:skip) }
 
-    told = receive("sam")
-    expect told is "UNMARKED 1" | "RESULT 1 eve raw 60" | "RESULT 1 eve raw 70"
-    expect send("sam", "RESULTS") == "{told}\nOK"
+    told += receive("sam").lines().map(line => Text(line))
+    outcome = told.join("\n")
+    expect outcome is "UNMARKED 1" | "RESULT 1 eve raw 60" | "RESULT 1 eve raw 70"
+    expect send("sam", "RESULTS") == "{outcome}\nOK"
+    expect listed.all(list => list == "OK" or list == "{outcome}\nOK")
 
     expect send("eve", "READY") == "OK"
   })
@@ -168,6 +189,10 @@ fn make(attempt: Attempt) {
     :redial => {
       close("eve")
       dial_in(["eve"])
+    }
+    :lose_place => {
+      for line in ["", roster_line("eve", 2)] { relist("eve", line) }
+      make(:redial)
     }
     :slow_disk => set_disk_fault(:slow(10s), optional: true)
     :full_disk => set_disk_fault(:full, optional: true)
