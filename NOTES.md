@@ -1,7 +1,7 @@
 # Notes
 
 ## Open questions
-- **May someone who is no longer an examiner give a mark that they still owe?** For now they may, if the roster keeps their name under another role, and as a student they can't get in line until they have. If they're taken off the roster, their student is never told that no mark is coming. The alternative is to drop the mark and send `UNMARKED`.
+None.
 
 ## Rules that must always hold
 1. **A second marker is never heard.** Nothing that they say reaches the student or the examiner, who aren't told when they come or go.
@@ -11,6 +11,7 @@
 5. **Nobody hears my interview, or sees my marks, who isn't meant to.**
 6. **A mark that was confirmed is never lost or changed.**
 7. **Once my interview's mark is no longer due, I can look up its one outcome,** a result or `UNMARKED`, and I'm never told both.
+8. **Only an examiner can mark my interview.**
 
 ## Other rules
 - Nobody is told of a second marker, though a student may guess.

@@ -168,5 +168,15 @@ test "whatever a caller is doing, to lose the right to dial in is to hang up" (
   after = cues_of(Action.all.flat_map(action => others.map(other => (other, action))))
   denied = transcript(before + [Cue { name: "roster", line: roster_after(loss, person) }] + after)
   hung_up = transcript(before + [Cue { name: person.name, line: "BYE" }] + after)
-  expect denied == hung_up.map(line => line.replace("BYE goodbye", "BYE denied"))
+  expected = hung_up.map(line => line.replace("BYE goodbye", "BYE denied"))
+
+  // Someone who is no longer an examiner also gives up their mark, which outcomes.tests covers.
+  loses_mark = person.role == 2 and loss is not :new_token
+  expect (if loses_mark { without_unmarked(denied) } else { denied }) == expected
+}
+
+fn without_unmarked(heard: [Text]) -> List<Text> {
+  heard
+    .filter(text => not text.contains("< UNMARKED"))
+    .map(text => Text(text.cut_text("\nUNMARKED").0))
 }

@@ -37,10 +37,15 @@ data Line {
   cutoff: Cutoff? = none,
 }
 
+// A mark that's on its way to the disk.
+data Saving { call: Call, interview: Interview }
+
+fn Saving.is_first_mark(self) -> Bool { @call.caller.name == @interview.examiner }
+
 pub type Relay {
   lines: Table<Name, Line> = Table(),
   call_count: Int = 0,
-  saves: Table<Int, Call> = Table(),  // one for each mark that's on its way to the disk
+  saves: Table<Int, Saving> = Table(),
   save_count: Int = 0,
   unsaved: Queue<Interview> = Queue(),  // those that have begun, until the gradebook has them
 
@@ -87,10 +92,17 @@ pub fn Relay.set_scale(edit self, edit tx: Tx, scale: Frozen<Scale>) {
 
 pub fn current_roster() -> Frozen<Roster> { shared_state.read(Shared, state => state.roster) }
 
-// Ends each call that the new roster wouldn't let in, even one that's waiting in silence.
+// Ends each call that the new roster wouldn't let in, even one that's waiting in silence. Then it
+// gives up the marks that are due from anyone who is no longer an examiner.
 pub fn Relay.set_roster(edit self, edit tx: Tx, roster: Frozen<Roster>) {
   for name in @lines.keys() {
     if not roster.admits(@lines.at(name).pass) { @cut_off(edit tx, name, :denied) }
+  }
+
+  for interview in @board.awaiting_marks() {
+    if not roster.has_examiner(interview.examiner) {
+      @settle(edit tx, interview.examiner, interview)
+    }
   }
 
   @roster = roster
@@ -187,7 +199,7 @@ pub fn Relay.mark_due(self, call: Call, id: InterviewId) -> Interview {
   @board.mark_due(call.caller.name, id) else fail Refusal.no_mark_due
 }
 
-// The mark has been saved or skipped, so this goes ahead even if the examiner's call is over.
+// The mark has been saved or given up, so this goes ahead even if the examiner's call is over.
 pub fn Relay.settle(edit self, edit tx: Tx, examiner: Name, interview: Interview) {
   // **A student's outcome is sent as soon as their examiner has settled it,** and they get nothing
   // for what a second marker does.
@@ -219,7 +231,13 @@ pub fn Relay.progress_of(self, student: Name) -> Progress {
     if interview.student == student { unsaved.push(interview.id) }
   })
 
-  Progress { unsaved, open: @board.open_interviews(student) }
+  // A mark that's being saved may no longer be due, but it counts if the save succeeds.
+  var open = @board.open_interviews(student)
+  @saves.each((_, save) => {
+    if save.is_first_mark() and save.interview.student == student { open.push(save.interview.id) }
+  })
+
+  Progress { unsaved, open }
 }
 
 // ## Interviews that aren't saved yet
@@ -236,24 +254,29 @@ pub fn Relay.forget_unsaved(edit self, count: Size) {
 // A save can outlast its call.
 
 // Returns the save's number.
-pub fn Relay.begin_save(edit self, call: Call) -> Int {
+pub fn Relay.begin_save(edit self, call: Call, interview: Interview) -> Int {
   @save_count += 1
-  @saves.put(@save_count, call)
+  @saves.put(@save_count, Saving { call, interview })
   @save_count
 }
 
 // It's safe to repeat this.
 pub fn Relay.end_save(edit self, edit tx: Tx, number: Int) {
-  call = @saves.get(number) else return
-  tx.wake_all(wake_key(call.caller.name))
+  save = copy @saves.get(number) else return
+  tx.wake_all(wake_key(save.call.caller.name))
   @saves.remove(number)
+
+  // This save may have been all that kept the interview open.
+  if save.is_first_mark() {
+    @flag_results(edit tx, save.interview.student, save.interview.id)
+  }
 }
 
-pub fn Relay.is_saving(self, call: Call) -> Bool { @saves.any((_, saver) => saver == call) }
+pub fn Relay.is_saving(self, call: Call) -> Bool { @saves.any((_, save) => save.call == call) }
 
 // In this call of theirs, or an earlier one.
 pub fn Relay.is_saving_for(self, examiner: Name) -> Bool {
-  @saves.any((_, saver) => saver.caller.name == examiner)
+  @saves.any((_, save) => save.call.caller.name == examiner)
 }
 
 // ## Outboxes

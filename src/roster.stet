@@ -34,9 +34,17 @@ pub fn Roster.sign_in(self, socket: net.Conn, token: Str) -> Pass fails Denial {
 // Whether a pass, which may be from an earlier roster, is still good.
 pub fn Roster.admits(self, pass: Pass) -> Bool { @owner_of(pass.token) == pass.caller }
 
-// A name that's listed with two roles has none, since calls and marks go by name alone.
+// Whether this name has some token that dials in as an examiner.
+pub fn Roster.has_examiner(self, name: Name) -> Bool { @role_of(name) is some(:examiner) }
+
 fn Roster.owner_of(self, token: Str) -> Caller? {
   :known(owner) = auth.by_token(credentials.any_from_text(token), @tokens) else return none
-  [role] = (try @roles.get(owner.caller_id)).keys() else return none
+  role = try @role_of(owner.caller_id)
   if role.number == owner.role { Caller { name: owner.caller_id, role } } else { none }
+}
+
+// A name that's listed with two roles has none, since calls and marks go by name alone.
+fn Roster.role_of(self, name: Str) -> Role? {
+  [role] = (try @roles.get(name)).keys() else return none
+  role
 }

@@ -420,7 +420,7 @@ pub fn Switchboard.mark_due(self, name: Name, id: InterviewId) -> Interview? {
   }
 }
 
-// Call this once the mark has been saved or skipped. It may no longer be due by then.
+// Call this once the mark has been saved or given up. It may no longer be due by then.
 pub fn Switchboard.settle(edit self, name: Name, id: InterviewId) {
   claim @differs_only_for(old self, name)
   claim @is_in_line(name) == (old self).is_in_line(name)
@@ -436,6 +436,19 @@ pub fn Switchboard.settle(edit self, name: Name, id: InterviewId) {
   } else {
     @activities[name] = :ready(:idle)
   }
+}
+
+// Returns the interviews whose first mark is due.
+pub fn Switchboard.awaiting_marks(self) -> List<Interview> {
+  claim every interview: Interview {
+    result.has(interview) == (@activities.get(interview.examiner) == :marking(interview))
+  }
+
+  @activities.filter_map((_, activity) => if activity is :marking(interview) {
+    interview
+  } else {
+    none
+  })
 }
 
 // Returns the ids of a student's interviews that are under way, or whose first mark is due.

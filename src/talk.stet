@@ -312,7 +312,7 @@ fn give_mark(call: Call, id: InterviewId, mark: Mark) {
   claim if succeeds { settle.calls.size == 1 }
 
   interview = interview_to_mark(call, id)
-  _save = begin_save(call)
+  _save = begin_save(call, interview)
   database.change(
     rules.no_caller(),
     (book, _) => book.add_mark(interview, call.caller.name, mark),
@@ -340,8 +340,8 @@ fn skip(call: Call, id: InterviewId) {
 // A save is under way until this is dropped.
 unique type Save { number: Int } cleanup end_save(number)
 
-fn begin_save(call: Call) -> Save {
-  Save { number: shared_state.change(Shared, (state, _) => state.begin_save(call)) }
+fn begin_save(call: Call, interview: Interview) -> Save {
+  Save { number: shared_state.change(Shared, (state, _) => state.begin_save(call, interview)) }
 }
 
 fn end_save(number: Int) {
