@@ -3,6 +3,7 @@ import server/scenarios { close, power_loss, set_disk_fault, start }
 import ./scenes {
   begin, dial_in, end, hello, receive, relist, roster_line, send, token_of, with_server,
 }
+import ./terms { Mark }
 
 with scenarios
 
@@ -58,6 +59,20 @@ test "an examiner whose line drops while her mark is being saved can't then skip
     expect receive("sam") == "RESULT 1 eve raw 60"
     expect reply + receive("eve") == "ERR no_mark_due"
     expect send("eve", "READY") == "OK"
+  })
+}
+
+test "a second try at a mark that's being saved is only confirmed if it's the same mark" {
+  with_mark_due(() => {
+    set_disk_fault(:slow(5s))
+    expect send("eve", "MARK 1 60") == ""
+    close("eve")
+    expect hello("eve") == "WELCOME eve examiner\nASSESS 1 sam"
+    (mark, reply) = each((70, "ERR already_marked"), (60, "OK"))
+    expect send("eve", "MARK 1 {mark}") == ""
+    scenarios.wait(1m)
+    expect receive("eve") == reply
+    expect receive("sam") == "RESULT 1 eve raw 60"
   })
 }
 
@@ -199,4 +214,27 @@ fn make(attempt: Attempt) {
     :bad_disk => set_disk_fault(:error, optional: true)
     :mend_disk => set_disk_fault(:ok, optional: true)
   }
+}
+
+test "whatever came before, a MARK gets OK only if that very mark was saved" (
+  is_slow: Bool,
+  attempts: Attempts,
+  mark: Mark,
+) {
+  with_mark_due(() => {
+    opening: List<Attempt> = if is_slow { [:slow_disk, :mark_60] } else { [] }
+    for attempt in opening + attempts + [:redial] { make(attempt) }
+    var reply = send("eve", "MARK 1 {mark}")
+    make(:mend_disk)
+    scenarios.wait(2m)
+    reply += receive("eve")
+    expect reply is "OK" | "ERR already_marked" | "ERR no_mark_due" | "ERR try_again"
+
+    power_loss()
+    start([])
+    welcome = send("again", "HELLO {token_of("sam")}")
+    if reply == "OK" {
+      expect welcome == "WELCOME sam student\nRESULT 1 eve raw {mark}"
+    }
+  })
 }
