@@ -3,7 +3,7 @@ import server/saved_state
 import server/store
 import ./scale { SharedInterview }
 import ./switchboard { Interview }
-import ./terms { InterviewId, is_before, Mark, Name, Refusal }
+import ./terms { InterviewId, is_before, later, Mark, Name, Refusal }
 
 pub data FirstMark { student: Name, examiner: Name, mark: Mark }
 data SecondMark { examiner: Name, mark: Mark }
@@ -133,7 +133,19 @@ pub fn Gradebook.last_of(self, student: Name, before: InterviewId?) -> Interview
 
   marked = @first_marks.all_with_key(it => it.student, student).before(before).reversed()
   unmarked = @unmarked.all_with_key(it => it.student, student).before(before).reversed()
-  (marked.limit(1).keys() + unmarked.limit(1).keys()).max()
+
+  // These steps make the proof much quicker.
+  prove every id: InterviewId {
+    marked.rows_left().has(id)
+      == (@first_marks.row(id)?.student == student and is_before(id, before))
+  }
+
+  prove every id: InterviewId {
+    unmarked.rows_left().has(id)
+      == (@unmarked.row(id)?.student == student and is_before(id, before))
+  }
+
+  later(marked.limit(1).keys().first(), unmarked.limit(1).keys().first())
 }
 
 pub fn Gradebook.get_first_mark(self, id: InterviewId) -> FirstMark? {

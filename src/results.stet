@@ -2,7 +2,7 @@
 // ways that a mark, or anything that's worked out from one, leaves the relay.
 import ./gradebook { Gradebook }
 import ./scale { Adjusted, Scale, Standing }
-import ./terms { Caller, InterviewId, is_before, Mark, Name, Refusal }
+import ./terms { Caller, InterviewId, is_before, later, Mark, Name, Refusal }
 
 const page_size = 100
 
@@ -126,9 +126,7 @@ fn last_known(
   }
 
   count = progress.unsaved.partition_point(id => not (before is some(limit) and id >= limit))
-  unsaved = progress.unsaved[..count].last()
-  saved = book.last_of(student, before) else return unsaved
-  max(saved, unsaved else saved)
+  later(book.last_of(student, before), progress.unsaved[..count].last())
 }
 
 fn outcome_of(

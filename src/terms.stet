@@ -14,7 +14,13 @@ pub data Caller { name: Name, role: Role }
 // Interviews count from 1.
 pub type InterviewId = Int
 
-pub spec fn is_before(id: InterviewId, limit: InterviewId?) -> Bool { id < (limit else id + 1) }
+pub spec fn is_before(id: InterviewId, limit: InterviewId?) -> Bool {
+  if limit is some(end) { id < end } else { true }
+}
+
+pub fn later(one: InterviewId?, other: InterviewId?) -> InterviewId? {
+  max(one else return other, other else return one)
+}
 
 pub const max_mark = 100
 pub type Mark = Int where 0 <= it <= max_mark
