@@ -91,6 +91,8 @@ fn serve_call(edit connection: listener.Connection, pass: Pass) -> never {
   // **A caller is sent their mail, and the replies to their own requests, and nothing else.**
   // Each of these three functions has a claim on what it sends.
   claim never uses listener.Connection.send except [send_mail, answer, answer_mark]
+  claim before answer(_, _, request) { last next_request returned some(request) }
+  claim before answer_mark(_, _, _, request) { last next_request returned some(request) }
 
   open = OpenCall { call: shared_state.change(Shared, (state, tx) => state.dial_in(edit tx, pass)) }
 
@@ -152,11 +154,14 @@ fn answer_mark(
   call: Call,
   request: Request,
 ) {
-  claim before listener.Connection.send(_, bytes) {
-    bytes == "ERR try_again\n".bytes
-      or (any collect_mail returned mail { bytes == mail.bytes })
-      or (any reply_to returned reply { bytes == reply.bytes })
+  // **A mark gets one reply, and it's the reply to that request,** unless its examiner is recalled.
+  claim before answer_mark_with(_, reply) {
+    reply_to(call, request) returned reply
+      or (reply == "ERR try_again\n" and is_recalled_while_saving(call) returned true)
   }
+
+  claim answer_mark_with.calls.size <= 1 and (fails or answer_mark_with called)
+  claim never uses listener.Connection.send except [answer_mark_with, carry_on_while_saving]
 
   // The second task starts first, so its save has begun by the time that the first one looks.
   (has_answered, reply) = tasks.all(
@@ -168,7 +173,14 @@ fn answer_mark(
     () => reply_to(call, request),
   )
 
-  if not has_answered { connection.send(reply) }
+  if not has_answered { answer_mark_with(edit connection, reply) }
+}
+
+// This is a function so that claims can tell it from what else is sent during the save.
+fn answer_mark_with(edit connection: listener.Connection, reply: Str) {
+  claim before listener.Connection.send(_, bytes) { bytes == reply.bytes }
+
+  connection.send(reply)
 }
 
 fn is_saving(call: Call) -> Bool { shared_state.read(Shared, state => state.is_saving(call)) }
@@ -184,9 +196,12 @@ fn is_recalled_while_saving(call: Call) -> Bool {
 }
 
 fn carry_on_while_saving(edit connection: listener.Connection, edit session: Session, call: Call) {
+  claim never uses listener.Connection.send except [answer_mark_with, send_mail, answer]
+  claim before answer(_, _, request) { last next_request returned some(request) }
+
   // If the call ends here, the student mustn't have to wait for the disk to hear of it.
   open = OpenCall { call }
-  connection.send("ERR try_again\n")
+  answer_mark_with(edit connection, "ERR try_again\n")
   while is_saving(call) {
     request = next_request(edit connection, edit session, call, state => not state.is_saving(call))
       else continue
@@ -197,9 +212,15 @@ fn carry_on_while_saving(edit connection: listener.Connection, edit session: Ses
 }
 
 fn reply_to(call: Call, request: Request) -> Text {
+  claim before respond(asker, asked) { asker == call and asked == request }
   claim if succeeds {
     (last respond returned reply and result == reply)
       or any respond failed Refusal(refusal) { result == "ERR {refusal.name}\n" }
+  }
+
+  // **If a mark gets OK, that very mark was saved.**
+  claim if succeeds and result == "OK\n" and request is :mark(id, mark) {
+    mark is some(given) and give_mark(call, id, given) returned _
   }
 
   respond(call, request) catch Refusal(refusal) { "ERR {refusal.name}\n" }
