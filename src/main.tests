@@ -1,4 +1,5 @@
 // Scenes about dialing in and hanging up.
+import sockets
 import server/scenarios { checkpoint, send_sigterm, wait, write_bytes, write_file }
 import ./scenes {
   Cue, dial_in, hello, receive, roster, roster_line, send, token_of, transcript, with_server,
@@ -117,6 +118,59 @@ test "a caller may wait in silence, and a shutdown doesn't wait for them" {
     expect checkpoint().at - since.at < 1000
     expect receive("sam") == "BYE shutdown"
   })
+}
+
+// ## A roster that changes while a caller signs in
+
+// A call sets this option after its HELLO is accepted, and before it's given a line.
+type RosterSwap { next: Frozen<roster.Roster> }
+
+RosterSwap is sockets.Sockets {
+  fn set_option(
+    self,
+    socket: net.Conn,
+    option: sockets.SocketOption,
+    value: sockets.OptionValue,
+  ) -> sockets.Sockets.set_option {
+    if option is :unsent_limit {
+      shared_state.change(relay.Shared, (state, tx) => state.set_roster(edit tx, @next))
+    }
+
+    :done
+  }
+
+  forward open, pair, get_option, bind, listen, connect, peer_address, local_address
+  forward original_destination, peer_credentials, peer_namespaces, set_permissions
+  forward send_descriptors, receive_descriptors, inherited, inherited_input, interfaces
+}
+
+fn main_with_swap() -> u8 {
+  with saved_state.Store = database.open_in("data") {
+    with relay.Shared = relay.new(0, Scale([]), roster.load("roster")) {
+      with sockets.Sockets = RosterSwap { next: Frozen.of(roster.load("next")) } {
+        serve(cli.read<Options>("relay").listen, listener.no_background)
+      }
+    }
+  } catch _ {
+    return 1
+  }
+
+  0
+}
+
+test "a caller who loses the right to dial in while signing in gets no call" {
+  next = roster_after(each(Loss.all), :eve)
+  settings: List<Str> = ["--listen", "127.0.0.1:8090", "--roster", "roster"]
+  scenarios.run(
+    main_with_swap,
+    settings: settings,
+    files: [("roster", roster().bytes), ("next", next.bytes)],
+    () => {
+      expect send("eve", "HELLO {token_of("eve")}\nREADY") == "BYE denied"
+      dial_in(["sam"])
+      expect send("sam", "READY") == "OK"
+    },
+  )
 }
 
 // ## Losing the right to dial in
