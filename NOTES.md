@@ -13,6 +13,7 @@ None.
 7. **Once my interview's mark is no longer due, I can look up its one outcome,** a result or `UNMARKED`, and I'm never told both.
 8. **Only an examiner can mark my interview.**
 9. **If my `MARK` gets `OK`, that very mark was saved.**
+10. **Nobody who is off the roster keeps a call.**
 
 ## Other rules
 - Nobody is told of a second marker, though a student may guess.

@@ -95,11 +95,26 @@ pub fn current_roster() -> Frozen<Roster> { shared_state.read(Shared, state => s
 // Ends each call that the new roster wouldn't let in, even one that's waiting in silence. Then it
 // gives up the marks that are due from anyone who is no longer an examiner.
 pub fn Relay.set_roster(edit self, edit tx: Tx, roster: Frozen<Roster>) {
+  // **Whoever dials in from now on is checked against this roster.**
+  claim identical(@roster, roster)
+
+  // **No first mark stays due from anyone who isn't an examiner.**
+  claim every interview: Interview {
+    if @board.is_awaiting_mark(interview) { roster.has_examiner(interview.examiner) }
+  }
+
   for name in @lines.keys() {
     if not roster.admits(@lines.at(name).pass) { @cut_off(edit tx, name, :denied) }
   }
 
-  for interview in @board.awaiting_marks() {
+  awaiting = @board.awaiting_marks()
+  for done, interview in awaiting {
+    invariant every other: Interview {
+      if @board.is_awaiting_mark(other) {
+        roster.has_examiner(other.examiner) or awaiting[done..].has(other)
+      }
+    }
+
     if not roster.has_examiner(interview.examiner) {
       @settle(edit tx, interview.examiner, interview)
     }
@@ -113,6 +128,13 @@ pub fn Relay.set_roster(edit self, edit tx: Tx, roster: Frozen<Roster>) {
 // A new call replaces the caller's old one, which may be a dead connection that hasn't timed out.
 pub fn Relay.dial_in(edit self, edit tx: Tx, pass: Pass) -> Call {
   claim if succeeds { result.caller == pass.caller }
+
+  // **Nobody who is off the roster gets a call,** even if they signed in by an earlier one.
+  claim if succeeds {
+    any Roster.admits(roster, checked) returned true {
+      checked == pass and identical(roster, (old @roster).value)
+    }
+  }
 
   // A second marker loses their turn by dialing in again, as they do by hanging up.
   claim if succeeds { Switchboard.hang_up(name: pass.caller.name) called }

@@ -106,6 +106,10 @@ pub spec fn Switchboard.is_listening(self, name: Name, interview: Interview) -> 
   @activities.get(name) == :ready(:listening(interview))
 }
 
+pub spec fn Switchboard.is_awaiting_mark(self, interview: Interview) -> Bool {
+  @activities.get(interview.examiner) == :marking(interview)
+}
+
 spec fn Switchboard.is_second_marker(self, name: Name) -> Bool {
   @activities.get(name) is some(:ready(:listening(_) | :second_marking(_)))
 }
@@ -440,9 +444,7 @@ pub fn Switchboard.settle(edit self, name: Name, id: InterviewId) {
 
 // Returns the interviews whose first mark is due.
 pub fn Switchboard.awaiting_marks(self) -> List<Interview> {
-  claim every interview: Interview {
-    result.has(interview) == (@activities.get(interview.examiner) == :marking(interview))
-  }
+  claim every interview: Interview { result.has(interview) == @is_awaiting_mark(interview) }
 
   @activities.filter_map((_, activity) => if activity is :marking(interview) {
     interview
