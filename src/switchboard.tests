@@ -138,21 +138,52 @@ test "a student is told at once if their examiner hangs up while a second mark i
   })
 }
 
-test "a recalled examiner can finish a whole interview before their second mark is saved"
-    with scenarios {
+// Runs the scene from the end of interview 2, for which Eli was recalled. His second mark for 1 is
+// still being saved.
+fn with_second_mark_stalled(scene: fn()) {
   with_second_marker(() => {
     end_for_all()
-    set_disk_fault(:slow(20s))
+    set_disk_fault(:slow(40s))
     expect send("eli", "MARK 1 50") == ""
     expect send("sue", "READY") == "OK\nINTERVIEW 2 eli"
     expect receive("eli").ends_with("INTERVIEW 2 sue")
     end(2, "sue", "eli")
+    scene()
+  })
+}
 
-    (request, outcome) = each(("MARK 2 70", "RESULT 2 eli raw 70"), ("SKIP 2", "UNMARKED 2"))
-    expect send("eli", "{request}\nREADY") == ""
-    scenarios.wait(2m)
+test "a recalled examiner can finish a whole interview before their second mark is saved"
+    with scenarios {
+  with_second_mark_stalled(() => {
+    expect send("eli", "MARK 2 70\nREADY") == ""
+    scenarios.wait(3m)
     expect receive("eli") == "OK\nOK"
-    expect receive("sue") == outcome
+    expect receive("sue") == "RESULT 2 eli raw 70"
+  })
+}
+
+test "SKIP doesn't wait for another interview's mark to be saved" with scenarios {
+  with_second_mark_stalled(() => {
+    if each(false, true) {
+      close("eli")
+      expect hello("eli") == "WELCOME eli examiner\nASSESS 2 sue"
+    }
+
+    expect send("eli", "SKIP 2\nREADY") == "OK\nOK"
+    expect receive("sue") == "UNMARKED 2"
+  })
+}
+
+test "an examiner whose last second mark is still being saved can be recalled from the next"
+    with scenarios {
+  with_second_mark_stalled(() => {
+    expect send("ed", "READY") == "OK"
+    expect send("eli", "SKIP 2\nREADY") == "OK\nOK"
+    expect send("sam", "READY\nEND 3") == "OK\nINTERVIEW 3 ed\nOK\nENDED 3"
+    expect receive("eli") == "LISTEN 3 sam\nENDED 3\nASSESS 3 sam"
+    reply = send("eli", "MARK 3 50")
+    expect send("sue", "READY") == "UNMARKED 2\nOK\nINTERVIEW 4 eli"
+    expect reply + "\n" + receive("eli") == "ERR try_again\nRECALLED 3\nINTERVIEW 4 sue"
   })
 }
 
