@@ -23,11 +23,11 @@ None.
 - A student may start any number of interviews.
 - Students are served in the order that they got in line, and so are idle examiners.
 - A second marker is recalled only if no examiner is idle. The first to go is the one who began listening last, and the last is one who is already deciding on a mark.
-- A second marker who is recalled while their mark is being saved gets `ERR try_again` if the disk takes another 200 ms, so that the interview can start. The mark counts if it does get saved.
+- A second marker who is recalled while their mark is being saved gets `ERR try_again` if the disk takes another 200 ms, so that the interview can start. The mark counts if it does get saved. Until that save ends, another second mark in the same call gets `ERR try_again` at once.
 - A second marker is only attached as an interview begins, and loses their turn to mark if they hang up.
 - Marks are taken only after the interview has ended, when the second marker can no longer hear it.
 - No examiner is ever shown another's mark, or their own strictness. A student is never shown the second mark, which counts only toward strictness.
-- An examiner has to mark or skip an interview before their next one. If they hang up first, they're asked again when they dial in. If their mark is still being saved, `SKIP` waits for that, and is refused if it's saved.
+- An examiner has to mark or skip an interview before their next one. If they hang up first, they're asked again when they dial in. If that interview's mark is still being saved, `SKIP` waits for that, and is refused if it's saved.
 - A restart ends all calls, and forgets the line and the marks that are still due. A relay that's stopped by a signal first waits for a slow disk to take its last interviews.
 - An adjusted mark is rounded and kept within 0 to 100. It can move as evidence comes in, and `RESULTS` gives the latest. It's never withdrawn.
 - A caller has one call at a time, and a new one replaces the old. A name that the roster gives two roles can't dial in, and nor can a token whose role isn't 1, 2 or 3.

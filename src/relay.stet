@@ -277,8 +277,12 @@ pub fn Relay.forget_unsaved(edit self, count: Size) {
 
 // Returns the save's number.
 pub fn Relay.begin_save(edit self, call: Call, interview: Interview) -> Int {
+  save = Saving { call, interview }
+
+  // A second marker who is carrying on beside one save couldn't be recalled from another.
+  if not save.is_first_mark() and @is_saving(call) { fail Refusal.try_again }
   @save_count += 1
-  @saves.put(@save_count, Saving { call, interview })
+  @saves.put(@save_count, save)
   @save_count
 }
 
@@ -296,9 +300,8 @@ pub fn Relay.end_save(edit self, edit tx: Tx, number: Int) {
 
 pub fn Relay.is_saving(self, call: Call) -> Bool { @saves.any((_, save) => save.call == call) }
 
-// In this call of theirs, or an earlier one.
-pub fn Relay.is_saving_for(self, examiner: Name) -> Bool {
-  @saves.any((_, save) => save.call.caller.name == examiner)
+pub fn Relay.is_saving_first_mark(self, id: InterviewId) -> Bool {
+  @saves.any((_, save) => save.is_first_mark() and save.interview.id == id)
 }
 
 // ## Outboxes

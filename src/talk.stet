@@ -350,8 +350,10 @@ fn give_mark(call: Call, id: InterviewId, mark: Mark) {
 fn skip(call: Call, id: InterviewId) {
   name = call.caller.name
   if interview_to_mark(call, id).examiner == name {
-    is_clear = relay.wake_key(name)
-      .wait_until(forever, () => shared_state.read(Shared, state => not state.is_saving_for(name)))
+    is_clear = relay.wake_key(name).wait_until(
+      forever,
+      () => shared_state.read(Shared, state => not state.is_saving_first_mark(id)),
+    )
     if not is_clear { fail Refusal.try_again }
   }
 
