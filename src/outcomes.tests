@@ -1,7 +1,8 @@
 // Scenes about how students learn the outcome of an interview: a result, or UNMARKED.
+import tasks
 import server/scenarios { close, kill, power_loss, send_sigterm, set_disk_fault, start, wait }
 import ./scenes {
-  begin, dial_in, end, hello, receive, relist, roster_line, send, token_of, with_server,
+  begin, dial_in, end, hello, receive, relist, roster, roster_line, send, token_of, with_server,
 }
 
 with scenarios
@@ -227,6 +228,42 @@ test "a mark that's being saved when its examiner is taken off the roster counts
     set_disk_fault(:ok)
     restart(:crash, ["sam"])
     expect hello("sam") == "WELCOME sam student\n{outcome}"
+  })
+}
+
+test "a signal that comes while a removed examiner's mark is being saved gives no second outcome" {
+  with_server(() => {
+    dial_in(["sam", "eve"])
+    interview(1, "sam", "eve")
+    set_disk_fault(:slow(20s))
+    expect send("eve", "MARK 1 60") == ""
+    relist("eve", "")
+    send_sigterm()
+    expect receive("sam") == "BYE shutdown"
+    set_disk_fault(:ok)
+    start([])
+    expect send("again", "HELLO {token_of("sam")}") == "WELCOME sam student\nRESULT 1 eve raw 60"
+  })
+}
+
+test "a mark, its examiner's removal and the student's question may come at once" {
+  with_server(() => {
+    dial_in(["sam", "eve"])
+    interview(1, "sam", "eve")
+    without_eve = roster().replace(roster_line("eve", 2), "")
+    (reply, _, heard) = simulate(only: [], () => {
+      tasks.all(
+        () => send("eve", "MARK 1 60"),
+        () => scenarios.reload_config([("roster", without_eve.bytes)]),
+        () => send("sam", "RESULTS"),
+      )
+    })
+
+    outcome = if reply.starts_with("OK") { "RESULT 1 eve raw 60" } else { "UNMARKED 1" }
+    told = heard + "\n" + receive("sam")
+    expect told.contains(outcome)
+    expect told.trim().lines().all(line => line == outcome or line == "OK")
+    expect send("sam", "RESULTS") == "{outcome}\nOK"
   })
 }
 

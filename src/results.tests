@@ -31,3 +31,20 @@ test "a result is sent when it's new and when it's first adjusted, and not when 
   expect feed.update([adjusted]) == [adjusted]
   expect feed.update([moved]).is_empty()
 }
+
+test "a page has 100 outcomes in order, whether they're saved or not, and no open interview" {
+  var book = Gradebook(), unsaved = List<Int>()
+  for id in 1..=300 {
+    interview = Interview { id, student: "sam", examiner: "eve" }
+    if id <= 260 { book.add_interview(interview) }
+    if id > 240 { unsaved.push(id) }
+    if id % 3 == 0 { book.add_mark(interview, "eve", 50) }
+  }
+
+  progress = Progress { unsaved, open: [250, 299] }
+  before = each(301, 270, 120, 50)
+  expected = List.filled_by(before - 1, i => i + 1).filter(id => not progress.open.has(id))
+  outcomes = page(book, Scale([]), sam, progress, before)
+  expect outcomes.map(Outcome.id) == expected.last_items(100)
+  expect outcomes.all(outcome => (outcome is :marked(_)) == (outcome.id() % 3 == 0))
+}

@@ -152,6 +152,13 @@ def main():
         relay.terminate()
         assert manager.expect("BYE") == ["shutdown"]
         assert relay.wait(10) == 0, "the relay didn't stop cleanly"
+
+        # Both interviews of the recall were under way at the signal.
+        relay = start(students, examiners)
+        for id, name in enumerate(["s0", "s1"], start=ROOMS + 1):
+            student = Caller(name)
+            student.expect("RESULT")
+            assert student.expect("UNMARKED") == [str(id)]
     finally:
         relay.kill()
 
