@@ -9,7 +9,7 @@ import server/saved_state
 import ./gradebook { database }
 import ./relay { Shared }
 
-const batch_size = 10_000  // A mark that's given meanwhile waits for the whole batch.
+const batch_size = 1_000  // Other tasks wait while a batch is made, at each try.
 const retry_delay = 500ms
 
 // Runs until it's canceled.
