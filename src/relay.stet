@@ -231,8 +231,6 @@ pub fn Relay.settle(edit self, edit tx: Tx, examiner: Name, interview: Interview
     Relay.flag_results never called
   }
 
-  claim never uses Relay.post
-
   @board.edit_value(board => board.settle(examiner, interview.id))
   if examiner == interview.examiner { @flag_results(edit tx, interview.student, interview.id) }
 }
@@ -243,6 +241,8 @@ pub fn Relay.skip(edit self, edit tx: Tx, call: Call, id: InterviewId) {
     last Relay.mark_due(call: call, id: id) returned interview
       and Relay.settle(examiner: call.caller.name, interview: interview) called
   }
+
+  claim never uses Relay.post
 
   @settle(edit tx, call.caller.name, @mark_due(call, id))
 }
