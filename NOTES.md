@@ -1,7 +1,7 @@
 # Notes
 
 ## Open questions
-None.
+- **Should `UNMARKED` wait for a disk that has failed to sync?** It doesn't, since skipping has to work at once, and a failed save has to end in `UNMARKED`. The store undoes such a save, but if the power fails before the disk has taken that, the mark could come back, against rule 7. The alternative is to tell the student nothing until the disk works again.
 
 ## Rules that must always hold
 1. **A second marker is never heard.** Nothing that they say reaches the student or the examiner, who aren't told when they come or go.
@@ -30,6 +30,8 @@ None.
 - An examiner has to mark or skip an interview before their next one. If they hang up first, they're asked again when they dial in. If that interview's mark is still being saved, `SKIP` waits for that, and is refused if it's saved.
 - A restart ends all calls, and forgets the line and the marks that are still due. A relay that's stopped by a signal first waits for a slow disk to take its last interviews.
 - An adjusted mark is rounded and kept within 0 to 100. It can move as evidence comes in, and `RESULTS` gives the latest. It's never withdrawn.
+- An outcome is sent to a student who is on a call however old its interview is, but a first adjustment only while the result is among their last 100 outcomes.
+- An examiner who is taken off the roster while their mark is being saved gets its reply before `BYE denied`.
 - A caller has one call at a time, and a new one replaces the old. A name that the roster gives two roles can't dial in, and nor can a token whose role isn't 1, 2 or 3.
 - A line that isn't a request ends the call, as does a `SAY` with a control character (even a tab) or a line break in it.
 - A caller who sends over 64 KB a second is slowed down, and one who falls 512 KB behind in reading is cut off.

@@ -112,11 +112,28 @@ The numbers are those of the rules in NOTES.md. The proofs take the store and th
 
 **5. Nobody hears an interview, or sees a mark, who isn't meant to.**
 - *Proved:* Speech is posted only to the speaker's partner and whoever is listening to that interview. Results are given to students alone, and each is the saved mark of the student who signed in on that connection. The scale is given to managers alone.
-- *Tested:* Signing in, that losing a place on the roster is the same as hanging up, that an outbox reaches only its owner's latest call, and the wording of each line.
+- *Tested:* Signing in, that losing a place on the roster is the same as hanging up, apart from rule 8, that an outbox reaches only its owner's latest call, and the wording of each line.
 
 **6. A confirmed mark is never lost or changed.**
-- *Proved:* No change to the gradebook edits or removes a mark, which is also checked on every save. `MARK` gets `OK` only after the store has accepted that examiner's mark for that interview. After a restart, interviews are numbered from above every saved mark.
-- *Tested:* First and second marks survive crashes, power cuts and disk faults. Among new calls and disk faults, a student is told one outcome of their interview, and it's the one that's saved.
+- *Proved:* No change to the gradebook edits or removes a mark, which is also checked on every save. After a restart, interviews are numbered from above every saved interview and mark.
+- *Tested:* First and second marks survive crashes, power cuts and disk faults.
+
+**7. Every interview has one outcome, which its student can look up.**
+- *Proved:* A page lists a student's outcomes once each and in order, and leaves one out only if it belongs on another page. It never says `UNMARKED` of an interview that has a saved first mark, or that the relay says is still open. No change to the gradebook drops an interview that has no first mark.
+- *Tested:* That the relay knows which interviews have begun and which are open, that it saves them, and that outcomes are sent. So it's only tested that a student is never told both over time, among new calls, roster changes, restarts and disk faults.
+- *Not covered:* A restart can forget an interview, as "Running it" says. And if the disk reports that a mark's save failed, but keeps it and then loses power before the store has undone it, that mark can appear after `UNMARKED`.
+
+**8. Only an examiner can mark an interview.**
+- *Proved:* `MARK` only saves a mark that's due from its caller, and a new roster leaves no first mark due from anyone it doesn't list as an examiner.
+- *Tested:* That only examiners come to owe a mark, how the roster's roles are read, and that a new token leaves a mark due.
+
+**9. `MARK` gets `OK` only if that very mark was saved.**
+- *Proved:* What's sent in answer to a `MARK` is the reply to that very request, or `ERR try_again` if the examiner was recalled during the save. It's `OK` only after the store has accepted that examiner's mark, as given, for that interview.
+- *Tested:* Reading the request's line, telling when an examiner has been recalled, and that the mark is there after a power cut.
+
+**10. Nobody who is off the roster keeps a call.**
+- *Proved:* A call is only set up if the roster that's then in force admits its caller, even if an earlier one accepted their `HELLO`.
+- *Tested:* Whom a roster admits, and that a new one ends the calls that it wouldn't let in.
 
 **The choice of second marker.**
 - *Proved:* When an interview begins, and some idle examiner has never shared one with its examiner, one such is attached. Of the idle examiners, one who has no chain to the examiner is chosen first. Both go by the latest scale, which doesn't count interviews that are still to be marked.
