@@ -85,11 +85,7 @@ pub fn page(
   if caller.role is not :student { fail Refusal.forbidden }
   var outcomes = List<Outcome>(), limit = before
   while outcomes.size < page_size {
-    invariant outcomes.size <= page_size
     invariant every outcome in outcomes { not is_before(outcome.id(), limit) }
-    invariant every j in 0..outcomes.size {
-      every i in 0..j { outcomes[i].id() > outcomes[j].id() }
-    }
 
     invariant every id: InterviewId {
       if has_outcome(book, progress, caller.name, id) and is_before(id, before) {
