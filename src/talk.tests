@@ -176,8 +176,13 @@ test "whatever the examiner tries, the student is told one outcome, and it's the
     var told = List<Text>(), listed = Set<Text>()
     for attempt in opening + attempts {
       make(attempt)
-      told += receive("sam").lines().map(line => Text(line))
-      listed.add(send("sam", "RESULTS"))
+
+      // His listing is the line just before OK, if there is one. Any other line came unasked.
+      var lines = send("sam", "RESULTS").lines().map(line => Text(line))
+      at = lines.find("OK") else panic("RESULTS wasn't answered")
+      _ = lines.remove(at)
+      if at > 0 { listed.add(lines.remove(at - 1)) }
+      told += lines
     }
 
     // Once the disk is well, she skips whatever may still be due, if she's still an examiner.
@@ -190,7 +195,7 @@ test "whatever the examiner tries, the student is told one outcome, and it's the
     outcome = told.join("\n")
     expect outcome is "UNMARKED 1" | "RESULT 1 eve raw 60" | "RESULT 1 eve raw 70"
     expect send("sam", "RESULTS") == "{outcome}\nOK"
-    expect listed.all(list => list == "OK" or list == "{outcome}\nOK")
+    expect listed.all(line => line == outcome)
 
     expect send("eve", "READY") == "OK"
   })
