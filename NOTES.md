@@ -1,7 +1,7 @@
 # Notes
 
 ## Open questions
-- **Should `UNMARKED` wait for a disk that has failed to sync?** It doesn't, since skipping has to work at once, and a failed save has to end in `UNMARKED`. The store undoes such a save, but if the power fails before the disk has taken that, the mark could come back, against rule 7. The alternative is to tell the student nothing until the disk works again.
+None.
 
 ## Rules that must always hold
 1. **A second marker is never heard.** Nothing that they say reaches the student or the examiner, who aren't told when they come or go.
@@ -9,31 +9,40 @@
 3. **My mark is adjusted only between examiners who are joined by a chain of shared interviews,** and only once there's enough evidence.
 4. **I'm never kept waiting just to provide a second marker,** either for my interview or for my mark.
 5. **Nobody hears my interview, or sees my marks, who isn't meant to.**
-6. **A mark that was confirmed is never lost or changed.**
+6. **No mark as given, and no confirmed change, is ever lost or altered.**
 7. **Once my interview's mark is no longer due, I can look up its one outcome,** a result or `UNMARKED`, and I'm never told both.
 8. **Only an examiner can mark my interview.**
 9. **If my `MARK` gets `OK`, that very mark was saved.**
 10. **Nobody who is off the roster keeps a call.**
+11. **Only a manager can make a change,** and it's on record with who made it and why.
+12. **Once it has caught up, the scale is just what it would be** had the corrected marks been given, and the excluded interviews never shared.
+13. **Students never see a reason or a second mark, and examiners learn nothing of any change.**
+14. **No interview waits for a manager's request.**
 
 ## Other rules
 - Nobody is told of a second marker, though a student may guess.
 - Dialing in means a TCP connection.
 - Marks are whole numbers, out of 100.
-- Four shared interviews are enough evidence, and evidence doesn't fade.
+- Four shared interviews are enough evidence, and evidence doesn't fade with time. It falls only when a manager excludes an interview.
 - A student may start any number of interviews.
 - Students are served in the order that they got in line, and so are idle examiners.
 - A second marker is recalled only if no examiner is idle. The first to go is the one who began listening last, and the last is one who is already deciding on a mark.
 - A second marker who is recalled while their mark is being saved gets `ERR try_again` if the disk takes another 200 ms, so that the interview can start. The mark counts if it does get saved. Until that save ends, another second mark in the same call gets `ERR try_again` at once.
 - A second marker is only attached as an interview begins, and loses their turn to mark if they hang up.
 - Marks are taken only after the interview has ended, when the second marker can no longer hear it.
-- No examiner is ever shown another's mark, or their own strictness. A student is never shown the second mark, which counts only toward strictness.
+- No examiner is ever shown another's mark, or their own strictness. The second mark counts only toward strictness.
 - An examiner has to mark or skip an interview before their next one. If they hang up first, they're asked again when they dial in. If that interview's mark is still being saved, `SKIP` waits for that, and is refused if it's saved.
 - A restart ends all calls, and forgets the line and the marks that are still due. A relay that's stopped by a signal first waits for a slow disk to take its last interviews.
-- An adjusted mark is rounded and kept within 0 to 100. It can move as evidence comes in, and `RESULTS` gives the latest. It's never withdrawn.
-- An outcome is sent to a student who is on a call however old its interview is, but a first adjustment only while the result is among their last 100 outcomes.
+- An adjusted mark is rounded and kept within 0 to 100. It can move as evidence comes in, and `RESULTS` gives the latest. It's withdrawn if exclusions leave too little evidence.
+- An outcome is sent to a student who is on a call however old its interview is, and so is a result whose first mark is corrected. One that gains or loses its adjustment is sent only while it's among their last 100 outcomes.
+- A corrected result is sent once the scale has caught up, so that it has its new adjustment. Corrections that come faster than that may be sent as one. `RESULTS` shows a correction as soon as it's saved.
+- An interview without a saved first mark isn't listed to a manager and can't be changed, so `UNMARKED` stays final.
+- A repeated `MARK` is compared with the mark given, and not with a correction.
+- A change that's being saved when its manager's call ends, or they're taken off the roster, counts if the save succeeds.
+- A reason is kept just as it was typed, from after the one space that comes before it. It's blank if it has only spaces of any kind, including no-break and zero-width ones.
 - An examiner who is taken off the roster while their mark is being saved gets its reply before `BYE denied`.
 - A caller has one call at a time, and a new one replaces the old. A name that the roster gives two roles can't dial in, and nor can a token whose role isn't 1, 2 or 3.
-- A line that isn't a request ends the call, as does a `SAY` with a control character (even a tab) or a line break in it.
+- A line that isn't a request ends the call, as does a `SAY` or a reason with a control character (even a tab) or a line break in it. A `CORRECT` with no mark at all, or a `GAPS` with no points, isn't a request.
 - A caller who sends over 64 KB a second is slowed down, and one who falls 512 KB behind in reading is cut off.
 - A caller who is behind when an interview of theirs begins misses the rest of the speech from the one before.
 - A caller has 30 seconds to begin `HELLO`, and can then be silent for any time.
