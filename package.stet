@@ -6,7 +6,9 @@ limits src/main.stet
   may read $--roster, $BACKUP_SENT
   may edit $--data, data
 
-  // A mark leaves the gradebook only as a student's own result, or with its second mark for the scale.
+  // A mark leaves the gradebook only as a student's own result, for a manager's review, or with its
+  // second mark for the scale.
+  only src/review may use src/gradebook.Gradebook.last_marked
   only src/results may use src/gradebook.Gradebook.get_first_mark
   only src/main, src/refit, src/secrecy may use src/gradebook.Gradebook.shared_interviews
 

@@ -6,7 +6,7 @@ import ./switchboard { Interview }
 import ./terms { InterviewId, is_before, later, Mark, Name, Refusal }
 
 pub data FirstMark { student: Name, examiner: Name, mark: Mark }
-data SecondMark { examiner: Name, mark: Mark }
+pub data SecondMark { examiner: Name, mark: Mark }
 data FirstMarkIndexes { student: store.Index<Name> }
 
 FirstMarkIndexes is store.Indexes<InterviewId, FirstMark> {
@@ -20,6 +20,9 @@ data UnmarkedIndexes { student: store.Index<Name> }
 UnmarkedIndexes is store.Indexes<InterviewId, Unmarked> {
   fn add_keys(edit self, _id: InterviewId, row: Unmarked) { @student.add(row.student) }
 }
+
+// An interview that has its first mark.
+pub data Marked { id: InterviewId, first: FirstMark, second: SecondMark? }
 
 pub type Gradebook {
   first_marks: store.Table<InterviewId, FirstMark, store.InMemory, FirstMarkIndexes> =
@@ -152,6 +155,24 @@ pub fn Gradebook.get_first_mark(self, id: InterviewId) -> FirstMark? {
   claim result == @first_mark(id)
 
   @first_marks.get(id)
+}
+
+// Returns the last `count` that are wanted, in order of id. It may have to look at every interview.
+pub fn Gradebook.last_marked(
+  self,
+  count: Size,
+  before: InterviewId?,
+  is_wanted: fn(Marked) -> Bool,
+) -> List<Marked> {
+  var found = List<Marked>()
+  for row in @first_marks.all().before(before).reversed() {
+    if found.size == count { break }
+    marked = Marked { id: row.key(), first: row.value(), second: @second_marks.get(row.key()) }
+    if is_wanted(marked) { found.push(marked) }
+  }
+
+  found.reverse()
+  found
 }
 
 pub fn Gradebook.mark_count(self) -> Int { @first_marks.size() + @second_marks.size() }

@@ -1,6 +1,8 @@
 // The lines that callers send and receive. README.md describes them.
 import codec
+import ./gradebook { Marked }
 import ./results { Outcome, Result }
+import ./review { Search }
 import ./scale { Standing }
 import ./switchboard { Event }
 import ./terms { InterviewId, Mark, Role }
@@ -19,6 +21,7 @@ pub type Request =
   | skip(InterviewId)
   | results(before: InterviewId?)
   | scale
+  | find(Search, before: InterviewId?)
 
 // Returns the token in a connection's first line.
 pub fn parse_hello(line: [u8]) -> Str? { (try line.utf8()).strip_prefix("HELLO ") }
@@ -40,6 +43,10 @@ pub fn parse(line: [u8]) -> Request? {
     ["RESULTS"] => :results(none)
     ["RESULTS", id] => :results(try id.parse_digits(10))
     ["SCALE"] => :scale
+    ["MARKS", name] => :find(:by_person(name), none)
+    ["MARKS", name, id] => :find(:by_person(name), try id.parse_digits(10))
+    ["GAPS", points] => :find(:by_gap(parse_mark(points)), none)
+    ["GAPS", points, id] => :find(:by_gap(parse_mark(points)), try id.parse_digits(10))
     else => none
   }
 }
@@ -94,4 +101,10 @@ pub fn standing_line(standing: Standing) -> Text {
   rating = standing.rating else return line
   strictness = if rating.strictness.abs() < 0.05 { 0.0 } else { rating.strictness }  // not "-0.0"
   "{line} strictness {strictness.to_fixed(1)} panel {rating.panel}"
+}
+
+pub fn marked_line(marked: Marked) -> Text {
+  line = "MARKED {marked.id} {marked.first.student} {marked.first.examiner} {marked.first.mark}"
+  second = marked.second else return line
+  "{line} second {second.examiner} {second.mark}"
 }

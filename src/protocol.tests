@@ -10,6 +10,10 @@ test parse {
   "SAY 7 a\rENDED 7"         => none
   "VOICE 7 AA\rENDED"        => none
   "VOICE 7 A*C"              => none
+  "MARKS"                    => none
+  "MARKS sam last"           => none
+  "GAPS"                     => none
+  "GAPS 5 -1"                => none
   "END -7"                   => none
   "END 99999999999999999999" => none
 }

@@ -1,10 +1,10 @@
-// What a student is told about their marks, and a manager about the examiners. These are the only
-// ways that a mark, or anything that's worked out from one, leaves the relay.
+// What a student is told about their marks, and a manager about the examiners. Apart from
+// review.stet, this is the only way that a mark, or anything worked out from one, leaves the relay.
 import ./gradebook { Gradebook }
 import ./scale { Adjusted, Scale, Standing }
 import ./terms { Caller, InterviewId, is_before, later, Mark, Name, Refusal }
 
-const page_size = 100
+pub const page_size = 100
 
 pub data Result { id: InterviewId, examiner: Name, raw: Mark, adjusted: Adjusted? }
 

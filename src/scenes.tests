@@ -61,6 +61,14 @@ pub fn end(id: Int, student: Str, examiner: Str) {
   expect receive(student) == "ENDED {id}"
 }
 
+// Runs a whole interview with Sam, which has no second marker.
+pub fn mark_alone(id: Int, examiner: Str, mark: Int) {
+  begin(id, "sam", examiner)
+  end(id, "sam", examiner)
+  expect send(examiner, "MARK {id} {mark}") == "OK"
+  expect receive("sam") == "RESULT {id} {examiner} raw {mark}"
+}
+
 // Runs a whole interview with Sam, in which two examiners who aren't in line each give a mark. It
 // leaves Sam's results unread.
 pub fn share(id: Int, examiner: Str, mark: Int, second_marker: Str, second_mark: Int) {

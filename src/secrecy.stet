@@ -1,16 +1,25 @@
 // Proves that the gradebook tells an examiner nothing about a first mark until that interview's
 // second mark has been saved. Nothing calls this code.
-import ./gradebook { Gradebook }
+import ./gradebook { Gradebook, Marked }
 import ./results { Progress }
+import ./review { Search }
 import ./scale { Scale, Standing }
 import ./switchboard { Interview }
 import ./terms { Caller, InterviewId, Mark, Name, Refusal }
 
 // The requests whose answers come from the gradebook or the scale. Claims in talk.stet show that
 // there are no others, so add a case for each exception that's added there.
-pub type Question = results(Progress, before: InterviewId?) | scale | mark(Interview, Mark)
+pub type Question =
+  | results(Progress, before: InterviewId?)
+  | scale
+  | mark(Interview, Mark)
+  | find(Search, before: InterviewId?)
 
-type Answer = results(List<results.Outcome>) | standings(List<Standing>) | saved
+type Answer =
+  | results(List<results.Outcome>)
+  | standings(List<Standing>)
+  | found(List<Marked>)
+  | saved
 
 type Outcome = answered(Answer) | refused(Refusal)
 
@@ -60,5 +69,6 @@ fn answer(edit book: Gradebook, scale: Scale, caller: Caller, question: Question
       book.add_mark(interview, caller.name, mark)
       :saved
     }
+    :find(search, before) => :found(review.find(book, caller, search, before))
   }
 }

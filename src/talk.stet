@@ -1,5 +1,6 @@
 // Handles one connection: it signs the caller in, and then reads their lines and sends their
 // outbox.
+import cores
 import error
 import net
 import rate_limit { Bucket, BucketLimit }
@@ -14,6 +15,7 @@ import ./outbox
 import ./protocol { Request }
 import ./relay { Call, Cutoff, Relay, Shared }
 import ./results { Feed, Outcome }
+import ./review { Search }
 import ./roster { Pass }
 import ./switchboard { Interview }
 import ./terms { InterviewId, Mark, Refusal }
@@ -54,7 +56,7 @@ fn hang_up(call: Call) {
 
 pub fn handle_connection(edit connection: listener.Connection) {
   // These are the only ways in which a call reaches a mark or a strictness. See secrecy.stet.
-  claim never uses saved_state.Store except [read_results, give_mark]
+  claim never uses saved_state.Store except [read_results, give_mark, marked_lines]
   claim never uses relay.current_scale except [read_results, standing_lines]
 
   connection.mark_idle()
@@ -268,6 +270,14 @@ fn standing_lines(call: Call) -> Text {
   standings.map(standing => "{protocol.standing_line(standing)}\n").join("")
 }
 
+// A search may read the whole gradebook, so other calls carry on meanwhile.
+fn marked_lines(call: Call, search: Search, before: InterviewId?) -> Text {
+  book = database.state()
+  found = cores.compute(() => review.find(book, call.caller, search, before))
+    else fail listener.EndReason.aborted
+  found.map(marked => "{protocol.marked_line(marked)}\n").join("")
+}
+
 fn keep_to_pace(edit connection: listener.Connection, edit allowance: Bucket, cost: Int) {
   loop {
     decision = allowance.try_take_many(pace, Clock.monotonic(), cost) catch _ {
@@ -308,6 +318,7 @@ fn respond(call: Call, request: Request) -> Text {
     :skip(id) => skip(call, id)
     :results(before) => return outcome_lines(read_results(call, before)) + "OK\n"
     :scale => return standing_lines(call) + "OK\n"
+    :find(search, before) => return marked_lines(call, search, before) + "OK\n"
   }
 
   "OK\n"

@@ -1,0 +1,76 @@
+// Scenes about how a manager finds a wrong mark.
+import server/scenarios
+import ./scenes { begin, dial_in, end, mark_alone, receive, send, share, with_server }
+
+with scenarios
+
+test "MARKS lists the interviews in which someone was the student or gave either mark" {
+  with_server(() => {
+    dial_in(["sam", "sue", "eve", "eli", "max"])
+    mark_alone(1, "eve", 7)
+    for name in ["sam", "eve"] {
+      expect send("max", "MARKS {name}") == "MARKED 1 sam eve 7\nOK"
+    }
+
+    for name in ["sue", "nobody"] { expect send("max", "MARKS {name}") == "OK" }
+
+    share(2, "eve", 70, "eli", 60)
+    expect send("max", "MARKS eli") == "MARKED 2 sam eve 70 second eli 60\nOK"
+    expect send("max", "MARKS eve") == "MARKED 1 sam eve 7\nMARKED 2 sam eve 70 second eli 60\nOK"
+  })
+}
+
+test "GAPS lists the shared interviews whose marks are at least that far apart, either way" {
+  with_server(() => {
+    dial_in(["sam", "eve", "eli", "max"])
+    for id in 1..=3 { share(id, "eve", 70, "eli", 60) }
+    share(4, "eve", 70, "eli", 20)
+    expect send("max", "GAPS 50") == "MARKED 4 sam eve 70 second eli 20\nOK"
+    for request in ["GAPS 51", "GAPS 50 4"] { expect send("max", request) == "OK" }
+
+    share(5, "eve", 0, "eli", 100)
+    expect send("max", "GAPS 100") == "MARKED 5 sam eve 0 second eli 100\nOK"
+  })
+}
+
+test "MARKS lists the last 100, or the last 100 before an interview" {
+  with_server(() => {
+    dial_in(["sam", "eve", "max"])
+    for id in 1..=101 { mark_alone(id, "eve", 60) }
+    latest = List.filled_by(100, i => "MARKED {i + 2} sam eve 60\n").join("")
+    expect send("max", "MARKS sam") == "{latest}OK"
+    expect send("max", "MARKS sam 2") == "MARKED 1 sam eve 60\nOK"
+    expect send("max", "GAPS 0") == "OK"
+  })
+}
+
+// Eve has marked interview 1. She has skipped interview 2, for which Eli gave a second mark.
+fn with_skipped_interview(scene: fn()) {
+  with_server(() => {
+    dial_in(["sam", "eve", "eli", "max"])
+    mark_alone(1, "eve", 60)
+    expect send("eve", "READY") == "OK" and send("eli", "READY") == "OK"
+    expect send("sam", "READY\nEND 2").ends_with("ENDED 2")
+    expect send("eve", "SKIP 2").ends_with("OK") and send("eli", "MARK 2 50").ends_with("OK")
+    expect receive("sam") == "UNMARKED 2"
+    scene()
+  })
+}
+
+test "only a manager may review marks, and that's the first thing that's checked" {
+  with_skipped_interview(() => {
+    for name in ["sam", "eve"] {
+      for request in ["MARKS sam", "GAPS 0", "GAPS 2.5"] {
+        expect send(name, request) == "ERR forbidden"
+      }
+    }
+
+    for points in ["2.5", "-1", "101"] { expect send("max", "GAPS {points}") == "ERR bad_mark" }
+  })
+}
+
+test "an interview that has only its second mark isn't listed" {
+  with_skipped_interview(() => {
+    for request in ["MARKS eli", "GAPS 0"] { expect send("max", request) == "OK" }
+  })
+}
