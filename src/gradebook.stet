@@ -1,6 +1,7 @@
-// All that's saved: the marks, and the interviews that don't have one.
+// All that's saved: the marks, the interviews that don't have one, and managers' changes.
 import server/saved_state
 import server/store
+import ./changes { Amendment, Change }
 import ./scale { SharedInterview }
 import ./switchboard { Interview }
 import ./terms { InterviewId, is_before, later, Mark, Name, Refusal }
@@ -21,14 +22,23 @@ UnmarkedIndexes is store.Indexes<InterviewId, Unmarked> {
   fn add_keys(edit self, _id: InterviewId, row: Unmarked) { @student.add(row.student) }
 }
 
-// An interview that has its first mark.
+// An interview that has its first mark, with the marks that now count.
 pub data Marked { id: InterviewId, first: FirstMark, second: SecondMark? }
+
+fn Marked.mark_by(self, examiner: Name) -> Mark? {
+  if @first.examiner == examiner { return @first.mark }
+  if @second?.examiner == examiner { @second?.mark } else { none }
+}
 
 pub type Gradebook {
   first_marks: store.Table<InterviewId, FirstMark, store.InMemory, FirstMarkIndexes> =
     store.Table(),
   second_marks: store.Table<InterviewId, SecondMark> = store.Table(),
   unmarked: store.Table<InterviewId, Unmarked, store.InMemory, UnmarkedIndexes> = store.Table(),
+
+  // Changes are numbered from 0, in the order that they were made.
+  changes: store.Table<Int, Change> = store.Table(),
+  amendments: store.Table<InterviewId, Amendment> = store.Table(),
 }
 
 pub Gradebook is store.Tables
@@ -48,6 +58,21 @@ pub Gradebook is saved_state.Stored {
 
     kept_interviews = tx.keeps_rule("an interview is never forgotten", interviews_are_kept)
     proved require kept_interviews
+
+    changes_are_final = after.changes.all_old_rows(before.changes, _ => false)
+    kept_changes_final = tx.keeps_rule("a change is never altered or removed", changes_are_final)
+    proved require kept_changes_final
+
+    next = before.changes.size()
+    is_on_record = after.amendments.all_changes(before.amendments, (id, _, amendment) => {
+      not before.changes.has(next)
+        and after.changes.get(next) is some(change)
+        and change.id == id
+        and amendment == before.amendment_of(id).after(change.action)
+    })
+
+    kept_on_record = tx.keeps_rule("what counts only moves by a change on record", is_on_record)
+    proved require kept_on_record
   }
 }
 
@@ -59,6 +84,12 @@ pub spec fn Gradebook.has_interview(self, student: Name, id: InterviewId) -> Boo
 
 pub spec fn Gradebook.has_second_mark(self, id: InterviewId) -> Bool {
   @second_marks.row(id) is not none
+}
+
+// The mark that counts in place of one that this examiner gave.
+pub spec fn Gradebook.counted(self, id: InterviewId, examiner: Name, given: Mark) -> Mark {
+  amendment = @amendments.row(id) else return given
+  amendment.marks.get(examiner) else given
 }
 
 pub fn Gradebook.new() -> Gradebook { Gradebook {} }
@@ -108,6 +139,33 @@ pub fn Gradebook.add_mark(edit self, interview: Interview, examiner: Name, mark:
     saved = @second_marks.get(interview.id) else return @second_marks.insert(interview.id, row)
     if saved != row { fail Refusal.already_marked }
   }
+}
+
+// A change that would make no difference isn't recorded, so it's safe to repeat one.
+pub fn Gradebook.add_change(edit self, change: Change) fails Refusal {
+  marked = @as_marked(change.id, @first_marks.get(change.id) else fail Refusal.no_mark)
+  is_already_so = match change.action {
+    :correct(examiner, mark) => mark == (marked.mark_by(examiner) else fail Refusal.no_mark)
+  }
+
+  if is_already_so { return }
+  @amendments.put(change.id, @amendment_of(change.id).after(change.action))
+  @changes.insert(@changes.size(), change)
+}
+
+pub fn Gradebook.amendment_of(self, id: InterviewId) -> Amendment {
+  @amendments.get(id) else Amendment {}
+}
+
+fn Gradebook.as_marked(self, id: InterviewId, take first: FirstMark) -> Marked {
+  amendment = @amendment_of(id)
+  first.mark = amendment.mark_that_counts(first.examiner, first.mark)
+  second = @second_marks.get(id).map(given => SecondMark {
+    ..given,
+    mark: amendment.mark_that_counts(given.examiner, given.mark),
+  })
+
+  Marked { id, first, second }
 }
 
 // Returns the highest id that has been saved, or 0.
@@ -167,7 +225,7 @@ pub fn Gradebook.last_marked(
   var found = List<Marked>()
   for row in @first_marks.all().before(before).reversed() {
     if found.size == count { break }
-    marked = Marked { id: row.key(), first: row.value(), second: @second_marks.get(row.key()) }
+    marked = @as_marked(row.key(), row.value())
     if is_wanted(marked) { found.push(marked) }
   }
 

@@ -1,5 +1,6 @@
 // The lines that callers send and receive. README.md describes them.
 import codec
+import ./changes { Action, Reason }
 import ./gradebook { Marked }
 import ./results { Outcome, Result }
 import ./review { Search }
@@ -22,6 +23,7 @@ pub type Request =
   | results(before: InterviewId?)
   | scale
   | find(Search, before: InterviewId?)
+  | change(InterviewId, Action?, Reason?)  // A bad mark or reason is refused too.
 
 // Returns the token in a connection's first line.
 pub fn parse_hello(line: [u8]) -> Str? { (try line.utf8()).strip_prefix("HELLO ") }
@@ -30,6 +32,7 @@ pub fn parse_hello(line: [u8]) -> Str? { (try line.utf8()).strip_prefix("HELLO "
 pub fn parse(line: [u8]) -> Request? {
   text = try line.utf8()
   if text.strip_prefix("SAY ") is some(rest) { return parse_say(rest) }
+  if text.strip_prefix("CORRECT ") is some(rest) { return parse_correct(rest) }
   match text.words().list() {
     ["PING"] => :ping
     ["BYE"] => :bye
@@ -56,14 +59,32 @@ fn parse_mark(word: Str) -> Mark? { Mark.of(try word.parse_digits(10)) }
 fn parse_say(arguments: Str) -> Request? {
   (id, rest) = arguments.cut(' ')
   words = try rest
-
-  // With a control character, such as CR, or one of Unicode's line breaks, words could pass for a
-  // line from the relay.
-  if words.has_controls() or words.contains("\u{2028}") or words.contains("\u{2029}") {
-    return none
-  }
-
+  if could_break_line(words) { return none }
   :speak(try id.parse_digits(10), :words(words))
+}
+
+// With a control character, such as CR, or one of Unicode's line breaks, words could pass for a
+// line from the relay.
+fn could_break_line(words: Str) -> Bool {
+  words.has_controls() or words.contains("\u{2028}") or words.contains("\u{2029}")
+}
+
+fn parse_correct(arguments: Str) -> Request? {
+  (id, after_id) = try cut_word(arguments)
+  (examiner, after_examiner) = try cut_word(after_id)
+  (mark, reason) = try cut_word(after_examiner)
+  parse_change(id, parse_mark(mark).map(valid => Action.correct(examiner, valid)), reason)
+}
+
+fn parse_change(id: Str, action: Action?, reason: Str) -> Request? {
+  if could_break_line(reason) { return none }
+  :change(try id.parse_digits(10), action, Reason.of(reason))
+}
+
+// Returns the first word, and all that follows the space after it.
+fn cut_word(text: Str) -> (Str, Str)? {
+  (word, rest) = text.trim_start().cut(' ')
+  if word.is_empty() { none } else { (word, rest else "") }
 }
 
 pub fn speech_line(id: InterviewId, speaker: Role, speech: Speech) -> Text {
@@ -91,9 +112,13 @@ pub fn outcome_line(outcome: Outcome) -> Text {
 }
 
 fn result_line(result: Result) -> Text {
-  line = "RESULT {result.id} {result.examiner} raw {result.raw}"
-  adjusted = result.adjusted else return line
-  "{line} adjusted {adjusted.mark} among {adjusted.among}"
+  var line = "RESULT {result.id} {result.examiner} raw {result.raw}"
+  if result.adjusted is some(adjusted) {
+    line.add(" adjusted {adjusted.mark} among {adjusted.among}")
+  }
+
+  if result.was is some(given) { line.add(" was {given}") }
+  line
 }
 
 pub fn standing_line(standing: Standing) -> Text {

@@ -18,6 +18,25 @@ test parse {
   "END 99999999999999999999" => none
 }
 
+test parse {
+  "CORRECT 7 eve 70 A  slip "    => :change(7, :correct("eve", 70), "A  slip ")
+  "CORRECT  7  eve  70  Why"     => :change(7, :correct("eve", 70), " Why")
+  "CORRECT 7 eve 101 Why"        => :change(7, none, "Why")
+  "CORRECT 7 eve 70"             => :change(7, :correct("eve", 70), none)
+  "CORRECT 7 eve 70   "          => :change(7, :correct("eve", 70), none)
+  "CORRECT 7 eve 70 \u{a0}"      => :change(7, :correct("eve", 70), none)
+  "CORRECT 7 eve "               => none
+  "CORRECT x eve 70 Why"         => none
+  "CORRECT 7 eve 70 a\rOK"       => none
+  "CORRECT 7 eve 70 a\u{2028}OK" => none
+}
+
+test "a reason may have 200 bytes, however few characters that is" {
+  longest = "é".repeat(100)
+  expect parse("CORRECT 7 eve 70 {longest}") is some(:change(_, _, some(_)))
+  expect parse("CORRECT 7 eve 70 {longest}.") is some(:change(_, _, none))
+}
+
 // Persian spelling and some emoji need these joiners.
 expect parse("SAY 7 a\u{200c}b\u{200d}c") == :speak(7, :words("a\u{200c}b\u{200d}c"))
 
@@ -36,7 +55,7 @@ test "SAY takes every character but the controls and those that break a line" {
 }
 
 test "no line makes the parser panic" (first: [u8], second: [u8]) {
-  _ = parse(concat([each("", "SAY ", "SAY 1 ", "VOICE 1 "), first, " ", second]))
+  _ = parse(concat([each("", "SAY ", "SAY 1 ", "VOICE 1 ", "CORRECT 1 eve "), first, " ", second]))
 }
 
 expect standing_line(Standing {

@@ -6,7 +6,14 @@ import ./terms { Caller, InterviewId, is_before, later, Mark, Name, Refusal }
 
 pub const page_size = 100
 
-pub data Result { id: InterviewId, examiner: Name, raw: Mark, adjusted: Adjusted? }
+// `raw` is the mark that counts, and `was` is the mark that was given, if that's different.
+pub data Result {
+  id: InterviewId,
+  examiner: Name,
+  raw: Mark,
+  adjusted: Adjusted?,
+  was: Mark? = none,
+}
 
 pub type Outcome = marked(Result) | unmarked(InterviewId)
 
@@ -51,15 +58,18 @@ pub fn page(
   claim succeeds == (caller.role is :student)
   claim if fails { fails :forbidden }
 
-  // **Each result is the caller's own,** with the mark that was saved for it and that mark's own
-  // examiner's adjustment. **No interview is called unmarked if it has a mark, or is still open.**
+  // **Each result is the caller's own,** with the mark that counts, the mark that was given if
+  // that differs, and its own examiner's adjustment. **No interview is called unmarked if it has a
+  // mark, or is still open.**
   claim if succeeds {
     every outcome in result {
       match outcome {
         :marked(entry) => book.first_mark(entry.id) is some(saved)
           and (saved.student, saved.examiner, saved.mark)
-            == (caller.name, entry.examiner, entry.raw)
-          and scale.is_adjustment(saved.examiner, saved.mark, entry.adjusted)
+            == (caller.name, entry.examiner, entry.was else entry.raw)
+          and entry.raw == book.counted(entry.id, saved.examiner, saved.mark)
+          and entry.was != entry.raw
+          and scale.is_adjustment(saved.examiner, entry.raw, entry.adjusted)
         :unmarked(id) => is_unmarked(book, progress, caller.name, id)
       }
     }
@@ -134,8 +144,15 @@ fn outcome_of(
 ) -> Outcome? {
   row = book.get_first_mark(id) else return if progress.open.has(id) { none } else { :unmarked(id) }
   if row.student != student { panic("an id is never shared by two interviews") }
-  adjusted = scale.adjust(row.examiner, row.mark)
-  :marked(Result { id, examiner: row.examiner, raw: row.mark, adjusted })
+  raw = book.amendment_of(id).mark_that_counts(row.examiner, row.mark)
+  was: Mark? = if raw == row.mark { none } else { row.mark }
+  :marked(Result {
+    id,
+    examiner: row.examiner,
+    raw,
+    adjusted: scale.adjust(row.examiner, raw),
+    was,
+  })
 }
 
 // An examiner who knew their strictness would make up for it, and be adjusted twice.

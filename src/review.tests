@@ -57,10 +57,16 @@ fn with_skipped_interview(scene: fn()) {
   })
 }
 
-test "only a manager may review marks, and that's the first thing that's checked" {
+test "only a manager may review or change marks, and that's the first thing that's checked" {
   with_skipped_interview(() => {
     for name in ["sam", "eve"] {
-      for request in ["MARKS sam", "GAPS 0", "GAPS 2.5"] {
+      for request in [
+        "MARKS sam",
+        "GAPS 0",
+        "GAPS 2.5",
+        "CORRECT 1 eve 101",
+        "CORRECT 1 eve 70 Why",
+      ] {
         expect send(name, request) == "ERR forbidden"
       }
     }
@@ -69,8 +75,29 @@ test "only a manager may review marks, and that's the first thing that's checked
   })
 }
 
-test "an interview that has only its second mark isn't listed" {
+test "a change is refused for its mark, then for its reason, and then for want of a saved mark" {
+  with_skipped_interview(() => {
+    for request in ["CORRECT 1 eve 101", "CORRECT 9 eve 6.5 Why"] {
+      expect send("max", request) == "ERR bad_mark"
+    }
+
+    for request in ["CORRECT 9 eve 70", "CORRECT 1 eve 70 {"x".repeat(201)}"] {
+      expect send("max", request) == "ERR bad_reason"
+    }
+
+    for request in ["CORRECT 9 eve 70 Why", "CORRECT 1 eli 70 Why", "CORRECT 1 sam 70 Why"] {
+      expect send("max", request) == "ERR no_mark"
+    }
+
+    expect send("max", "MARKS sam") == "MARKED 1 sam eve 60\nOK"
+  })
+}
+
+test "an interview that has only its second mark isn't listed, and can't be changed" {
   with_skipped_interview(() => {
     for request in ["MARKS eli", "GAPS 0"] { expect send("max", request) == "OK" }
+    for request in ["CORRECT 2 eve 70 Why", "CORRECT 2 eli 70 Why"] {
+      expect send("max", request) == "ERR no_mark"
+    }
   })
 }

@@ -1,5 +1,6 @@
 // Proves that the gradebook tells an examiner nothing about a first mark until that interview's
 // second mark has been saved. Nothing calls this code.
+import ./changes { Action, Change, Reason }
 import ./gradebook { Gradebook, Marked }
 import ./results { Progress }
 import ./review { Search }
@@ -14,6 +15,7 @@ pub type Question =
   | scale
   | mark(Interview, Mark)
   | find(Search, before: InterviewId?)
+  | change(InterviewId, Action?, Reason?)
 
 type Answer =
   | results(List<results.Outcome>)
@@ -70,5 +72,9 @@ fn answer(edit book: Gradebook, scale: Scale, caller: Caller, question: Question
       :saved
     }
     :find(search, before) => :found(review.find(book, caller, search, before))
+    :change(id, action, reason) => {
+      book.add_change(Change(caller, id, action, reason))
+      :saved
+    }
   }
 }

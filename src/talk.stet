@@ -10,6 +10,7 @@ import tasks
 import server/listener
 import server/rules
 import server/saved_state
+import ./changes { Change }
 import ./gradebook { database }
 import ./outbox
 import ./protocol { Request }
@@ -56,7 +57,7 @@ fn hang_up(call: Call) {
 
 pub fn handle_connection(edit connection: listener.Connection) {
   // These are the only ways in which a call reaches a mark or a strictness. See secrecy.stet.
-  claim never uses saved_state.Store except [read_results, give_mark, marked_lines]
+  claim never uses saved_state.Store except [read_results, give_mark, marked_lines, save_change]
   claim never uses relay.current_scale except [read_results, standing_lines]
 
   connection.mark_idle()
@@ -319,6 +320,7 @@ fn respond(call: Call, request: Request) -> Text {
     :results(before) => return outcome_lines(read_results(call, before)) + "OK\n"
     :scale => return standing_lines(call) + "OK\n"
     :find(search, before) => return marked_lines(call, search, before) + "OK\n"
+    :change(id, action, reason) => save_change(Change(call.caller, id, action, reason))
   }
 
   "OK\n"
@@ -354,6 +356,15 @@ fn give_mark(call: Call, id: InterviewId, mark: Mark) {
   }
 
   settle(call, interview)
+}
+
+// Even one that looks as if it would change nothing goes to the store, since an earlier call's
+// change may still be on its way to the disk.
+fn save_change(change: Change) {
+  database.change(rules.no_caller(), (book, _) => book.add_change(change)) catch error.Error(e) {
+    Log.line("can't save a change: {e}")
+    fail Refusal.try_again
+  }
 }
 
 // A mark stays due while it's being saved, perhaps by an earlier call. So this waits to see, or the

@@ -32,6 +32,8 @@ pub type Refusal =
   | not_in_line     // There's nothing to cancel.
   | not_speaking    // The caller isn't the student or the examiner of that interview, or it's over.
   | no_mark_due     // The caller doesn't owe a mark for that interview.
-  | bad_mark        // The mark isn't a whole number from 0 to 100.
+  | bad_mark        // The mark or the points isn't a whole number from 0 to 100.
   | already_marked  // A different mark has been saved.
-  | try_again       // The mark may not have been saved.
+  | bad_reason      // The reason is missing, blank or too long.
+  | no_mark         // The interview has no saved first mark, or none from that examiner.
+  | try_again       // The mark or the change may not have been saved.

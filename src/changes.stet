@@ -1,0 +1,44 @@
+// What a manager may change about an interview. The marks as given are never touched.
+import server/store
+import ./terms { Caller, InterviewId, Mark, Name, Refusal }
+
+pub type Action = correct(examiner: Name, mark: Mark)
+
+pub type Reason = Text where it.size <= 200 and not it.is_blank()
+
+pub type Change {
+  pub readonly id: InterviewId,
+  pub readonly action: Action,
+  pub readonly manager: Name,
+  pub readonly reason: Reason,
+}
+
+pub Change is store.Row
+
+// This is the only way to make one. `action` is none if its mark was mistyped, and `reason` if it's
+// missing or won't do.
+pub fn Change.new(caller: Caller, id: InterviewId, action: Action?, reason: Reason?) -> Change
+    fails Refusal {
+  if caller.role is not :manager { fail Refusal.forbidden }
+  Change {
+    id,
+    action: action else fail Refusal.bad_mark,
+    manager: caller.name,
+    reason: reason else fail Refusal.bad_reason,
+  }
+}
+
+// What one interview's changes add up to.
+pub data Amendment { marks: Map<Name, Mark> = Map() }
+
+pub fn Amendment.after(take self, action: Action) -> Amendment {
+  match action {
+    :correct(examiner, mark) => @marks[examiner] = mark
+  }
+
+  self
+}
+
+pub fn Amendment.mark_that_counts(self, examiner: Name, given: Mark) -> Mark {
+  @marks.get(examiner) else given
+}
