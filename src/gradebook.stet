@@ -235,19 +235,31 @@ pub fn Gradebook.last_marked(
 
 pub fn Gradebook.mark_count(self) -> Int { @first_marks.size() + @second_marks.size() }
 
+pub fn Gradebook.change_count(self) -> Int { @changes.size() }
+
+// Returns the interviews whose first marks were corrected by all but the first `count` changes.
+pub fn Gradebook.corrected_after(self, count: Int) -> List<Interview> {
+  @changes.all().from(count).values().filter_map(change => {
+    first = @first_marks.get(change.id) else panic("only a marked interview can be changed")
+    if not (change.action is :correct(examiner, _) and examiner == first.examiner) { return none }
+    Interview { id: change.id, student: first.student, examiner: first.examiner }
+  })
+}
+
 // Returns the interviews that have both of their marks.
 pub fn Gradebook.shared_interviews(self) -> List<SharedInterview> {
-  // Each comes once, with the examiners and the marks that were saved for it.
+  // Each comes once, with the examiners and the marks that count for it.
   claim result
     == @second_marks.entries().filter_map(((id, second)) => @paired_with_first(id, second))
 
   @second_marks.all().to_list().filter_map(((id, second)) => {
     first = try @first_marks.get(id)
+    amendment = @amendment_of(id)
     SharedInterview {
       examiner: first.examiner,
-      mark: first.mark,
+      mark: amendment.mark_that_counts(first.examiner, first.mark),
       second_marker: second.examiner,
-      second_mark: second.mark,
+      second_mark: amendment.mark_that_counts(second.examiner, second.mark),
     }
   })
 }
@@ -257,8 +269,8 @@ spec fn Gradebook.paired_with_first(self, id: InterviewId, second: SecondMark) -
   if first.examiner == second.examiner { return none }
   SharedInterview {
     examiner: first.examiner,
-    mark: first.mark,
+    mark: @counted(id, first.examiner, first.mark),
     second_marker: second.examiner,
-    second_mark: second.mark,
+    second_mark: @counted(id, second.examiner, second.mark),
   }
 }

@@ -97,11 +97,12 @@ fn main() {
   data: Path = options.data?.path() else "data"
   with saved_state.Store = database.open_in(data) {
     scale = Scale(database.state().shared_interviews())
+    change_count = database.state().change_count()
     with relay.Shared = relay.new(database.state().last_id(), scale, first_roster) {
       database.upkeep().run(() => {
         serve(options.listen, () => {
           _ = tasks.all(
-            refit.follow_gradebook,
+            () => refit.follow_gradebook(change_count),
             register.follow_relay,
             () => follow_roster(roster_file),
           )

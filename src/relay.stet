@@ -25,9 +25,9 @@ pub type Cutoff = replaced | too_slow | denied
 
 pub data Mail { text: Text, news: News? }
 
-// A student's own task looks up their outcomes. It looks at their latest, and at these, which may
-// be older.
-pub data News { ids: Set<InterviewId> = Set() }
+// A student's own task looks up their outcomes. It looks at their latest, and at `ids`, which may
+// be older. Those that were `corrected` are sent even if they have been before.
+pub data News { ids: Set<InterviewId> = Set(), corrected: Set<InterviewId> = Set() }
 
 data Line {
   call_number: Int,
@@ -362,6 +362,12 @@ fn Relay.flag_results(edit self, edit tx: Tx, name: Name, id: InterviewId?) {
   if id is some(changed) { news.ids.add(changed) }
   line.news = news
   tx.wake_all(wake_key(name))
+}
+
+pub fn Relay.flag_correction(edit self, edit tx: Tx, interview: Interview) {
+  @flag_results(edit tx, interview.student, interview.id)
+  edit line = @lines.get_to_edit(interview.student) else return
+  if edit line.news is some(news) { news.corrected.add(interview.id) }
 }
 
 pub fn Relay.needs_attention(self, call: Call) -> Bool {

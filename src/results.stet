@@ -169,6 +169,11 @@ pub type Feed { told: List<Outcome> = [] }
 
 pub fn Feed.new() -> Feed { Feed {} }
 
+// The student will be told these again.
+pub fn Feed.forget(edit self, ids: Set<InterviewId>) {
+  @told.retain(told => not ids.has(told.id()))
+}
+
 // Returns those of the `latest` outcomes that the student has to be told about, because they're new
 // or have just been adjusted for the first time.
 pub fn Feed.update(edit self, take latest: List<Outcome>) -> List<Outcome> {

@@ -238,10 +238,11 @@ fn collect_mail(call: Call, edit feed: Feed) -> Text {
   mail = shared_state.change(Shared, (state, _) => state.collect_mail(call))
   news = mail.news else return mail.text
   latest = read_news(call, news) catch _ { panic("only a student's line has news") }
+  feed.forget(news.corrected)
   mail.text + outcome_lines(feed.update(latest))
 }
 
-// A mark may be settled so late that its interview is no longer on the latest page.
+// A mark may be settled or corrected so late that its interview is no longer on the latest page.
 fn read_news(call: Call, news: relay.News) -> List<Outcome> {
   latest = read_results(call, none)
   var older = List<Outcome>()
