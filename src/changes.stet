@@ -2,7 +2,7 @@
 import server/store
 import ./terms { Caller, InterviewId, Mark, Name, Refusal }
 
-pub type Action = correct(examiner: Name, mark: Mark)
+pub type Action = correct(examiner: Name, mark: Mark) | exclude | include
 
 pub type Reason = Text where it.size <= 200 and not it.is_blank()
 
@@ -29,11 +29,13 @@ pub fn Change.new(caller: Caller, id: InterviewId, action: Action?, reason: Reas
 }
 
 // What one interview's changes add up to.
-pub data Amendment { marks: Map<Name, Mark> = Map() }
+pub data Amendment { marks: Map<Name, Mark> = Map(), is_excluded: Bool = false }
 
 pub fn Amendment.after(take self, action: Action) -> Amendment {
   match action {
     :correct(examiner, mark) => @marks[examiner] = mark
+    :exclude => @is_excluded = true
+    :include => @is_excluded = false
   }
 
   self

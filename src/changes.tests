@@ -1,6 +1,8 @@
 // Scenes about how a manager puts a mark right.
-import server/scenarios { close, kill, start }
-import ./scenes { dial_in, hello, mark_alone, receive, send, share, with_server }
+import server/scenarios { close, kill, set_disk_fault, start, wait }
+import ./scenes {
+  change_roster, dial_in, hello, mark_alone, receive, roster, roster_line, send, share, with_server,
+}
 
 with scenarios
 
@@ -51,18 +53,19 @@ test "a student isn't told that a second mark was corrected" {
   })
 }
 
-// Sam's results for these interviews, which all end alike.
-fn results(ids: [Int], ending: Str) -> Text { ids.map(id => "RESULT {id} eve {ending}").join("\n") }
+// The results of these interviews, which all end alike.
+fn results(ids: [Int], ending: Str) -> Text { ids.map(id => "RESULT {id} {ending}").join("\n") }
 
 test "the scale goes by corrected marks, and only the corrected result is sent" {
   with_server(() => {
     dial_in(["sam", "eve", "eli", "max"])
     for id, mark in [60, 60, 60, 20] { share(id + 1, "eve", 70, "eli", mark) }
-    expect receive("sam").ends_with(results([1, 2, 3, 4], "raw 70 adjusted 60 among 2"))
+    expect receive("sam").ends_with(results([1, 2, 3, 4], "eve raw 70 adjusted 60 among 2"))
 
     change("CORRECT 4 eli 60 Typing slip")
     expect receive("sam") == ""
-    expect send("sam", "RESULTS") == results([1, 2, 3, 4], "raw 70 adjusted 65 among 2") + "\nOK"
+    expect send("sam", "RESULTS")
+      == results([1, 2, 3, 4], "eve raw 70 adjusted 65 among 2") + "\nOK"
     expect send("max", "SCALE\nGAPS 50") == """
       EXAMINER eli shared 4 strictness 5.0 panel eve
       EXAMINER eve shared 4 strictness -5.0 panel eve
@@ -73,7 +76,7 @@ test "the scale goes by corrected marks, and only the corrected result is sent" 
     change("CORRECT 4 eve 78 Appeal")
     corrected = "RESULT 4 eve raw 78 adjusted 72 among 2 was 70"
     expect receive("sam") == corrected
-    others = results([1, 2, 3], "raw 70 adjusted 64 among 2")
+    others = results([1, 2, 3], "eve raw 70 adjusted 64 among 2")
     expect send("sam", "RESULTS") == "{others}\n{corrected}\nOK"
     expect receive("eve") == "" and receive("eli") == ""
   })
@@ -87,5 +90,80 @@ test "a corrected result is sent however old it is" {
       change("CORRECT 1 eve {mark} Appeal")
       expect receive("sam") == "RESULT 1 eve raw {mark} was 60"
     }
+  })
+}
+
+// ## Exclusions
+
+// Eve and Eli have shared Sam's interviews 1 to 4, which is just enough evidence.
+fn with_panel(scene: fn()) {
+  with_server(() => {
+    dial_in(["sam", "sue", "eve", "eli", "ed", "emma", "max"])
+    for id in 1..=4 { share(id, "eve", 70, "eli", 60) }
+    expect receive("sam").ends_with(results([1, 2, 3, 4], "eve raw 70 adjusted 65 among 2"))
+    scene()
+  })
+}
+
+test "an exclusion can withdraw an adjustment, and including the interview again restores it" {
+  with_panel(() => {
+    change("EXCLUDE 4 Bad sound")
+    expect receive("sam") == results([1, 2, 3, 4], "eve raw 70")
+    scale = "EXAMINER eli shared 3\nEXAMINER eve shared 3\nOK"
+    expect send("max", "SCALE") == scale
+
+    restart(["sam", "max"])
+    expect send("max", "SCALE") == scale
+    expect hello("sam") == "WELCOME sam student\n" + results([1, 2, 3, 4], "eve raw 70")
+    kept = [1, 2, 3].map(id => "MARKED {id} sam eve 70 second eli 60\n").join("")
+    expect send("max", "MARKS eli") == "{kept}MARKED 4 sam eve 70 second eli 60 excluded\nOK"
+    expect send("max", "GAPS 0") == "{kept}OK"
+
+    change("INCLUDE 4 Checked again")
+    expect receive("sam") == results([1, 2, 3, 4], "eve raw 70 adjusted 65 among 2")
+  })
+}
+
+test "exclusions can split a panel, and make two examiners strangers again" {
+  with_panel(() => {
+    for id in 5..=8 { share(id, "eli", 60, "ed", 50, student: "sue") }
+    expect receive("sue").ends_with("RESULT 8 eli raw 60 adjusted 65 among 2")
+    expect send("sam", "RESULTS")
+      == results([1, 2, 3, 4], "eve raw 70 adjusted 60 among 3") + "\nOK"
+    expect send("sue", "RESULTS")
+      == results([5, 6, 7, 8], "eli raw 60 adjusted 60 among 3") + "\nOK"
+
+    change("EXCLUDE 8 Bad sound")
+    expect receive("sam") == "" and receive("sue") == ""
+    expect send("sam", "RESULTS")
+      == results([1, 2, 3, 4], "eve raw 70 adjusted 65 among 2") + "\nOK"
+    expect send("sue", "RESULTS")
+      == results([5, 6, 7, 8], "eli raw 60 adjusted 65 among 2") + "\nOK"
+    expect send("max", "SCALE").starts_with("EXAMINER ed shared 3\n")
+
+    for id in 5..=7 { change("EXCLUDE {id} Bad sound") }
+    expect not send("max", "SCALE").contains("EXAMINER ed ")
+    for examiner in ["eve", "eli", "ed"] { expect send(examiner, "READY") == "OK" }
+    expect send("sam", "READY") == "OK\nINTERVIEW 9 eve"
+    expect receive("ed") == "LISTEN 9 sam"
+  })
+}
+
+test "students are told when one panel is lost just as another is formed" {
+  with_panel(() => {
+    for id in 5..=8 { share(id, "ed", 50, "emma", 40, student: "sue") }
+    change("EXCLUDE 8 Bad sound")
+    expect receive("sue").ends_with(results([5, 6, 7, 8], "ed raw 50"))
+
+    // The last two wait behind the first, so they're saved together and fitted together.
+    managers = ["meg", "mia"]
+    change_roster(roster() + managers.map(name => roster_line(name, 3)).join(""))
+    dial_in(managers)
+    set_disk_fault(:slow(10s))
+    expect send("max", "CORRECT 1 eli 61 Typing slip") == ""
+    expect send("meg", "EXCLUDE 1 Bad sound") == "" and send("mia", "INCLUDE 8 Checked") == ""
+    wait(1m)
+    expect receive("sam") == results([1, 2, 3, 4], "eve raw 70")
+    expect receive("sue") == results([5, 6, 7, 8], "ed raw 50 adjusted 45 among 2")
   })
 }

@@ -23,7 +23,7 @@ UnmarkedIndexes is store.Indexes<InterviewId, Unmarked> {
 }
 
 // An interview that has its first mark, with the marks that now count.
-pub data Marked { id: InterviewId, first: FirstMark, second: SecondMark? }
+pub data Marked { id: InterviewId, first: FirstMark, second: SecondMark?, is_excluded: Bool }
 
 fn Marked.mark_by(self, examiner: Name) -> Mark? {
   if @first.examiner == examiner { return @first.mark }
@@ -92,6 +92,10 @@ pub spec fn Gradebook.counted(self, id: InterviewId, examiner: Name, given: Mark
   amendment.marks.get(examiner) else given
 }
 
+pub spec fn Gradebook.is_excluded(self, id: InterviewId) -> Bool {
+  @amendments.row(id) is some(amendment) and amendment.is_excluded
+}
+
 pub fn Gradebook.new() -> Gradebook { Gradebook {} }
 
 // Its mark may have been saved first, and so may the interview, by a change that seemed to fail.
@@ -146,6 +150,9 @@ pub fn Gradebook.add_change(edit self, change: Change) fails Refusal {
   marked = @as_marked(change.id, @first_marks.get(change.id) else fail Refusal.no_mark)
   is_already_so = match change.action {
     :correct(examiner, mark) => mark == (marked.mark_by(examiner) else fail Refusal.no_mark)
+    :exclude | :include if marked.second is none => fail Refusal.not_shared
+    :exclude => marked.is_excluded
+    :include => not marked.is_excluded
   }
 
   if is_already_so { return }
@@ -165,7 +172,7 @@ fn Gradebook.as_marked(self, id: InterviewId, take first: FirstMark) -> Marked {
     mark: amendment.mark_that_counts(given.examiner, given.mark),
   })
 
-  Marked { id, first, second }
+  Marked { id, first, second, is_excluded: amendment.is_excluded }
 }
 
 // Returns the highest id that has been saved, or 0.
@@ -246,7 +253,7 @@ pub fn Gradebook.corrected_after(self, count: Int) -> List<Interview> {
   })
 }
 
-// Returns the interviews that have both of their marks.
+// Returns the interviews that have both of their marks, and aren't excluded.
 pub fn Gradebook.shared_interviews(self) -> List<SharedInterview> {
   // Each comes once, with the examiners and the marks that count for it.
   claim result
@@ -255,6 +262,7 @@ pub fn Gradebook.shared_interviews(self) -> List<SharedInterview> {
   @second_marks.all().to_list().filter_map(((id, second)) => {
     first = try @first_marks.get(id)
     amendment = @amendment_of(id)
+    if amendment.is_excluded { return none }
     SharedInterview {
       examiner: first.examiner,
       mark: amendment.mark_that_counts(first.examiner, first.mark),
@@ -266,7 +274,7 @@ pub fn Gradebook.shared_interviews(self) -> List<SharedInterview> {
 
 spec fn Gradebook.paired_with_first(self, id: InterviewId, second: SecondMark) -> SharedInterview? {
   first = @first_marks.row(id) else return none
-  if first.examiner == second.examiner { return none }
+  if first.examiner == second.examiner or @is_excluded(id) { return none }
   SharedInterview {
     examiner: first.examiner,
     mark: @counted(id, first.examiner, first.mark),

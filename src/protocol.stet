@@ -33,6 +33,8 @@ pub fn parse(line: [u8]) -> Request? {
   text = try line.utf8()
   if text.strip_prefix("SAY ") is some(rest) { return parse_say(rest) }
   if text.strip_prefix("CORRECT ") is some(rest) { return parse_correct(rest) }
+  if text.strip_prefix("EXCLUDE ") is some(rest) { return parse_exclusion(rest, :exclude) }
+  if text.strip_prefix("INCLUDE ") is some(rest) { return parse_exclusion(rest, :include) }
   match text.words().list() {
     ["PING"] => :ping
     ["BYE"] => :bye
@@ -74,6 +76,11 @@ fn parse_correct(arguments: Str) -> Request? {
   (examiner, after_examiner) = try cut_word(after_id)
   (mark, reason) = try cut_word(after_examiner)
   parse_change(id, parse_mark(mark).map(valid => Action.correct(examiner, valid)), reason)
+}
+
+fn parse_exclusion(arguments: Str, action: Action) -> Request? {
+  (id, reason) = try cut_word(arguments)
+  parse_change(id, action, reason)
 }
 
 fn parse_change(id: Str, action: Action?, reason: Str) -> Request? {
@@ -129,7 +136,8 @@ pub fn standing_line(standing: Standing) -> Text {
 }
 
 pub fn marked_line(marked: Marked) -> Text {
-  line = "MARKED {marked.id} {marked.first.student} {marked.first.examiner} {marked.first.mark}"
-  second = marked.second else return line
-  "{line} second {second.examiner} {second.mark}"
+  var line = "MARKED {marked.id} {marked.first.student} {marked.first.examiner} {marked.first.mark}"
+  if marked.second is some(second) { line.add(" second {second.examiner} {second.mark}") }
+  if marked.is_excluded { line.add(" excluded") }
+  line
 }

@@ -25,6 +25,10 @@ test parse {
   "CORRECT 7 eve 70"             => :change(7, :correct("eve", 70), none)
   "CORRECT 7 eve 70   "          => :change(7, :correct("eve", 70), none)
   "CORRECT 7 eve 70 \u{a0}"      => :change(7, :correct("eve", 70), none)
+  "EXCLUDE 7 Bad sound"          => :change(7, :exclude, "Bad sound")
+  "INCLUDE 7"                    => :change(7, :include, none)
+  "EXCLUDE Why"                  => none
+  "INCLUDE 7 a\tb"               => none
   "CORRECT 7 eve "               => none
   "CORRECT x eve 70 Why"         => none
   "CORRECT 7 eve 70 a\rOK"       => none

@@ -81,7 +81,7 @@ pub fn wake_key(name: Str) -> tasks.Notify { line_changed.derive_from_text(name)
 pub fn current_scale() -> Frozen<Scale> { shared_state.read(Shared, state => state.scale) }
 
 pub fn Relay.set_scale(edit self, edit tx: Tx, scale: Frozen<Scale>) {
-  if scale.merge_count() != @scale.merge_count() {
+  if scale.adjusted_examiners() != @scale.adjusted_examiners() {
     for name in @lines.keys() { @flag_results(edit tx, name, none) }
   }
 

@@ -175,7 +175,7 @@ pub fn Feed.forget(edit self, ids: Set<InterviewId>) {
 }
 
 // Returns those of the `latest` outcomes that the student has to be told about, because they're new
-// or have just been adjusted for the first time.
+// or have just gained or lost their adjustment.
 pub fn Feed.update(edit self, take latest: List<Outcome>) -> List<Outcome> {
   claim every entry in result { (old latest).has(entry) }
   claim every entry in old latest {
@@ -184,7 +184,7 @@ pub fn Feed.update(edit self, take latest: List<Outcome>) -> List<Outcome> {
 
   news = latest.filter(outcome => {
     earlier = @told.first_where(told => told.id() == outcome.id()) else return true
-    outcome.is_adjusted() and not earlier.is_adjusted()
+    outcome.is_adjusted() != earlier.is_adjusted()
   })
 
   @told = latest

@@ -19,7 +19,7 @@ test "a student can page back through all of their own results" {
 }
 
 // Sending it each time that it moved would tell a student when a second mark had been given.
-test "a result is sent when it's new and when it's first adjusted, and not when that moves" {
+test "a result is sent when it's new or gains or loses its adjustment, and not when that moves" {
   result = Result { id: 1, examiner: "eve", raw: 70, adjusted: none }
   raw = Outcome.marked(result)
   adjusted = Outcome.marked(Result { ..result, adjusted: Adjusted { mark: 65, among: 2 } })
@@ -30,6 +30,7 @@ test "a result is sent when it's new and when it's first adjusted, and not when 
   expect feed.update([raw]).is_empty()
   expect feed.update([adjusted]) == [adjusted]
   expect feed.update([moved]).is_empty()
+  expect feed.update([raw]) == [raw]
 }
 
 test "a page has 100 outcomes in order, whether they're saved or not, and no open interview" {

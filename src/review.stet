@@ -21,5 +21,6 @@ fn involves(marked: Marked, name: Name) -> Bool {
 }
 
 fn has_gap(marked: Marked, points: Mark) -> Bool {
-  marked.second is some(second) and (Int(marked.first.mark) - second.mark).abs() >= points
+  second = marked.second else return false
+  not marked.is_excluded and (Int(marked.first.mark) - second.mark).abs() >= points
 }

@@ -66,6 +66,8 @@ test "only a manager may review or change marks, and that's the first thing that
         "GAPS 2.5",
         "CORRECT 1 eve 101",
         "CORRECT 1 eve 70 Why",
+        "EXCLUDE 1 Why",
+        "INCLUDE 1 Why",
       ] {
         expect send(name, request) == "ERR forbidden"
       }
@@ -81,12 +83,16 @@ test "a change is refused for its mark, then for its reason, and then for want o
       expect send("max", request) == "ERR bad_mark"
     }
 
-    for request in ["CORRECT 9 eve 70", "CORRECT 1 eve 70 {"x".repeat(201)}"] {
+    for request in ["CORRECT 9 eve 70", "CORRECT 1 eve 70 {"x".repeat(201)}", "EXCLUDE 1"] {
       expect send("max", request) == "ERR bad_reason"
     }
 
     for request in ["CORRECT 9 eve 70 Why", "CORRECT 1 eli 70 Why", "CORRECT 1 sam 70 Why"] {
       expect send("max", request) == "ERR no_mark"
+    }
+
+    for request in ["EXCLUDE 1 Why", "INCLUDE 1 Why"] {
+      expect send("max", request) == "ERR not_shared"
     }
 
     expect send("max", "MARKS sam") == "MARKED 1 sam eve 60\nOK"
@@ -96,7 +102,7 @@ test "a change is refused for its mark, then for its reason, and then for want o
 test "an interview that has only its second mark isn't listed, and can't be changed" {
   with_skipped_interview(() => {
     for request in ["MARKS eli", "GAPS 0"] { expect send("max", request) == "OK" }
-    for request in ["CORRECT 2 eve 70 Why", "CORRECT 2 eli 70 Why"] {
+    for request in ["CORRECT 2 eve 70 Why", "CORRECT 2 eli 70 Why", "EXCLUDE 2 Why"] {
       expect send("max", request) == "ERR no_mark"
     }
   })

@@ -2,7 +2,8 @@
 //
 // Two examiners are *well compared* if the chains between them give enough evidence. A *panel* is
 // examiners who are joined by steps that are each well compared, and a mark is adjusted to what its
-// examiner's panel would give on average. Evidence only grows, so panels merge and never split.
+// examiner's panel would give on average. Panels merge as evidence grows, and may split if it
+// falls.
 part proofs/scale
 
 import ./chains { is_chained, is_cut_off, Link }
@@ -226,8 +227,14 @@ fn well_compared(chain_leaders: [Size], fit: Fit) -> List<Link> {
 
 pub fn Scale.interview_count(self) -> Size { @links.size }
 
-// This rises whenever a panel is formed or grows.
-pub fn Scale.merge_count(self) -> Int { @panel_leaders.size - Set.of(@panel_leaders).size }
+// Returns the examiners whose marks are adjusted.
+pub fn Scale.adjusted_examiners(self) -> Set<Name> {
+  var sizes = Map<Size, Int>()
+  for leader in @panel_leaders { sizes.increment(leader) }
+  Set.of(@numbers.filter_map((name, number) => {
+    if sizes.get(@panel_leaders[number]) == 1 { none } else { copy name }
+  }))
+}
 
 pub fn Scale.compare(self, first: Name, second: Name) -> Comparison {
   require first != second

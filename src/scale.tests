@@ -77,6 +77,13 @@ test "more interviews never shrink a panel" (first: List<Sample>, later: List<Sa
   }
 }
 
+test "the adjusted examiners are those whose marks are adjusted" (samples: List<Sample>) {
+  scale = Scale(interviews_at("e", samples))
+  for at in 0..4 {
+    expect scale.adjusted_examiners().has("e{at}") == (scale.adjust("e{at}", 50) is not none)
+  }
+}
+
 test "no mark is adjusted for an examiner who has shared fewer than four interviews" (
   samples: List<Sample>,
 ) {

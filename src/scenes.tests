@@ -69,13 +69,20 @@ pub fn mark_alone(id: Int, examiner: Str, mark: Int) {
   expect receive("sam") == "RESULT {id} {examiner} raw {mark}"
 }
 
-// Runs a whole interview with Sam, in which two examiners who aren't in line each give a mark. It
-// leaves Sam's results unread.
-pub fn share(id: Int, examiner: Str, mark: Int, second_marker: Str, second_mark: Int) {
+// Runs a whole interview, in which two examiners who aren't in line each give a mark. It leaves the
+// student's results unread.
+pub fn share(
+  id: Int,
+  examiner: Str,
+  mark: Int,
+  second_marker: Str,
+  second_mark: Int,
+  student: Str = "sam",
+) {
   for name in [examiner, second_marker] { expect send(name, "READY") == "OK" }
-  expect send("sam", "READY\nEND {id}").contains("ENDED {id}")
-  expect receive(examiner).ends_with("ASSESS {id} sam")
-  expect receive(second_marker) == "LISTEN {id} sam\nENDED {id}\nASSESS {id} sam"
+  expect send(student, "READY\nEND {id}").contains("ENDED {id}")
+  expect receive(examiner).ends_with("ASSESS {id} {student}")
+  expect receive(second_marker) == "LISTEN {id} {student}\nENDED {id}\nASSESS {id} {student}"
   expect send(examiner, "MARK {id} {mark}") == "OK"
   expect send(second_marker, "MARK {id} {second_mark}\nCANCEL") == "OK\nOK"
 }

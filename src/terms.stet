@@ -36,4 +36,5 @@ pub type Refusal =
   | already_marked  // A different mark has been saved.
   | bad_reason      // The reason is missing, blank or too long.
   | no_mark         // The interview has no saved first mark, or none from that examiner.
+  | not_shared      // The interview has no second mark.
   | try_again       // The mark or the change may not have been saved.
