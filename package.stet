@@ -9,6 +9,7 @@ limits src/main.stet
   // A mark leaves the gradebook only as a student's own result, for a manager's review, or with its
   // second mark for the scale.
   only src/review may use src/gradebook.Gradebook.last_marked
+  only src/review may use src/gradebook.Gradebook.given_marks, src/gradebook.Gradebook.changes_to
   only src/results may use src/gradebook.Gradebook.get_first_mark, src/gradebook.Gradebook.amendment_of
   only src/main, src/refit, src/secrecy may use src/gradebook.Gradebook.shared_interviews
 

@@ -36,9 +36,12 @@ test "a correction counts in place of the mark given, survives a restart, and ca
 
     restart(["sam", "max"])
     expect hello("sam") == "WELCOME sam student\nRESULT 1 eve raw 70 was 7"
+    history = "GIVEN eve 7\nCORRECTED eve 70 by max Typing slip"
+    expect send("max", "HISTORY 1") == "{history}\nOK"
 
     change("CORRECT 1 eve 7 Undone")
     expect receive("sam") == "RESULT 1 eve raw 7"
+    expect send("max", "HISTORY 1") == "{history}\nCORRECTED eve 7 by max Undone\nOK"
   })
 }
 
@@ -50,6 +53,24 @@ test "a student isn't told that a second mark was corrected" {
     change("CORRECT 1 eli 60 Typing slip")
     expect send("sam", "RESULTS") == "RESULT 1 eve raw 70\nOK"
     expect send("max", "GAPS 10\nGAPS 11") == "MARKED 1 sam eve 70 second eli 60\nOK\nOK"
+  })
+}
+
+test "a first mark can be corrected while the second is due" {
+  with_server(() => {
+    dial_in(["sam", "eve", "eli", "max"])
+    expect send("eve", "READY") == "OK" and send("eli", "READY") == "OK"
+    expect send("sam", "READY\nEND 1").ends_with("ENDED 1")
+    expect send("eve", "MARK 1 7").ends_with("OK") and receive("eli").ends_with("ASSESS 1 sam")
+    expect send("max", "EXCLUDE 1 Bad sound") == "ERR not_shared"
+    expect send("max", "CORRECT 1 eli 50 Guess") == "ERR no_mark"
+
+    change("CORRECT 1 eve 70 Typing slip")
+    expect receive("eli") == ""
+    expect send("eli", "MARK 1 60") == "OK"
+    expect send("max", "MARKS eli") == "MARKED 1 sam eve 70 second eli 60\nOK"
+    expect send("max", "HISTORY 1")
+      == "GIVEN eve 7\nGIVEN eli 60\nCORRECTED eve 70 by max Typing slip\nOK"
   })
 }
 
@@ -119,8 +140,17 @@ test "an exclusion can withdraw an adjustment, and including the interview again
     expect send("max", "MARKS eli") == "{kept}MARKED 4 sam eve 70 second eli 60 excluded\nOK"
     expect send("max", "GAPS 0") == "{kept}OK"
 
+    change("EXCLUDE 4 Already so")
     change("INCLUDE 4 Checked again")
     expect receive("sam") == results([1, 2, 3, 4], "eve raw 70 adjusted 65 among 2")
+    change("INCLUDE 4 Already so")
+    expect send("max", "HISTORY 4") == """
+      GIVEN eve 70
+      GIVEN eli 60
+      EXCLUDED by max Bad sound
+      INCLUDED by max Checked again
+      OK
+      """
   })
 }
 

@@ -22,6 +22,12 @@ UnmarkedIndexes is store.Indexes<InterviewId, Unmarked> {
   fn add_keys(edit self, _id: InterviewId, row: Unmarked) { @student.add(row.student) }
 }
 
+data ChangeIndexes { interview: store.Index<InterviewId> }
+
+ChangeIndexes is store.Indexes<Int, Change> {
+  fn add_keys(edit self, _number: Int, change: Change) { @interview.add(change.id) }
+}
+
 // An interview that has its first mark, with the marks that now count.
 pub data Marked { id: InterviewId, first: FirstMark, second: SecondMark?, is_excluded: Bool }
 
@@ -37,7 +43,7 @@ pub type Gradebook {
   unmarked: store.Table<InterviewId, Unmarked, store.InMemory, UnmarkedIndexes> = store.Table(),
 
   // Changes are numbered from 0, in the order that they were made.
-  changes: store.Table<Int, Change> = store.Table(),
+  changes: store.Table<Int, Change, store.InMemory, ChangeIndexes> = store.Table(),
   amendments: store.Table<InterviewId, Amendment> = store.Table(),
 }
 
@@ -238,6 +244,23 @@ pub fn Gradebook.last_marked(
 
   found.reverse()
   found
+}
+
+// Returns who gave each of an interview's marks, and what they gave.
+pub fn Gradebook.given_marks(self, id: InterviewId) -> List<(Name, Mark)> fails Refusal {
+  first = @first_marks.get(id) else fail Refusal.no_mark
+  second = @second_marks.get(id) else return [(first.examiner, first.mark)]
+  [(first.examiner, first.mark), (second.examiner, second.mark)]
+}
+
+// Returns an interview's first `count` changes, or its first after a number, with their numbers.
+pub fn Gradebook.changes_to(
+  self,
+  id: InterviewId,
+  count: Size,
+  after: Int?,
+) -> List<(Int, Change)> {
+  @changes.all_with_key(it => it.interview, id).after(after).limit(count).to_list()
 }
 
 pub fn Gradebook.mark_count(self) -> Int { @first_marks.size() + @second_marks.size() }

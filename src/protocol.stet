@@ -1,9 +1,9 @@
 // The lines that callers send and receive. README.md describes them.
 import codec
-import ./changes { Action, Reason }
+import ./changes { Action, Change, Reason }
 import ./gradebook { Marked }
 import ./results { Outcome, Result }
-import ./review { Search }
+import ./review { Entry, Search }
 import ./scale { Standing }
 import ./switchboard { Event }
 import ./terms { InterviewId, Mark, Role }
@@ -23,6 +23,7 @@ pub type Request =
   | results(before: InterviewId?)
   | scale
   | find(Search, before: InterviewId?)
+  | history(InterviewId)
   | change(InterviewId, Action?, Reason?)  // A bad mark or reason is refused too.
 
 // Returns the token in a connection's first line.
@@ -52,6 +53,7 @@ pub fn parse(line: [u8]) -> Request? {
     ["MARKS", name, id] => :find(:by_person(name), try id.parse_digits(10))
     ["GAPS", points] => :find(:by_gap(parse_mark(points)), none)
     ["GAPS", points, id] => :find(:by_gap(parse_mark(points)), try id.parse_digits(10))
+    ["HISTORY", id] => :history(try id.parse_digits(10))
     else => none
   }
 }
@@ -140,4 +142,21 @@ pub fn marked_line(marked: Marked) -> Text {
   if marked.second is some(second) { line.add(" second {second.examiner} {second.mark}") }
   if marked.is_excluded { line.add(" excluded") }
   line
+}
+
+pub fn history_line(entry: Entry) -> Text {
+  match entry {
+    :given(examiner, mark) => "GIVEN {examiner} {mark}"
+    :changed(change) => change_line(change)
+  }
+}
+
+fn change_line(change: Change) -> Text {
+  what = match change.action {
+    :correct(examiner, mark) => "CORRECTED {examiner} {mark}"
+    :exclude => "EXCLUDED"
+    :include => "INCLUDED"
+  }
+
+  "{what} by {change.manager} {change.reason}"
 }

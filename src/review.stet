@@ -1,4 +1,5 @@
-// What a manager is shown, so that they can find a wrong mark.
+// What a manager is shown, so that they can find a wrong mark, and see what was done about it.
+import ./changes { Change }
 import ./gradebook { Gradebook, Marked }
 import ./results { page_size }
 import ./terms { Caller, InterviewId, Mark, Name, Refusal }
@@ -23,4 +24,22 @@ fn involves(marked: Marked, name: Name) -> Bool {
 fn has_gap(marked: Marked, points: Mark) -> Bool {
   second = marked.second else return false
   not marked.is_excluded and (Int(marked.first.mark) - second.mark).abs() >= points
+}
+
+pub type Entry = given(examiner: Name, mark: Mark) | changed(Change)
+
+// `next` is none on the last page.
+pub data HistoryPage { entries: List<Entry>, next: Int? }
+
+// Returns the first page of an interview's history, or the one that another page's `next` leads to.
+pub fn history(book: Gradebook, caller: Caller, id: InterviewId, cursor: Int?) -> HistoryPage
+    fails Refusal {
+  if caller.role is not :manager { fail Refusal.forbidden }
+  given = book.given_marks(id).map(((examiner, mark)) => Entry.given(examiner, mark))
+  numbered = book.changes_to(id, page_size, cursor)
+  changed = numbered.map(((_, change)) => Entry.changed(change))
+  HistoryPage {
+    entries: if cursor is none { given + changed } else { changed },
+    next: numbered.get(page_size - 1).map(((number, _)) => number),
+  }
 }

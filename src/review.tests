@@ -64,6 +64,8 @@ test "only a manager may review or change marks, and that's the first thing that
         "MARKS sam",
         "GAPS 0",
         "GAPS 2.5",
+        "HISTORY 1",
+        "HISTORY 9",
         "CORRECT 1 eve 101",
         "CORRECT 1 eve 70 Why",
         "EXCLUDE 1 Why",
@@ -87,7 +89,12 @@ test "a change is refused for its mark, then for its reason, and then for want o
       expect send("max", request) == "ERR bad_reason"
     }
 
-    for request in ["CORRECT 9 eve 70 Why", "CORRECT 1 eli 70 Why", "CORRECT 1 sam 70 Why"] {
+    for request in [
+      "CORRECT 9 eve 70 Why",
+      "CORRECT 1 eli 70 Why",
+      "CORRECT 1 sam 70 Why",
+      "HISTORY 9",
+    ] {
       expect send("max", request) == "ERR no_mark"
     }
 
@@ -96,14 +103,30 @@ test "a change is refused for its mark, then for its reason, and then for want o
     }
 
     expect send("max", "MARKS sam") == "MARKED 1 sam eve 60\nOK"
+    expect send("max", "HISTORY 1") == "GIVEN eve 60\nOK"
   })
 }
 
 test "an interview that has only its second mark isn't listed, and can't be changed" {
   with_skipped_interview(() => {
     for request in ["MARKS eli", "GAPS 0"] { expect send("max", request) == "OK" }
-    for request in ["CORRECT 2 eve 70 Why", "CORRECT 2 eli 70 Why", "EXCLUDE 2 Why"] {
+    for request in ["CORRECT 2 eve 70 Why", "CORRECT 2 eli 70 Why", "EXCLUDE 2 Why", "HISTORY 2"] {
       expect send("max", request) == "ERR no_mark"
     }
+  })
+}
+
+test "a history is given in full, however long it is, and has no other interview's changes" {
+  with_server(() => {
+    dial_in(["sam", "eve", "max"])
+    for id in 1..=2 { mark_alone(id, "eve", 60) }
+    var expected = "GIVEN eve 60\n"
+    for at in 0..each(99, 100, 201) {
+      expect send("max", "CORRECT 1 eve {at % 2} Try {at}\nCORRECT 2 eve {at % 2} Other")
+        == "OK\nOK"
+      expected.add("CORRECTED eve {at % 2} by max Try {at}\n")
+    }
+
+    expect send("max", "HISTORY 1") == "{expected}OK"
   })
 }

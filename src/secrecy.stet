@@ -3,7 +3,7 @@
 import ./changes { Action, Change, Reason }
 import ./gradebook { Gradebook, Marked }
 import ./results { Progress }
-import ./review { Search }
+import ./review { HistoryPage, Search }
 import ./scale { Scale, Standing }
 import ./switchboard { Interview }
 import ./terms { Caller, InterviewId, Mark, Name, Refusal }
@@ -15,12 +15,14 @@ pub type Question =
   | scale
   | mark(Interview, Mark)
   | find(Search, before: InterviewId?)
+  | history(InterviewId, cursor: Int?)
   | change(InterviewId, Action?, Reason?)
 
 type Answer =
   | results(List<results.Outcome>)
   | standings(List<Standing>)
   | found(List<Marked>)
+  | history(HistoryPage)
   | saved
 
 type Outcome = answered(Answer) | refused(Refusal)
@@ -72,6 +74,7 @@ fn answer(edit book: Gradebook, scale: Scale, caller: Caller, question: Question
       :saved
     }
     :find(search, before) => :found(review.find(book, caller, search, before))
+    :history(id, cursor) => :history(review.history(book, caller, id, cursor))
     :change(id, action, reason) => {
       book.add_change(Change(caller, id, action, reason))
       :saved

@@ -57,7 +57,13 @@ fn hang_up(call: Call) {
 
 pub fn handle_connection(edit connection: listener.Connection) {
   // These are the only ways in which a call reaches a mark or a strictness. See secrecy.stet.
-  claim never uses saved_state.Store except [read_results, give_mark, marked_lines, save_change]
+  claim never uses saved_state.Store except [
+    read_results,
+    give_mark,
+    marked_lines,
+    answer_history,
+    save_change,
+  ]
   claim never uses relay.current_scale except [read_results, standing_lines]
 
   connection.mark_idle()
@@ -143,10 +149,36 @@ fn send_mail(edit connection: listener.Connection, call: Call, edit feed: Feed) 
 
 fn answer(edit connection: listener.Connection, call: Call, request: Request) {
   claim before listener.Connection.send(_, bytes) {
-    last reply_to(call, request) returned reply and bytes == reply.bytes
+    (last reply_to(call, request) returned reply and bytes == reply.bytes)
+      or (request is :history(_) and is_for_managers_only(call, bytes))
   }
 
+  if request is :history(id) { return answer_history(edit connection, call, id) }
   connection.send(reply_to(call, request))
+}
+
+spec fn is_for_managers_only(call: Call, bytes: [u8]) -> Bool {
+  call.caller.role is :manager or bytes == "ERR forbidden\n".bytes
+}
+
+// A history can outgrow a call's memory, so it's sent a page at a time, and other calls get a turn
+// between pages.
+fn answer_history(edit connection: listener.Connection, call: Call, id: InterviewId) {
+  claim before listener.Connection.send(_, bytes) { is_for_managers_only(call, bytes) }
+
+  book = database.state()
+  var cursor: Int? = none
+  loop {
+    page = review.history(book, call.caller, id, cursor) catch refusal {
+      return connection.send("ERR {refusal.name}\n")
+    }
+
+    lines = page.entries.map(entry => "{protocol.history_line(entry)}\n").join("")
+    if page.next is none { return connection.send(lines + "OK\n") }
+    connection.send(lines)
+    cursor = page.next
+    if not tasks.yield_now() { fail listener.EndReason.aborted }
+  }
 }
 
 // A save can't be canceled, so it gets a task of its own, in case a student needs this call before
@@ -321,6 +353,7 @@ fn respond(call: Call, request: Request) -> Text {
     :results(before) => return outcome_lines(read_results(call, before)) + "OK\n"
     :scale => return standing_lines(call) + "OK\n"
     :find(search, before) => return marked_lines(call, search, before) + "OK\n"
+    :history(_) => panic("`answer` sends a history by itself")
     :change(id, action, reason) => save_change(Change(call.caller, id, action, reason))
   }
 
