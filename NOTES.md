@@ -39,6 +39,7 @@ None.
 - An interview without a saved first mark isn't listed to a manager and can't be changed, so `UNMARKED` stays final.
 - A repeated `MARK` is compared with the mark given, and not with a correction.
 - A change that's being saved when its manager's call ends, or they're taken off the roster, counts if the save succeeds.
+- A change that got `ERR try_again` may have been saved. From a failed sync until the disk works again, even one that would change nothing gets `ERR try_again`, since the disk may hold a change that it would undo.
 - A reason is kept just as it was typed, from after the one space that comes before it. It's blank if it has only spaces of any kind, including no-break and zero-width ones.
 - An examiner who is taken off the roster while their mark is being saved gets its reply before `BYE denied`.
 - A caller has one call at a time, and a new one replaces the old. A name that the roster gives two roles can't dial in, and nor can a token whose role isn't 1, 2 or 3.

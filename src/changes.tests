@@ -1,7 +1,9 @@
 // Scenes about how a manager puts a mark right.
-import server/scenarios { close, kill, set_disk_fault, start, wait }
+import tasks
+import server/scenarios { close, DiskFault, kill, power_loss, set_disk_fault, start, wait }
 import ./scenes {
-  change_roster, dial_in, hello, mark_alone, receive, roster, roster_line, send, share, with_server,
+  begin, change_roster, dial_in, end, hello, mark_alone, receive, roster, roster_line, send, share,
+  token_of, with_server,
 }
 
 with scenarios
@@ -13,6 +15,11 @@ fn restart(callers: [Str]) {
   for name in callers { close(name) }
   start([])
   dial_in(["max"])
+}
+
+fn add_managers(names: [Str]) {
+  change_roster(roster() + names.map(name => roster_line(name, 3)).join(""))
+  dial_in(names)
 }
 
 // Eve has typed 7 for 70.
@@ -186,14 +193,122 @@ test "students are told when one panel is lost just as another is formed" {
     expect receive("sue").ends_with(results([5, 6, 7, 8], "ed raw 50"))
 
     // The last two wait behind the first, so they're saved together and fitted together.
-    managers = ["meg", "mia"]
-    change_roster(roster() + managers.map(name => roster_line(name, 3)).join(""))
-    dial_in(managers)
+    add_managers(["meg", "mia"])
     set_disk_fault(:slow(10s))
     expect send("max", "CORRECT 1 eli 61 Typing slip") == ""
     expect send("meg", "EXCLUDE 1 Bad sound") == "" and send("mia", "INCLUDE 8 Checked") == ""
     wait(1m)
     expect receive("sam") == results([1, 2, 3, 4], "eve raw 70")
     expect receive("sue") == results([5, 6, 7, 8], "ed raw 50 adjusted 45 among 2")
+  })
+}
+
+// ## Bad disks and races
+
+test "a change that can't be saved is refused, and can be made later" {
+  with_slip(() => {
+    // After a failed sync, the disk may hold the correction, so its opposite can't be confirmed.
+    (fault, undo_reply) = each((DiskFault.full, "OK"), (DiskFault.error, "ERR try_again"))
+    set_disk_fault(fault)
+    expect send("max", "CORRECT 1 eve 70 Typing slip") == "ERR try_again"
+    expect receive("sam") == ""
+    expect send("max", "HISTORY 1") == "GIVEN eve 7\nOK"
+    expect send("max", "CORRECT 1 eve 7 Undone") == undo_reply
+    expect send("max", "CORRECT 9 eve 70 Why\nEXCLUDE 1 Why") == "ERR no_mark\nERR not_shared"
+
+    set_disk_fault(:ok)
+    wait(5s)
+    change("CORRECT 1 eve 70 Typing slip")
+    expect receive("sam") == "RESULT 1 eve raw 70 was 7"
+  })
+}
+
+test "no interview waits for a change, which doesn't count until it's saved" {
+  with_slip(() => {
+    set_disk_fault(:slow(30s))
+    expect send("max", "CORRECT 1 eve 70 Typing slip") == ""
+    begin(2, "sue", "eli")
+    expect send("sue", "SAY 2 Hello") == "" and receive("eli") == "SAY 2 student Hello"
+    end(2, "sue", "eli")
+    expect send("sam", "RESULTS") == "RESULT 1 eve raw 7\nOK" and receive("max") == ""
+
+    wait(1m)
+    expect receive("max") == "OK" and receive("sam") == "RESULT 1 eve raw 70 was 7"
+  })
+}
+
+test "the student is told of a correction even if its manager has gone by the time it's saved" {
+  with_slip(() => {
+    set_disk_fault(:slow(10s))
+    expect send("max", "CORRECT 1 eve 70 Typing slip") == ""
+    if each(false, true) {
+      close("max")
+    } else {
+      change_roster(roster().replace(roster_line("max", 3), ""))
+    }
+
+    wait(1m)
+    expect receive("sam") == "RESULT 1 eve raw 70 was 7"
+  })
+}
+
+test "a correction that's still being saved can be undone from a new call" {
+  with_slip(() => {
+    set_disk_fault(:slow(10s))
+    expect send("max", "CORRECT 1 eve 70 Typing slip") == ""
+    close("max")
+    dial_in(["max"])
+    expect send("max", "CORRECT 1 eve 7 Undone") == ""
+    wait(1m)
+    expect send("max", "MARKS sam") == "OK\nMARKED 1 sam eve 7\nOK"
+    expect receive("sam").ends_with("RESULT 1 eve raw 7")
+  })
+}
+
+test "when managers correct a mark at once, each change is recorded once and the last one counts" {
+  with_slip(() => {
+    add_managers(["meg", "mia"])
+    requests = [("max", 70), ("meg", 70), ("mia", 77)]
+    replies = simulate(only: [], () => {
+      tasks.map(requests, ((name, mark)) => send(name, "CORRECT 1 eve {mark} Slip"))
+    })
+
+    expect replies == ["OK", "OK", "OK"]
+    marks = send("max", "HISTORY 1").lines().filter_map(line => line.words().get(2)?.to_int())
+    expect marks is [7, 70, 77] | [7, 77, 70] | [7, 70, 77, 70]
+    outcome = "RESULT 1 eve raw {marks[marks.size - 1]} was 7"
+    expect receive("sam").ends_with(outcome) and send("sam", "RESULTS") == "{outcome}\nOK"
+  })
+}
+
+test "the scale catches up when a second mark and an exclusion come at once" {
+  with_panel(() => {
+    expect send("eve", "READY") == "OK" and send("eli", "READY") == "OK"
+    expect send("sue", "READY\nEND 5").ends_with("ENDED 5")
+    expect send("eve", "MARK 5 70").ends_with("OK") and receive("eli").ends_with("ASSESS 5 sue")
+    replies = simulate(only: [], () => {
+      tasks.all(() => send("eli", "MARK 5 20"), () => send("max", "EXCLUDE 4 Bad sound"))
+    })
+
+    expect replies == ("OK", "OK")
+    expect send("max", "SCALE").starts_with("EXAMINER eli shared 4 strictness 10.0 ")
+  })
+}
+
+// This runs many times, with a crash, a power loss or a bad disk at each step in turn.
+test "whatever fails, a change that was confirmed or shown is kept, and is on record if it counts" {
+  with_slip(() => {
+    (reply, shown) = simulate(() => (send("max", "CORRECT 1 eve 70 Slip"), receive("sam")))
+    power_loss()
+    start([])
+    kept = (
+      send("sam again", "HELLO {token_of("sam")}").trim_prefix("WELCOME sam student\n"),
+      send("max again", "HELLO {token_of("max")}\nHISTORY 1").trim_prefix("WELCOME max manager\n"),
+    )
+
+    was_saved =
+      kept == ("RESULT 1 eve raw 70 was 7", "GIVEN eve 7\nCORRECTED eve 70 by max Slip\nOK")
+    was_dropped = kept == ("RESULT 1 eve raw 7", "GIVEN eve 7\nOK")
+    expect was_saved or (was_dropped and not reply.contains("OK") and not shown.contains("RESULT"))
   })
 }

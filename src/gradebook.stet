@@ -153,17 +153,20 @@ pub fn Gradebook.add_mark(edit self, interview: Interview, examiner: Name, mark:
 
 // A change that would make no difference isn't recorded, so it's safe to repeat one.
 pub fn Gradebook.add_change(edit self, change: Change) fails Refusal {
+  if @is_already_so(change) { return }
+  @amendments.put(change.id, @amendment_of(change.id).after(change.action))
+  @changes.insert(@changes.size(), change)
+}
+
+// Fails if the change can't be made.
+pub fn Gradebook.is_already_so(self, change: Change) -> Bool fails Refusal {
   marked = @as_marked(change.id, @first_marks.get(change.id) else fail Refusal.no_mark)
-  is_already_so = match change.action {
+  match change.action {
     :correct(examiner, mark) => mark == (marked.mark_by(examiner) else fail Refusal.no_mark)
     :exclude | :include if marked.second is none => fail Refusal.not_shared
     :exclude => marked.is_excluded
     :include => not marked.is_excluded
   }
-
-  if is_already_so { return }
-  @amendments.put(change.id, @amendment_of(change.id).after(change.action))
-  @changes.insert(@changes.size(), change)
 }
 
 pub fn Gradebook.amendment_of(self, id: InterviewId) -> Amendment {

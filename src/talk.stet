@@ -392,9 +392,10 @@ fn give_mark(call: Call, id: InterviewId, mark: Mark) {
   settle(call, interview)
 }
 
-// Even one that looks as if it would change nothing goes to the store, since an earlier call's
-// change may still be on its way to the disk.
 fn save_change(change: Change) {
+  // A refusal needn't wait for the disk. But a change that seems to be made already does, since
+  // another that undoes it may be on its way there, or have been left there by a failed sync.
+  _ = database.state().is_already_so(change)
   database.change(rules.no_caller(), (book, _) => book.add_change(change)) catch error.Error(e) {
     Log.line("can't save a change: {e}")
     fail Refusal.try_again
