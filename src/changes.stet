@@ -19,6 +19,20 @@ pub Change is store.Row
 // missing or won't do.
 pub fn Change.new(caller: Caller, id: InterviewId, action: Action?, reason: Reason?) -> Change
     fails Refusal {
+  // **Only a manager can make a change, and it says who made it and why.**
+  claim if caller.role is not :manager {
+    fails :forbidden
+  } else if action is none {
+    fails :bad_mark
+  } else if reason is none {
+    fails :bad_reason
+  } else {
+    succeeds
+      and (result.id, result.manager) == (id, caller.name)
+      and result.action == action
+      and result.reason == reason
+  }
+
   if caller.role is not :manager { fail Refusal.forbidden }
   Change {
     id,

@@ -1,7 +1,7 @@
 // All that's saved: the marks, the interviews that don't have one, and managers' changes.
 import server/saved_state
 import server/store
-import ./changes { Amendment, Change }
+import ./changes { Action, Amendment, Change }
 import ./scale { SharedInterview }
 import ./switchboard { Interview }
 import ./terms { InterviewId, is_before, later, Mark, Name, Refusal }
@@ -102,6 +102,24 @@ pub spec fn Gradebook.is_excluded(self, id: InterviewId) -> Bool {
   @amendments.row(id) is some(amendment) and amendment.is_excluded
 }
 
+// The first or second mark that this examiner gave, once the interview has a first mark.
+spec fn Gradebook.given_by(self, id: InterviewId, examiner: Name) -> Mark? {
+  first = @first_marks.row(id) else return none
+  if first.examiner == examiner { return first.mark }
+  second = @second_marks.row(id) else return none
+  if second.examiner == examiner { second.mark } else { none }
+}
+
+// Whether things stand as this action would have them.
+spec fn Gradebook.reflects(self, id: InterviewId, action: Action) -> Bool {
+  match action {
+    :correct(examiner, mark) =>
+      @given_by(id, examiner) is some(given) and @counted(id, examiner, given) == mark
+    :exclude => @is_excluded(id)
+    :include => not @is_excluded(id)
+  }
+}
+
 pub fn Gradebook.new() -> Gradebook { Gradebook {} }
 
 // Its mark may have been saved first, and so may the interview, by a change that seemed to fail.
@@ -153,6 +171,33 @@ pub fn Gradebook.add_mark(edit self, interview: Interview, examiner: Name, mark:
 
 // A change that would make no difference isn't recorded, so it's safe to repeat one.
 pub fn Gradebook.add_change(edit self, change: Change) fails Refusal {
+  claim if @first_marks.row(change.id) is none {
+    fails :no_mark
+  } else if change.action is :correct(examiner, _) {
+    if @given_by(change.id, examiner) is none { fails :no_mark } else { succeeds }
+  } else {
+    if @has_second_mark(change.id) { succeeds } else { fails :not_shared }
+  }
+
+  // **The change takes effect and goes on record,** unless it's refused or was already so.
+  claim if fails or (old self).reflects(change.id, change.action) {
+    identical(self, old self)
+  } else {
+    @reflects(change.id, change.action) and @changes.row((old @changes).size()) == change
+  }
+
+  // **It touches no other interview, and no other mark.**
+  claim identical(self, Gradebook { ..old self, changes: @changes, amendments: @amendments })
+  claim @amendments.differs_only_at(old @amendments, change.id)
+  claim if change.action is :correct(_, _) {
+    @is_excluded(change.id) == (old self).is_excluded(change.id)
+  }
+
+  claim every examiner: Name, given: Mark {
+    (change.action is :correct(corrected, _) and corrected == examiner)
+      or @counted(change.id, examiner, given) == (old self).counted(change.id, examiner, given)
+  }
+
   if @is_already_so(change) { return }
   @amendments.put(change.id, @amendment_of(change.id).after(change.action))
   @changes.insert(@changes.size(), change)

@@ -10,12 +10,14 @@ import system
 import tasks
 import server/listener
 import server/saved_state
+import ./changes
 import ./gradebook { database }
 import ./outbox
 import ./refit
 import ./register
 import ./relay
 import ./results
+import ./review
 import ./roster
 import ./scale { Scale }
 import ./secrecy
@@ -26,6 +28,16 @@ import ./terms { Caller }
 // connection.**
 claim before results.page(_, _, caller, _, _) inside talk.handle_connection { is_signed_in(caller) }
 claim before results.standings(_, caller) inside talk.handle_connection { is_signed_in(caller) }
+
+// **So are a manager's lists, and a change is only made in that caller's name.**
+claim before review.find(_, caller, _, _) inside talk.handle_connection { is_signed_in(caller) }
+claim before review.history(_, caller, _, _) inside talk.handle_connection { is_signed_in(caller) }
+
+claim before changes.Change.new(caller, _, _, _) inside talk.handle_connection {
+  is_signed_in(caller)
+}
+
+claim never uses gradebook.Gradebook.add_change except [talk.handle_connection]
 
 // **A caller only speaks, and collects mail, as themselves.**
 claim before relay.Relay.speak(_, _, call, _, _) inside talk.handle_connection {

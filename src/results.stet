@@ -182,6 +182,13 @@ pub fn Feed.update(edit self, take latest: List<Outcome>) -> List<Outcome> {
     result.has(entry) or any told in old @told { told.id() == entry.id() }
   }
 
+  // **A result that the student has is sent again only if it gained or lost its adjustment.**
+  claim every entry in old latest {
+    if (old @told).first_where(told => told.id() == entry.id()) is some(earlier) {
+      result.has(entry) == (entry.is_adjusted() != earlier.is_adjusted())
+    }
+  }
+
   news = latest.filter(outcome => {
     earlier = @told.first_where(told => told.id() == outcome.id()) else return true
     outcome.is_adjusted() != earlier.is_adjusted()

@@ -9,6 +9,9 @@ pub type Search = by_person(Name) | by_gap(points: Mark?)  // The points may hav
 // Returns the latest interviews that match, or the latest that came before one, oldest first.
 pub fn find(book: Gradebook, caller: Caller, search: Search, before: InterviewId?) -> List<Marked>
     fails Refusal {
+  // **Only managers see other people's marks.**
+  claim (fails :forbidden) == (caller.role is not :manager)
+
   if caller.role is not :manager { fail Refusal.forbidden }
   match search {
     :by_person(name) => book.last_marked(page_size, before, marked => involves(marked, name))
@@ -34,6 +37,9 @@ pub data HistoryPage { entries: List<Entry>, next: Int? }
 // Returns the first page of an interview's history, or the one that another page's `next` leads to.
 pub fn history(book: Gradebook, caller: Caller, id: InterviewId, cursor: Int?) -> HistoryPage
     fails Refusal {
+  // **Only managers see a reason.**
+  claim (fails :forbidden) == (caller.role is not :manager)
+
   if caller.role is not :manager { fail Refusal.forbidden }
   given = book.given_marks(id).map(((examiner, mark)) => Entry.given(examiner, mark))
   numbered = book.changes_to(id, page_size, cursor)

@@ -1,5 +1,5 @@
 // Proves that the gradebook tells an examiner nothing about a first mark until that interview's
-// second mark has been saved. Nothing calls this code.
+// second mark has been saved, and nothing about any change. Nothing calls this code.
 import ./changes { Action, Change, Reason }
 import ./gradebook { Gradebook, Marked }
 import ./results { Progress }
@@ -59,6 +59,29 @@ pub fn first_mark_is_hidden(
     book.has_second_mark(interview.id)
       or (outcome == other_outcome and identical(scale, other_scale))
   )
+}
+
+// **An examiner gets the same answer or refusal whether or not a change was made,** whatever that
+// does to the scale.
+pub fn change_is_hidden(
+  book: Gradebook,
+  change: Change,
+  scales: (Scale, Scale),
+  asker: Name,
+  question: Question,
+) -> Bool fails nothing {
+  claim result
+
+  var unchanged = copy book, changed = copy book
+
+  // allow(lost-edit): this world is only compared, and never saved.
+  changed.add_change(change) catch _ { return true }
+
+  examiner = Caller { name: asker, role: :examiner }
+  outcome = outcome_of(edit changed, scales.0, examiner, question)
+
+  // allow(lost-edit): nor is this one.
+  outcome == outcome_of(edit unchanged, scales.1, examiner, question)
 }
 
 fn outcome_of(edit book: Gradebook, scale: Scale, caller: Caller, question: Question) -> Outcome {

@@ -96,6 +96,9 @@ fn serve_call(edit connection: listener.Connection, pass: Pass) -> never {
   claim before relay.Relay.collect_mail(_, call) { call.caller == pass.caller }
   claim before results.page(_, _, caller, _, _) { caller == pass.caller }
   claim before results.standings(_, caller) { caller == pass.caller }
+  claim before review.find(_, caller, _, _) { caller == pass.caller }
+  claim before review.history(_, caller, _, _) { caller == pass.caller }
+  claim before Change.new(caller, _, _, _) { caller == pass.caller }
 
   // **A caller is sent their mail, and the replies to their own requests, and nothing else.**
   // Each of these three functions has a claim on what it sends.
@@ -258,6 +261,12 @@ fn reply_to(call: Call, request: Request) -> Text {
     mark is some(given) and give_mark(call, id, given) returned _
   }
 
+  // **If a change gets OK, that very change was saved,** or was already so.
+  claim if succeeds and result == "OK\n" and request is :change(id, action, reason) {
+    last Change.new(call.caller, id, action, reason) returned change
+      and save_change(change) returned _
+  }
+
   respond(call, request) catch Refusal(refusal) { "ERR {refusal.name}\n" }
 }
 
@@ -328,6 +337,8 @@ fn respond(call: Call, request: Request) -> Text {
   claim before relay.Relay.speak(_, _, speaker, _, _) { speaker.caller == call.caller }
   claim before results.page(_, _, caller, _, _) { caller == call.caller }
   claim before results.standings(_, caller) { caller == call.caller }
+  claim before review.find(_, caller, _, _) { caller == call.caller }
+  claim before Change.new(caller, _, _, _) { caller == call.caller }
 
   // **A reply to an examiner is a bare OK, if it isn't a refusal.**
   claim if succeeds and call.caller.role is :examiner {
@@ -337,6 +348,12 @@ fn respond(call: Call, request: Request) -> Text {
   // **A mark is only confirmed once it has been saved.**
   claim if succeeds and request is :mark(id, mark) {
     mark is some(given) and give_mark(call, id, given) returned _
+  }
+
+  // **So is a change,** and it's the one that this caller asked for.
+  claim if succeeds and request is :change(id, action, reason) {
+    last Change.new(call.caller, id, action, reason) returned change
+      and save_change(change) returned _
   }
 
   match request {
@@ -393,6 +410,11 @@ fn give_mark(call: Call, id: InterviewId, mark: Mark) {
 }
 
 fn save_change(change: Change) {
+  claim before gradebook.Gradebook.add_change(_, added) { added == change }
+  claim if succeeds {
+    gradebook.Gradebook.add_change returned _ and saved_state.Database.change returned _
+  }
+
   // A refusal needn't wait for the disk. But a change that seems to be made already does, since
   // another that undoes it may be on its way there, or have been left there by a failed sync.
   _ = database.state().is_already_so(change)
