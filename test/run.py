@@ -9,6 +9,8 @@ import time
 PORT = int(os.environ["PORT"])
 ROOMS = 200
 LONGEST_LINE = 8192
+LONGEST_REASON = "r" * 200
+MANAGERS = ["max"] + [f"m{i}" for i in range(1, 50)]
 
 
 def token_of(name):
@@ -40,7 +42,7 @@ class Caller:
 
 def start(students, examiners):
     with open("roster", "w") as roster:
-        for role, names in enumerate([students, examiners, ["max"]], start=1):
+        for role, names in enumerate([students, examiners, MANAGERS], start=1):
             roster.writelines(f"{name} {role} {token_of(name)}\n" for name in names)
 
     command = [os.environ["PROGRAM"], "--listen", f"127.0.0.1:{PORT}", "--roster", "roster"]
@@ -121,6 +123,40 @@ def recall_from_behind():
     assert backlog < 128_000, f"the student waited for {backlog} bytes of another interview"
 
 
+def make_long_history(id, examiner, rounds):
+    """Has every manager correct one mark, over and over, and returns how many changes that made."""
+    managers = [Caller(name) for name in MANAGERS]
+    for turn in range(rounds):
+        # No two managers give the same mark, so each request changes it.
+        for at, manager in enumerate(managers):
+            manager.send(f"CORRECT {id} {examiner} {2 * at + turn % 2} {LONGEST_REASON}")
+        for manager in managers:
+            manager.expect("OK")
+
+    return rounds * len(managers)
+
+
+def review(id, student, examiner, second, change_count):
+    """Reads back an interview that has had that many corrections."""
+    manager = Caller("max")
+    manager.send(f"HISTORY {id}")
+    assert manager.expect("GIVEN") == [examiner, "70"]
+    assert manager.expect("GIVEN") == [second, "60"]
+    for _ in range(change_count):
+        name, mark, _, _, reason = manager.expect("CORRECTED")
+        assert (name, reason) == (examiner, LONGEST_REASON)
+    manager.expect("OK")
+
+    manager.send(f"MARKS {student}")
+    assert manager.expect("MARKED") == [str(id), student, examiner, mark, "second", second, "60"]
+    manager.expect("OK")
+
+    manager.send("GAPS 10")
+    for latest in range(ROOMS - 99, ROOMS + 1):
+        assert manager.expect("MARKED")[0] == str(latest)
+    manager.expect("OK")
+
+
 def main():
     students = [f"s{i}" for i in range(5000)]
     examiners = [f"e{i}" for i in range(2 * ROOMS)]
@@ -159,6 +195,13 @@ def main():
             student = Caller(name)
             student.expect("RESULT")
             assert student.expect("UNMARKED") == [str(id)]
+
+        # This history is 17 MB, which is more than a call's memory.
+        change_count = make_long_history(8, "e14", rounds=1500)
+        relay.kill()
+        relay.wait()
+        relay = start(students, examiners)
+        review(8, "s7", "e14", "e15", change_count)
     finally:
         relay.kill()
 
