@@ -1,6 +1,6 @@
 # Examiners on One Scale
 
-A relay for practice speaking tests. Students and examiners dial in over TCP, and it pairs them and passes on what they say. It sometimes attaches an idle examiner as a silent second marker, works out from those shared interviews who is strict and who is lenient, and gives each student their raw mark and, once there's enough evidence, an adjusted one.
+A relay for practice speaking tests. Students and examiners dial in over TCP, and it pairs them and passes on what they say. It sometimes attaches an idle examiner as a silent second marker, works out from those shared interviews who is strict and who is lenient, and gives each student their raw mark and, once there's enough evidence, an adjusted one. A manager can find a wrong mark and put it right.
 
 ## Running it
 Build it with `stet build`. Then list who may dial in, with a name, a role and a random token on each line. Role 1 is a student, 2 an examiner and 3 a manager.
@@ -12,7 +12,7 @@ Build it with `stet build`. Then list who may dial in, with a name, a role and a
 
 Changes to the roster apply within a few seconds, even to open calls. Once it no longer lets someone dial in as an examiner, an interview whose mark they owe is unmarked for good, unless that mark was already being saved and the save succeeds. A new token alone leaves the mark due. To change the roster, write a new file and rename that over it, since a half-written roster would end the calls, and give up the marks, of everyone who isn't in it yet. A roster that's empty or has a bad line is ignored, and the log says so. Connections aren't encrypted, so keep the relay on the center's own network, or behind a TLS tunnel.
 
-Interviews and marks are saved in the data folder. After a restart, each interview that was under way or awaiting its first mark is unmarked, and no number is used twice. There's a limit to that, since starting, ending and skipping an interview don't wait for the disk: a crash may forget an interview that began in its last second, and any restart may forget one that a slow or full disk hadn't managed to take. A forgotten interview isn't listed, and its number may be used again. Nor are unmarked interviews listed from before the relay began to save them.
+Interviews, marks and managers' changes are saved in the data folder. After a restart, each interview that was under way or awaiting its first mark is unmarked, and no number is used twice. There's a limit to that, since starting, ending and skipping an interview don't wait for the disk: a crash may forget an interview that began in its last second, and any restart may forget one that a slow or full disk hadn't managed to take. A forgotten interview isn't listed, and its number may be used again. Nor are unmarked interviews listed from before the relay began to save them.
 
 ## The center's duties
 The relay can't see to these itself.
@@ -56,6 +56,23 @@ Any client that sends lines will do. Here `>` is sent and `<` is received, and T
 
 After four such interviews, Sam also gets `RESULT 1 eve raw 70 adjusted 65 among 2`.
 
+## Putting a mark right
+Here Eve has typed 7 for 70, and Max is a manager.
+
+    max > GAPS 30
+    max < MARKED 1 sam eve 7 second eli 60
+    max < OK
+    max > CORRECT 1 eve 70 Typing slip
+    max < OK
+    sam < RESULT 1 eve raw 70 was 7
+    max > HISTORY 1
+    max < GIVEN eve 7
+    max < GIVEN eli 60
+    max < CORRECTED eve 70 by max Typing slip
+    max < OK
+
+A correction, an exclusion or an inclusion is a *change*. It needs a reason, which is words as in `SAY`, from 1 to 200 bytes and not all spaces. It gets `OK` once it's saved, and else `ERR try_again`. One that would change nothing gets `OK` and isn't recorded, so it's safe to repeat. An interview without a saved first mark isn't listed and can't be changed. The refusals, in the order that they're checked, are `forbidden`, `bad_mark`, `bad_reason`, `no_mark` and `not_shared`.
+
 ## The protocol
 Lines are UTF-8. A caller's may have up to 8,192 bytes, and the relay's a few more, since it adds the speaker's role to speech. The first is `HELLO token`, which gets `WELCOME name role`. Each request after that gets `OK` or `ERR reason`, except that speech gets no `OK`. src/terms.stet explains the reasons.
 
@@ -68,6 +85,11 @@ Lines are UTF-8. A caller's may have up to 8,192 bytes, and the relay's a few mo
 | `MARK id mark`, `SKIP id` | an examiner who got `ASSESS` | Gives a mark from 0 to 100, or none. After `ERR try_again`, send the same mark again, unless you're then recalled |
 | `RESULTS`, `RESULTS id` | a student | Lists their last 100 outcomes, or the last 100 before that interview. Each is a `RESULT` or an `UNMARKED` line, in order of id. An interview isn't listed while it's under way, or its mark is due or being saved |
 | `SCALE` | a manager | Lists `EXAMINER name shared count`, followed by `strictness points panel name` once that's known. A positive strictness is strict |
+| `MARKS name`, `MARKS name id` | a manager | Lists the last 100 marked interviews in which that person was the student or gave a mark, or the last 100 before that one, in order of id. Each is `MARKED id student examiner mark`, then `second name mark` if that's saved, then `excluded` if it is. The marks are those that now count |
+| `GAPS points`, `GAPS points id` | a manager | Lists, likewise, the shared interviews that aren't excluded and whose marks differ by at least that much |
+| `CORRECT id name mark reason` | a manager | Makes that mark count in place of the first or second mark that `name` gave. The latest correction counts |
+| `EXCLUDE id reason`, `INCLUDE id reason` | a manager | Leaves a shared interview out of the scale, or puts it back. Its student keeps the result |
+| `HISTORY id` | a manager | Lists `GIVEN name mark` for the first mark and any second, and then each change, oldest first. That's `CORRECTED name mark`, `EXCLUDED` or `INCLUDED`, followed by `by manager reason` |
 | `PING`, `BYE` | anyone | Does nothing, or hangs up |
 
 | The relay may send, at any time | Meaning |
@@ -78,14 +100,15 @@ Lines are UTF-8. A caller's may have up to 8,192 bytes, and the relay's a few mo
 | `SAY id role words`, `VOICE id role base64` | The student or the examiner spoke |
 | `ENDED id` | The interview is over |
 | `ASSESS id student` | Give your mark |
-| `RESULT id examiner raw mark`, perhaps with `adjusted mark among count` | A student's result. It's sent when it's marked and when it's first adjusted. A student's last 100 outcomes are also sent on dialing in |
+| `RESULT id examiner raw mark`, perhaps with `adjusted mark among count`, and then perhaps `was mark` | A student's result. `raw` is the mark that counts, and `was` is the mark given, while that's different. It's sent when it's marked or corrected, and when it gains or loses its adjustment. A student's last 100 outcomes are also sent on dialing in |
 | `UNMARKED id` | The other outcome: this interview has no mark, and won't get one |
 | `BYE reason` | The call is over: `goodbye`, `denied`, `try_later`, `bad_line`, `replaced`, `too_slow`, `full` or `shutdown` |
 
 ## How marks are adjusted
+All of this goes by the marks that count, and ignores excluded interviews.
 - **Strictness** is fitted by least squares to the gaps between two marks for the same interview, so an examiner who gets the weaker students doesn't look strict.
 - **Evidence** about two examiners is counted in shared interviews, and chains count for less. If Eve and Ed have each shared 8 with Eli, that's worth 4 between Eve and Ed.
-- **A panel** is examiners who are joined by steps that are each worth at least 4. A mark is adjusted to what its examiner's panel would give on average, and `among` is the size of that panel. Panels merge as evidence grows, and until they do, their marks aren't on one scale.
+- **A panel** is examiners who are joined by steps that are each worth at least 4. A mark is adjusted to what its examiner's panel would give on average, and `among` is the size of that panel. Panels merge as evidence grows, and until they do, their marks aren't on one scale. An exclusion can split a panel, and withdraw an adjustment.
 - **The second marker** is an idle examiner who has no chain to the first, or else has never shared an interview with them, and in any case the one with least evidence. Two who have shared an interview, and have evidence worth 12, only get a spot check of one interview in ten.
 
 ## What's proved, and what's tested
@@ -102,7 +125,7 @@ The numbers are those of the rules in NOTES.md. The proofs take the store and th
 - *Tested:* Those are separate proofs, and not one about a whole run. That every line to a second marker, whether a notice, a reply or a refusal, is the same for two different first marks is tested on generated scenes.
 
 **3. Marks are adjusted only along chains, and with enough evidence.**
-- *Proved:* The scale is made from exactly the interviews that had both marks saved. Everyone on a panel is joined by a chain of those, and by steps that the fit rates at four interviews or more (less a millionth, for rounding). A result is adjusted just when its own examiner has such a step, and by how far that examiner's strictness is from their panel's average.
+- *Proved:* The scale is made from exactly the interviews that had both marks saved, and aren't excluded. Everyone on a panel is joined by a chain of those, and by steps that the fit rates at four interviews or more (less a millionth, for rounding). A result is adjusted just when its own examiner has such a step, and by how far that examiner's strictness is from their panel's average.
 - *Tested:* The fit's arithmetic, which works out strictness and evidence, is compared with plain models. That the scale catches up after each mark, and what `SCALE` lists, are tested too.
 
 **4. No student waits for the sake of a second marker.**
@@ -111,15 +134,15 @@ The numbers are those of the rules in NOTES.md. The proofs take the store and th
 - *Not covered:* They still have to read any speech that had already left the relay, such as what a TLS tunnel holds.
 
 **5. Nobody hears an interview, or sees a mark, who isn't meant to.**
-- *Proved:* Speech is posted only to the speaker's partner and whoever is listening to that interview. Results are given to students alone, and each is the saved mark of the student who signed in on that connection. The scale is given to managers alone.
+- *Proved:* Speech is posted only to the speaker's partner and whoever is listening to that interview. Results are given to students alone, and each is the saved mark of the student who signed in on that connection, with any correction of it. The scale, the lists of marks and histories are given to managers alone.
 - *Tested:* Signing in, that losing a place on the roster is the same as hanging up, apart from rule 8, that an outbox reaches only its owner's latest call, and the wording of each line.
 
-**6. A confirmed mark is never lost or changed.**
-- *Proved:* No change to the gradebook edits or removes a mark, which is also checked on every save. After a restart, interviews are numbered from above every saved interview and mark.
-- *Tested:* First and second marks survive crashes, power cuts and disk faults.
+**6. No mark as given, and no confirmed change, is ever lost or altered.**
+- *Proved:* Nothing that's saved edits or removes a mark as given or a manager's change, which is also checked on every save. A change gets `OK` only after the store has accepted that very change, or found that it would change nothing. After a restart, interviews are numbered from above every saved interview and mark.
+- *Tested:* First marks, second marks and corrections survive crashes, power cuts and disk faults.
 
 **7. Every interview has one outcome, which its student can look up.**
-- *Proved:* A page lists a student's outcomes once each and in order, and leaves one out only if it belongs on another page. It never says `UNMARKED` of an interview that has a saved first mark, or that the relay says is still open. No change to the gradebook drops an interview that has no first mark.
+- *Proved:* A page lists a student's outcomes once each and in order, and leaves one out only if it belongs on another page. It never says `UNMARKED` of an interview that has a saved first mark, or that the relay says is still open. Nothing that's saved drops an interview that has no first mark.
 - *Tested:* That the relay knows which interviews have begun and which are open, that it saves them, and that outcomes are sent. So it's only tested that a student is never told both over time, among new calls, roster changes, restarts and disk faults.
 - *Not covered:* A restart can forget an interview, as "Running it" says. And if the disk reports that a mark's save failed, but keeps it and then loses power before the store has undone it, that mark can appear after `UNMARKED`.
 
@@ -135,8 +158,25 @@ The numbers are those of the rules in NOTES.md. The proofs take the store and th
 - *Proved:* A call is only set up if the roster that's then in force admits its caller, even if an earlier one accepted their `HELLO`.
 - *Tested:* Whom a roster admits, and that a new one ends the calls that it wouldn't let in.
 
+**11. Only a manager can make a change, and it's on record.**
+- *Proved:* A change can only be made by a caller who signed in as a manager, and it holds their name and their reason. It takes effect and is recorded, unless it's refused or would change nothing, and it touches no other mark or interview. What counts only moves by a change that's recorded in the same save, which is also checked on every save. An interview without a saved first mark can't be changed.
+- *Tested:* Reading the request's line, and what `MARKS`, `GAPS` and `HISTORY` list, which is compared with a plain model.
+
+**12. The scale goes by the marks that count.**
+- *Proved:* Each scale is made from just the shared interviews that weren't then excluded, with the marks that then counted. A result has the mark that counts and that mark's adjustment, and has the mark given just when that's different.
+- *Tested:* That the scale catches up after each change, and which results a student is then sent. Both are compared with a plain model.
+
+**13. Students never see a reason or a second mark, and examiners learn nothing of any change.**
+- *Proved:* `MARKS`, `GAPS` and `HISTORY` are refused to anyone but a manager. An examiner gets the same answer or refusal from the gradebook whether or not a change was made (src/secrecy.stet).
+- *Tested:* That examiners are sent nothing when a change is made, and the wording of a student's result.
+- *Not hidden:* An exclusion can affect who is chosen as second marker, and correcting a second mark can move a student's adjusted one.
+
+**14. No interview waits for a manager's request.**
+- *Tested:* An interview starts, runs and ends while a change is stalled on the disk.
+- *Only measured:* `MARKS` and `GAPS` may read every marked interview, which takes about 50 ms for 200,000. Other calls carry on meanwhile, as they do during a long `HISTORY`.
+
 **The choice of second marker.**
-- *Proved:* When an interview begins, and some idle examiner has never shared one with its examiner, one such is attached. Of the idle examiners, one who has no chain to the examiner is chosen first. Both go by the latest scale, which doesn't count interviews that are still to be marked.
+- *Proved:* When an interview begins, and some idle examiner has never shared one with its examiner, one such is attached. Of the idle examiners, one who has no chain to the examiner is chosen first. Both go by the latest scale, which doesn't count interviews that are excluded or still to be marked.
 - *Tested:* The choice by least evidence, and the rate of spot checks.
 
-test/run.py runs 200 interviews at once through the built relay.
+test/run.py runs 200 interviews at once through the built relay, and a history of 75,000 changes.
