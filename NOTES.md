@@ -1,7 +1,7 @@
 # Notes
 
 ## Open questions
-None.
+- **Is it right that `WHO` hides a second marker's `marking`?** The ticket's words for `marking` and for `free` both fit a second marker who has been asked for a mark. Showing `marking` would tell the student and the examiner that they had one, against rule 1. So only managers and the second marker see `marking`, and everyone else sees `free`. That includes people outside the interview, who could pass it on, or work out that this examiner hadn't been listening to their own.
 
 ## Rules that must always hold
 1. **A second marker is never heard.** Nothing that they say reaches the student or the examiner, who aren't told when they come or go.
@@ -18,9 +18,13 @@ None.
 12. **Once it has caught up, the scale is just what it would be** had the corrected marks been given, and the excluded interviews never shared.
 13. **Students never see a reason or a second mark, and examiners learn nothing of any change.**
 14. **No interview waits for a manager's request.**
+15. **Asking `WHO` changes nothing:** nobody loses their place in line, and no interview waits for it.
+16. **`WHO` shows a student's name to managers alone.**
 
 ## Other rules
-- Nobody is told of a second marker, though a student may guess.
+- No student or other examiner is told of a second marker, though a student may guess.
+- In `WHO`, a second marker who is listening is `free` to everyone, since they're still in line. One who hangs up owes nothing, so is never `away`.
+- In `WHO`, a mark is owed until it's saved. A call is over as soon as the relay cuts it off or sees it close, which may not be until a save that the caller is waiting for has ended.
 - Dialing in means a TCP connection.
 - Marks are whole numbers, out of 100.
 - Four shared interviews are enough evidence, and evidence doesn't fade with time. It falls only when a manager excludes an interview.
