@@ -7,6 +7,7 @@ import ./review { Entry, Search }
 import ./scale { Standing }
 import ./switchboard { Event }
 import ./terms { InterviewId, Mark, Role }
+import ./who { Report }
 
 // Sound stays in base64, since it's only passed on.
 pub type Speech = words(Text) | sound(Text)
@@ -16,6 +17,7 @@ pub type Request =
   | bye
   | ready
   | cancel
+  | who
   | speak(InterviewId, Speech)
   | end(InterviewId)
   | mark(InterviewId, Mark?)  // A mistyped mark is refused, and doesn't end the call.
@@ -41,6 +43,7 @@ pub fn parse(line: [u8]) -> Request? {
     ["BYE"] => :bye
     ["READY"] => :ready
     ["CANCEL"] => :cancel
+    ["WHO"] => :who
     ["VOICE", id, sound] if codec.from_base64(sound) is not none =>
       :speak(try id.parse_digits(10), :sound(sound))
     ["END", id] => :end(try id.parse_digits(10))
@@ -111,6 +114,12 @@ pub fn event_line(event: Event) -> Text {
     :ended(id) => "ENDED {id}"
     :assess(id, student) => "ASSESS {id} {student}"
   }
+}
+
+pub fn report_lines(report: Report) -> Text {
+  var lines = "WAITING {report.waiting}"
+  if report.place is some(place) { lines.add(" place {place}") }
+  lines + "\n"
 }
 
 pub fn outcome_line(outcome: Outcome) -> Text {

@@ -10,6 +10,7 @@ import ./roster { Pass, Roster }
 import ./scale { Scale }
 import ./switchboard { Interview, Notice, Switchboard }
 import ./terms { Caller, InterviewId, Name, Refusal }
+import ./who { Report }
 
 pub const max_outbox_size = 512 << 10  // A caller who falls further behind is cut off.
 const line_changed = tasks.Notify.new()
@@ -196,6 +197,11 @@ pub fn Relay.join(edit self, edit tx: Tx, call: Call) {
 pub fn Relay.cancel(edit self, call: Call) {
   @check_connected(call)
   @board.edit_value(board => board.cancel(call.caller.name))
+}
+
+pub fn Relay.who(self, call: Call) -> Report {
+  @check_connected(call)
+  who.report(@board, call.caller)
 }
 
 pub fn Relay.speak(edit self, edit tx: Tx, call: Call, id: InterviewId, speech: Speech) {

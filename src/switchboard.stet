@@ -192,7 +192,7 @@ pub fn Switchboard.join(edit self, caller: Caller, choose: Chooser) -> List<Noti
       @activities[caller.name] = :waiting
     }
     :examiner => {
-      if @everyone(:waiting).first() is some(student) {
+      if @students_in_line().first() is some(student) {
         return @begin(student, caller.name, choose)
       }
 
@@ -212,6 +212,9 @@ pub fn Switchboard.cancel(edit self, name: Name) fails Refusal {
   if @activities.get(name) is not some(:waiting | :ready(_)) { fail Refusal.not_in_line }
   release(edit @activities, name)
 }
+
+// The first is the next to be served.
+pub fn Switchboard.students_in_line(self) -> List<Name> { @everyone(:waiting) }
 
 // Returns those who are doing just that, in the order that they got in line.
 fn Switchboard.everyone(self, wanted: Activity) -> List<Name> {

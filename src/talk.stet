@@ -308,6 +308,10 @@ fn outcome_lines(outcomes: [Outcome]) -> Text {
   outcomes.map(outcome => "{protocol.outcome_line(outcome)}\n").join("")
 }
 
+fn who_lines(call: Call) -> Text {
+  protocol.report_lines(shared_state.read(Shared, state => state.who(call)))
+}
+
 fn standing_lines(call: Call) -> Text {
   standings = results.standings(relay.current_scale(), call.caller)
   standings.map(standing => "{protocol.standing_line(standing)}\n").join("")
@@ -340,9 +344,13 @@ fn respond(call: Call, request: Request) -> Text {
   claim before review.find(_, caller, _, _) { caller == call.caller }
   claim before Change.new(caller, _, _, _) { caller == call.caller }
 
-  // **A reply to an examiner is a bare OK, if it isn't a refusal.**
-  claim if succeeds and call.caller.role is :examiner {
+  // **A reply to an examiner is a bare OK, if it isn't a refusal or the answer to WHO.**
+  claim if succeeds and call.caller.role is :examiner and request is not :who {
     result == if request is :speak(_, _) { "" } else { "OK\n" }
+  }
+
+  claim if succeeds and request is :who {
+    last who_lines(call) returned lines and result == lines + "OK\n"
   }
 
   // **A mark is only confirmed once it has been saved.**
@@ -360,6 +368,7 @@ fn respond(call: Call, request: Request) -> Text {
     :ping | :bye => {}
     :ready => shared_state.change(Shared, (state, tx) => state.join(edit tx, call))
     :cancel => shared_state.change(Shared, (state, _) => state.cancel(call))
+    :who => return who_lines(call) + "OK\n"
     :speak(id, speech) => {
       shared_state.change(Shared, (state, tx) => state.speak(edit tx, call, id, speech))
       return ""
