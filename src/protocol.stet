@@ -117,9 +117,16 @@ pub fn event_line(event: Event) -> Text {
 }
 
 pub fn report_lines(report: Report) -> Text {
-  var lines = "WAITING {report.waiting}"
+  var lines = report.entries.map(entry => "{duty_line(entry)}\n").join("")
+  lines.add("WAITING {report.waiting}")
   if report.place is some(place) { lines.add(" place {place}") }
   lines + "\n"
+}
+
+fn duty_line(entry: who.Entry) -> Text {
+  line = "DUTY {entry.examiner} {entry.state.name}"
+  interview = entry.interview else return line
+  "{line} {interview.id} {interview.student}"
 }
 
 pub fn outcome_line(outcome: Outcome) -> Text {

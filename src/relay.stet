@@ -201,7 +201,11 @@ pub fn Relay.cancel(edit self, call: Call) {
 
 pub fn Relay.who(self, call: Call) -> Report {
   @check_connected(call)
-  who.report(@board, call.caller)
+
+  // A call that's been cut off keeps its line for as long as its task is stuck in a send or a save.
+  on_call =
+    @lines.keys_where((_, line) => line.pass.caller.role is :examiner and line.cutoff is none)
+  who.report(@board, Set.of(on_call), call.caller)
 }
 
 pub fn Relay.speak(edit self, edit tx: Tx, call: Call, id: InterviewId, speech: Speech) {

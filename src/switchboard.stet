@@ -157,6 +157,8 @@ spec fn Switchboard.is_announced_by(self, before: Switchboard, notices: [Notice]
 
 pub fn Switchboard.new(last_id: InterviewId) -> Switchboard { Switchboard { last_id } }
 
+pub fn Switchboard.activity_of(self, name: Name) -> Activity? { @activities.get(name) }
+
 // ## The line
 
 // Puts the caller in line, or straight into an interview if someone is waiting for them.
