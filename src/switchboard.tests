@@ -63,6 +63,39 @@ test "the student's mark doesn't wait for the second marker, who never sees it" 
   })
 }
 
+test "WHO shows that a second mark is due to managers and its marker alone" with scenarios {
+  with_second_marker(() => {
+    dial_in(["max"])
+    expect send("max", "WHO") == duties(eli: "free", eve: "busy 1 sam")
+    for name in ["sam", "sue", "eve", "eli", "ed"] {
+      expect send(name, "WHO") == duties(eli: "free", eve: "busy")
+    }
+
+    end_for_all()
+    expect send("max", "WHO") == duties(eli: "marking 1 sam", eve: "marking 1 sam")
+    expect send("eli", "WHO") == duties(eli: "marking", eve: "marking")
+    for name in ["sam", "sue", "eve", "ed"] {
+      expect send(name, "WHO") == duties(eli: "free", eve: "marking")
+    }
+
+    expect send("eli", each("MARK 1 50", "SKIP 1")) == "OK"
+    expect send("max", "WHO") == duties(eli: "free", eve: "marking 1 sam")
+  })
+}
+
+fn duties(eli: Str, eve: Str) -> Text {
+  "DUTY ed resting\nDUTY eli {eli}\nDUTY eve {eve}\nWAITING 0\nOK"
+}
+
+test "a second marker who hangs up isn't away, since he owes nothing" with scenarios {
+  with_second_marker(() => {
+    end_for_all()
+    close("eli")
+    dial_in(["max"])
+    expect send("max", "WHO") == "DUTY ed resting\nDUTY eve marking 1 sam\nWAITING 0\nOK"
+  })
+}
+
 test "a second marker who hangs up can't come back and mark" with scenarios {
   with_second_marker(() => {
     end_for_all()
@@ -292,8 +325,10 @@ table Move          | caller: Str | line: Str {
   second_rejoins    | "eli"       | "READY"
   second_asks       | "eli"       | "RESULTS"
   second_asks_scale | "eli"       | "SCALE"
+  second_asks_who   | "eli"       | "WHO"
   other_joins       | "sue"       | "READY"
   other_asks        | "sue"       | "RESULTS"
+  other_asks_who    | "sue"       | "WHO"
 }
 
 type Moves = List<Move> where it.size <= 12
@@ -327,6 +362,22 @@ test "the student and the examiner can't tell that there's a second marker" (mov
 
   expect sent_to(["sam", "eve"], overheard) == sent_to(["sam", "eve"], alone)
   expect overheard.has("eli < LISTEN 1 sam") and alone.any(line => line.contains("ENDED 1"))
+}
+
+test "WHO doesn't tell a second marker from an examiner who is only in line" (moves: Moves)
+    with scenarios {
+  askers: List<Str> = ["sam", "sue", "eve"]
+  asking = askers.map(name => Cue { name, line: "WHO" })
+  cues = interview_cues(1, 70, 60, moves + [:student_ends, :examiner_marks, :second_marks])
+  rest = asking + cues[3..].flat_map(cue => [cue] + asking)
+
+  // If Eli gets in line after Sam, he's too late to listen.
+  (eve_joins, eli_joins, sam_joins) = (cues[0], cues[1], cues[2])
+  overheard = transcript(dialing_cues() + [eve_joins, eli_joins, sam_joins] + rest)
+  alone = transcript(dialing_cues() + [eve_joins, sam_joins, eli_joins] + rest)
+
+  expect sent_to(askers, overheard) == sent_to(askers, alone)
+  expect overheard.has("eli < LISTEN 1 sam") and not alone.has("eli < LISTEN 1 sam")
 }
 
 test "no line to a second marker or to another student depends on the first mark" (

@@ -26,9 +26,16 @@ fn entry_for(board: Switchboard, examiner: Name, is_on_call: Bool, caller: Calle
   (state, interview): (State, Interview?) = match board.activity_of(examiner) {
     some(:speaking(current)) => (:busy, current)
     some(:marking(owed)) => (if is_on_call { :marking } else { :away }, owed)
+    some(:ready(:second_marking(owed))) if may_know_of_second_marker(caller, examiner) =>
+      (:marking, owed)
     some(:ready(_)) => (:free, none)
     some(:waiting) | none => (:resting, none)
   }
 
   Entry { examiner, state, interview: if caller.role is :manager { interview } else { none } }
+}
+
+// To anyone else, a second marker has to look like any other examiner in line.
+fn may_know_of_second_marker(caller: Caller, second_marker: Name) -> Bool {
+  caller.role is :manager or caller.name == second_marker
 }
