@@ -2,7 +2,9 @@
 import tasks
 import server/scenarios { close, power_loss, set_disk_fault, start }
 import ./scenes { Cue, dial_in, end, hello, receive, send, token_of, transcript, with_server }
+import ./protocol
 import ./terms { Mark }
+import ./who
 
 // Runs the scene from the start of interview 1, between Sam and Eve, to which Eli is listening.
 fn with_second_marker(scene: fn()) {
@@ -481,6 +483,8 @@ type Model {
   listening: Map<Name, Int> = Map(),
   owing: Map<Name, Int> = Map(),
   second_markers: Set<(Name, Int)> = Set(),  // everyone who has ever been one
+  students: Map<Int, Name> = Map(),          // by interview
+  hung_up: Set<Name> = Set(),
   last_id: Int = 0,
 }
 
@@ -490,6 +494,7 @@ fn Model.hear(edit self, notices: [Notice]) {
       :interview(id, _) => {
         if to.starts_with("s") {
           expect @students_in_line.remove(0) == to
+          @students[id] = to
         } else {
           expect @examiners_in_line.has(to)
         }
@@ -524,6 +529,7 @@ fn take_step(edit board: Switchboard, edit model: Model, step: Step) {
     :join(person) => {
       name = person.name
       role: terms.Role = if name.starts_with("s") { :student } else { :examiner }
+      model.hung_up.swap_remove(name)
       notices = board.join(Caller { name, role }, (_, idle) => Size.of(idle.size - 1))
       if role is :student {
         model.students_in_line.push(name)
@@ -542,6 +548,7 @@ fn take_step(edit board: Switchboard, edit model: Model, step: Step) {
     :settle(person) =>
       board.settle(person.name, model.owing.swap_remove(person.name) else model.last_id)
     :hang_up(person) => {
+      model.hung_up.add(person.name)
       model.leave_line(person.name)
       model.hear(board.hang_up(person.name))
     }
@@ -560,6 +567,8 @@ test "what callers have been told always matches what they can do" (steps: List<
     for person in Person.all {
       for id in 1..=model.last_id { check_caller(board, model, person.name, id) }
     }
+
+    check_who(board, model)
   }
 }
 
@@ -577,4 +586,45 @@ fn check_caller(board: Switchboard, model: Model, name: Name, id: Int) {
   })
 
   expect audience.sorted() == present.sorted()
+}
+
+const examiners_by_name: List<Name> = ["ed", "eli", "eve"]
+
+fn check_who(board: Switchboard, model: Model) {
+  on_call = Set.of(examiners_by_name.filter(name => not model.hung_up.has(name)))
+  askers = ["sam", "sue", "sid"].map(name => Caller { name, role: :student })
+    + examiners_by_name.map(name => Caller { name, role: :examiner })
+    + [Caller { name: "max", role: :manager }]
+  for asker in askers {
+    expect protocol.report_lines(who.report(board, on_call, asker)) == model.answer_who(asker.name)
+  }
+}
+
+fn Model.answer_who(self, asker: Name) -> Text {
+  var lines = ""
+  for name in examiners_by_name {
+    is_hidden = @examiners_in_line.has(name) and asker != "max" and asker != name
+    if @speaking.get(name) is some(id) {
+      lines.add("DUTY {name} busy{@details(asker, id)}\n")
+    } else if @owing.get(name) is some(id) and not is_hidden {
+      state = if @hung_up.has(name) { "away" } else { "marking" }
+      lines.add("DUTY {name} {state}{@details(asker, id)}\n")
+    } else if @examiners_in_line.has(name) {
+      lines.add("DUTY {name} free\n")
+    } else if not @hung_up.has(name) {
+      lines.add("DUTY {name} resting\n")
+    }
+  }
+
+  lines.add("WAITING {@students_in_line.size}")
+  for ahead, student in @students_in_line {
+    if student == asker { lines.add(" place {ahead + 1}") }
+  }
+
+  lines + "\n"
+}
+
+fn Model.details(self, asker: Name, id: Int) -> Text {
+  student = @students.get(id) else panic("the student is told of every interview")
+  if asker == "max" { " {id} {student}" } else { "" }
 }

@@ -1,8 +1,9 @@
 // Scenes about WHO.
+import tasks
 import server/scenarios { close, send_sigterm, set_disk_fault, start }
 import ./scenes {
-  begin, change_roster, dial_in, end, hello, receive, relist, roster_line, send, share, token_of,
-  with_server,
+  begin, change_roster, Cue, dial_in, end, hello, receive, relist, roster_line, send, share,
+  token_of, transcript, with_server,
 }
 
 with scenarios
@@ -195,4 +196,60 @@ test "WHO has names in the same order as SCALE" {
       == in_order.map(name => "EXAMINER {name} shared 1\n").join("") + "OK"
     expect_who(["max"], in_order.map(name => "DUTY {name} resting\n").join("") + "WAITING 0")
   })
+}
+
+test "WHO shows one moment, even while an interview begins" {
+  with_callers(() => {
+    dial_in(["eve"])
+    for student in ["sam", "sue"] { expect send(student, "READY") == "OK" }
+    (for_eve, for_sue, for_max) = simulate(only: [], () => {
+      tasks.all(() => send("eve", "READY"), () => send("sue", "WHO"), () => send("max", "WHO"))
+    })
+
+    expect for_eve == "OK\nINTERVIEW 1 sam"
+    expect for_sue is "DUTY eve resting\nWAITING 2 place 2\nOK"
+      | "DUTY eve busy\nWAITING 1 place 1\nOK"
+    expect for_max is "DUTY eve resting\nWAITING 2\nOK" | "DUTY eve busy 1 sam\nWAITING 1\nOK"
+  })
+}
+
+// ## Any order of events
+
+type Person = sam | sue | sid | eve | eli | ed
+
+table Action | line: Str {
+  ready      | "READY"
+  cancel     | "CANCEL"
+  speak      | "SAY 1 Hi"
+  end        | "END 1"
+  mark       | "MARK 1 50"
+  skip       | "SKIP 1"
+  redial     | "HELLO"
+}
+
+type Actions = List<(Person, Action)> where it.size <= 8
+
+test "whatever callers do, they're told the same whether or not everyone keeps asking WHO" (
+  has_interview: Bool,
+  actions: Actions,
+) {
+  names = Person.all.map(person => Text(person.name)) + ["max"]
+  dialing = names.map(name => Cue { name, line: "HELLO" })
+  asking = names.reversed().map(name => Cue { name, line: "WHO" })
+
+  // In the end everyone gets in line, which shows who was ahead.
+  opening: List<Person> = if has_interview { [:eve, :eli, :sam] } else { [] }
+  cues = opening.map(person => Cue { name: person.name, line: "READY" })
+    + actions.map(((person, action)) => Cue { name: person.name, line: action.line })
+    + Person.all.map(person => Cue { name: person.name, line: "READY" })
+
+  asked = transcript(dialing + cues.flat_map(cue => asking + [cue]))
+  expect asked.filter(text => not text.contains("WAITING")) == transcript(dialing + cues)
+
+  answers = asked.filter(text => text.contains("WAITING"))
+  expect answers.size == names.size * cues.size
+  for answer in answers {
+    (asker, lines) = answer.cut(' ')
+    expect asker == "max" or not (lines else "").words().any(word => word is "sam" | "sue" | "sid")
+  }
 }
