@@ -83,6 +83,23 @@ def speak(rooms, sound):
         assert sorted([second.expect("VOICE"), second.expect("VOICE")]) == [by_examiner, by_student]
 
 
+def ask_who(rooms, times):
+    """Has a manager ask WHO over and over, while every interview goes on."""
+    manager = Caller("max", receive_buffer=8192)
+    manager.send("\n".join(["WHO"] * times))
+    speak(rooms, "AAAA")  # He has yet to read any of the answers.
+
+    duties = []
+    for id, student, examiner, second in rooms:
+        duties += [[examiner.name, "busy", id, student.name], [second.name, "free"]]
+    duties.sort()
+
+    for _ in range(times):
+        assert [manager.expect("DUTY") for _ in duties] == duties
+        assert manager.expect("WAITING") == ["0"]
+        manager.expect("OK")
+
+
 def give_marks(rooms):
     for id, student, examiner, second in rooms:
         student.send(f"END {id}")
@@ -171,6 +188,7 @@ def main():
         print(f"2 s of sound in {ROOMS} interviews took {time.monotonic() - started:.1f} s")
 
         speak(rooms, "A" * (LONGEST_LINE - len(f"VOICE {ROOMS} ")))
+        ask_who(rooms, times=1000)
         give_marks(rooms)
 
         relay.kill()
