@@ -23,6 +23,7 @@ import ./scale { Scale }
 import ./secrecy
 import ./talk
 import ./terms { Caller }
+import ./who
 
 // **Results and the scale are only ever looked up for the caller who signed in on that
 // connection.**
@@ -38,6 +39,9 @@ claim before changes.Change.new(caller, _, _, _) inside talk.handle_connection {
 }
 
 claim never uses gradebook.Gradebook.add_change except [talk.handle_connection]
+
+// **WHO shows only what the caller who signed in may see.**
+claim before who.report(_, _, caller) inside talk.handle_connection { is_signed_in(caller) }
 
 // **A caller only speaks, and collects mail, as themselves.**
 claim before relay.Relay.speak(_, _, call, _, _) inside talk.handle_connection {

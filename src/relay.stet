@@ -200,6 +200,8 @@ pub fn Relay.cancel(edit self, call: Call) {
 }
 
 pub fn Relay.who(self, call: Call) -> Report {
+  claim if succeeds { who.report(caller: call.caller) returned result }
+
   @check_connected(call)
 
   // A call that's been cut off keeps its line for as long as its task is stuck in a send or a save.

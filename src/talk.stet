@@ -20,6 +20,7 @@ import ./review { Search }
 import ./roster { Pass }
 import ./switchboard { Interview }
 import ./terms { InterviewId, Mark, Refusal }
+import ./who
 
 const max_hello_size = 512
 const max_line_size = 8 << 10
@@ -98,6 +99,7 @@ fn serve_call(edit connection: listener.Connection, pass: Pass) -> never {
   claim before results.standings(_, caller) { caller == pass.caller }
   claim before review.find(_, caller, _, _) { caller == pass.caller }
   claim before review.history(_, caller, _, _) { caller == pass.caller }
+  claim before who.report(_, _, caller) { caller == pass.caller }
   claim before Change.new(caller, _, _, _) { caller == pass.caller }
 
   // **A caller is sent their mail, and the replies to their own requests, and nothing else.**
@@ -309,6 +311,14 @@ fn outcome_lines(outcomes: [Outcome]) -> Text {
 }
 
 fn who_lines(call: Call) -> Text {
+  // **Asking changes nothing,** and the answer comes from one look at the state.
+  claim shared_state.change never called
+  claim never uses saved_state.Store
+  claim relay.Relay.who.calls.size <= 1
+  claim if succeeds {
+    last relay.Relay.who(call: call) returned report and result == protocol.report_lines(report)
+  }
+
   protocol.report_lines(shared_state.read(Shared, state => state.who(call)))
 }
 
@@ -342,6 +352,7 @@ fn respond(call: Call, request: Request) -> Text {
   claim before results.page(_, _, caller, _, _) { caller == call.caller }
   claim before results.standings(_, caller) { caller == call.caller }
   claim before review.find(_, caller, _, _) { caller == call.caller }
+  claim before who.report(_, _, caller) { caller == call.caller }
   claim before Change.new(caller, _, _, _) { caller == call.caller }
 
   // **A reply to an examiner is a bare OK, if it isn't a refusal or the answer to WHO.**

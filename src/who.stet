@@ -12,14 +12,41 @@ pub data Report { entries: List<Entry>, waiting: Size, place: Int? }
 
 // `on_call` holds the examiners who are on a call.
 pub fn report(board: Switchboard, on_call: Set<Name>, caller: Caller) -> Report {
+  // **Only managers are shown a student's name.**
+  claim every entry in result.entries { caller.role is :manager or entry.interview is none }
+
+  // **An examiner is listed just if they're on a call or owe a first mark.**
+  claim every name: Name {
+    (any entry in result.entries { entry.examiner == name })
+      == (on_call.has(name) or board.activity_of(name) is some(:marking(_)))
+  }
+
+  // **A second marker looks like any other examiner in line,** except to themselves and managers.
+  claim every entry in result.entries {
+    if board.activity_of(entry.examiner) is some(:ready(_)) {
+      entry.state is :free or caller.role is :manager or caller.name == entry.examiner
+    }
+  }
+
+  // **A manager is shown whom to chase for each first mark, and who is waiting for it.**
+  claim every entry in result.entries {
+    if caller.role is :manager and board.activity_of(entry.examiner) is some(:marking(owed)) {
+      entry.interview == owed
+        and entry.state == if on_call.has(entry.examiner) { :marking } else { :away }
+    }
+  }
+
   owing = Set.of(board.awaiting_marks().map(interview => interview.examiner))
   examiners = on_call.union(owing).keys().sorted()
-  line = board.students_in_line()
-  Report {
-    entries: examiners.map(name => entry_for(board, name, on_call.has(name), caller)),
-    waiting: line.size,
-    place: line.find(caller.name).map(at => at + 1),
+  prove every name: Name {
+    examiners.has(name) == (on_call.has(name) or board.activity_of(name) is some(:marking(_)))
   }
+
+  entries = examiners.map(name => entry_for(board, name, on_call.has(name), caller))
+  prove every at in 0..examiners.size { entries[at].examiner == examiners[at] }
+
+  line = board.students_in_line()
+  Report { entries, waiting: line.size, place: line.find(caller.name).map(at => at + 1) }
 }
 
 fn entry_for(board: Switchboard, examiner: Name, is_on_call: Bool, caller: Caller) -> Entry {
