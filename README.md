@@ -1,6 +1,6 @@
 # Examiners on One Scale
 
-A relay for practice speaking tests. Students and examiners dial in over TCP, and it pairs them and passes on what they say. It sometimes attaches an idle examiner as a silent second marker, works out from those shared interviews who is strict and who is lenient, and gives each student their raw mark and, once there's enough evidence, an adjusted one. A manager can find a wrong mark and put it right.
+A relay for practice speaking tests. Students and examiners dial in over TCP, and it pairs them and passes on what they say. It sometimes attaches an idle examiner as a silent second marker, works out from those shared interviews who is strict and who is lenient, and gives each student their raw mark and, once there's enough evidence, an adjusted one. Anyone can ask who is on duty, and a manager can find a wrong mark and put it right.
 
 ## Running it
 Build it with `stet build`. Then list who may dial in, with a name, a role and a random token on each line. Role 1 is a student, 2 an examiner and 3 a manager.
@@ -56,6 +56,34 @@ Any client that sends lines will do. Here `>` is sent and `<` is received, and T
 
 After four such interviews, Sam also gets `RESULT 1 eve raw 70 adjusted 65 among 2`.
 
+## Who is on duty
+Here Eve has hung up owing Sam a mark, and Sue is in line.
+
+    sue > WHO
+    sue < DUTY eli resting
+    sue < DUTY eve away
+    sue < WAITING 1 place 1
+    sue < OK
+    max > WHO
+    max < DUTY eli resting
+    max < DUTY eve away 1 sam
+    max < WAITING 1
+    max < OK
+
+There's a `DUTY` line for each examiner who is on a call or owes a mark, in the same order as in `SCALE`. For a manager, such as Max, a `busy`, `marking` or `away` line goes on with the interview's id and its student.
+
+| State | The examiner |
+|-|-|
+| `busy` | is in an interview |
+| `marking` | has been asked for a mark, and has yet to give it or skip it |
+| `away` | owes a mark, and isn't on a call |
+| `free` | is in line for a student |
+| `resting` | is on a call, and doing none of these |
+
+A second marker is still in line, and so is `free`. While their mark is due, they and the managers see `marking` instead, but nobody else does.
+
+`WAITING` counts the students in line. One of those also gets their `place`, where 1 is the next to be served. The answer shows one moment, and nothing about it is saved.
+
 ## Putting a mark right
 Here Eve has typed 7 for 70, and Max is a manager.
 
@@ -80,6 +108,7 @@ Lines are UTF-8. A caller's may have up to 8,192 bytes, and the relay's a few mo
 |-|-|-|
 | `READY` | a student or an examiner | Gets in line for one interview. An examiner may be a second marker meanwhile |
 | `CANCEL` | anyone in line | Leaves the line, and any second marking |
+| `WHO` | anyone | Lists `DUTY name state` for each examiner on duty, with `id student` for a manager if there's an interview to name. Then comes `WAITING count`, with `place number` for a student in line |
 | `SAY id words`, `VOICE id base64` | an interview's student or examiner | Passes on typed words, or a frame of sound in whatever format the clients share |
 | `END id` | the same | Ends the interview, as hanging up also does |
 | `MARK id mark`, `SKIP id` | an examiner who got `ASSESS` | Gives a mark from 0 to 100, or none. After `ERR try_again`, send the same mark again, unless you're then recalled |
@@ -112,15 +141,15 @@ All of this goes by the marks that count, and ignores excluded interviews.
 - **The second marker** is an idle examiner who has no chain to the first, or else has never shared an interview with them, and in any case the one with least evidence. Two who have shared an interview, and have evidence worth 12, only get a spot check of one interview in ten.
 
 ## What's proved, and what's tested
-The numbers are those of the rules in NOTES.md. The proofs take the store and the other libraries on trust, and say nothing of timing. What's proved of the line, interviews and notices is proved of src/switchboard.stet and src/overlaps.stet. Except where it says otherwise below, it's only tested that each request reaches those with the right caller and the latest scale.
+The numbers are those of the rules in NOTES.md. The proofs take the store and the other libraries on trust, and say nothing of timing. What's proved of the line, interviews and notices is proved of src/switchboard.stet and src/overlaps.stet, and what `WHO` lists, of src/who.stet. Except where it says otherwise below, it's only tested that each request reaches those with the right caller and the latest scale.
 
 **1. A second marker is never heard.**
-- *Proved:* Their speech and their `END` are refused, and a caller can only speak under the name that they signed in with. When the switchboard begins or ends an interview, each caller's notices follow from their own part in it alone. So the student and the examiner get no notice when a second marker is attached or recalled, nor when one skips or hangs up.
-- *Tested:* In generated scenes of the whole relay, the student and the examiner are sent the same lines with a second marker as without one.
+- *Proved:* Their speech and their `END` are refused, and a caller can only speak under the name that they signed in with. When the switchboard begins or ends an interview, each caller's notices follow from their own part in it alone. So the student and the examiner get no notice when a second marker is attached or recalled, nor when one skips or hangs up. `WHO` calls an examiner who is in line `free`, whatever second marking they're doing, to everyone but them and the managers.
+- *Tested:* In generated scenes of the whole relay, the student and the examiner are sent the same lines with a second marker as without one, and get the same answers to `WHO` as if that examiner were only in line.
 - *Not hidden:* A student may guess afterward that there was one, since a second mark can be what gets theirs adjusted.
 
 **2. A second marker never sees the first mark before giving their own.**
-- *Proved:* Until an interview's second mark is saved, its first mark makes no difference to the scale, or to the answer or refusal that another examiner gets from the gradebook (src/secrecy.stet). A call has no other way to read the gradebook. Until the closing `BYE`, an examiner is sent only mail from the outboxes, `OK` or a refusal's name, and the function that saves a mark doesn't pass it to the state that fills them.
+- *Proved:* Until an interview's second mark is saved, its first mark makes no difference to the scale, or to the answer or refusal that another examiner gets from the gradebook (src/secrecy.stet). A call has no other way to read the gradebook. Until the closing `BYE`, an examiner is sent only mail from the outboxes, the answer to `WHO`, `OK` or a refusal's name, and the function that saves a mark doesn't pass it to the state from which the mail and that answer come.
 - *Proved:* No mark is due while its interview can be heard, whoever owes a mark is in no interview's audience, and a second marker who has lost their turn never gets it back.
 - *Tested:* Those are separate proofs, and not one about a whole run. That every line to a second marker, whether a notice, a reply or a refusal, is the same for two different first marks is tested on generated scenes.
 
@@ -175,8 +204,17 @@ The numbers are those of the rules in NOTES.md. The proofs take the store and th
 - *Tested:* An interview starts, runs and ends while a change is stalled on the disk.
 - *Only measured:* `MARKS` and `GAPS` may read every marked interview, which takes about 50 ms for 200,000. Other calls carry on meanwhile, as they do during a long `HISTORY`.
 
+**15. Asking `WHO` changes nothing.**
+- *Proved:* The answer comes from one look at the calls and the line. Making it changes neither, and doesn't use the store.
+- *Tested:* In generated scenes, everyone is sent the same lines whether or not they all keep asking. `WHO` is answered while the disk is stalled, and interviews go on while its answers are unread.
+- *Only measured:* An answer takes under 1 ms for 400 examiners, and about 2 ms for 3,000. Other calls get a turn between answers. With 400 examiners, and 200 callers all asking as fast as they could, speech typically took 4 ms, and at worst 55 ms.
+
+**16. `WHO` shows a student's name to managers alone.**
+- *Proved:* What it reports has an interview, and so its student, only for a caller who signed in as a manager. Given which examiners are on a call, it lists just those and the ones who owe a first mark. A manager is shown the interview for which each first mark is owed.
+- *Tested:* Which examiners are on a call, and the order and wording of the lines. The states, the count and the place are compared with a plain model.
+
 **The choice of second marker.**
 - *Proved:* When an interview begins, and some idle examiner has never shared one with its examiner, one such is attached. Of the idle examiners, one who has no chain to the examiner is chosen first. Both go by the latest scale, which doesn't count interviews that are excluded or still to be marked.
 - *Tested:* The choice by least evidence, and the rate of spot checks.
 
-test/run.py runs 200 interviews at once through the built relay, and a history of 75,000 changes.
+test/run.py runs 200 interviews at once through the built relay, with `WHO` asked 1,000 times during them, and a history of 75,000 changes.
