@@ -141,15 +141,19 @@ All of this goes by the marks that count, and ignores excluded interviews.
 - **The second marker** is an idle examiner who has no chain to the first, or else has never shared an interview with them, and in any case the one with least evidence. Two who have shared an interview, and have evidence worth 12, only get a spot check of one interview in ten.
 
 ## What's proved, and what's tested
-The numbers are those of the rules in NOTES.md. The proofs take the store and the other libraries on trust, and say nothing of timing. What's proved of the line, interviews and notices is proved of src/switchboard.stet and src/overlaps.stet, and what `WHO` lists, of src/who.stet. Except where it says otherwise below, it's only tested that each request reaches those with the right caller and the latest scale.
+The numbers are those of the rules in NOTES.md. Below, the *switchboard* is the part of the relay that keeps the line, the interviews and who owes a mark. The *gradebook* holds the saved marks, and the *store* is the library that writes it to disk. A *scene* is a test of the whole relay on a simulated network and disk.
+
+Two gaps apply throughout:
+- The proofs take the store and the other libraries on trust, and say nothing of timing.
+- The switchboard, the choice of second marker and `WHO`'s list are each proved by themselves. Unless a rule says otherwise, it's only tested that the relay asks them the right thing, with the right caller and the latest scale, and then goes by their answer.
 
 **1. A second marker is never heard.**
-- *Proved:* Their speech and their `END` are refused, and a caller can only speak under the name that they signed in with. When the switchboard begins or ends an interview, each caller's notices follow from their own part in it alone. So the student and the examiner get no notice when a second marker is attached or recalled, nor when one skips or hangs up. `WHO` calls an examiner who is in line `free`, whatever second marking they're doing, to everyone but them and the managers.
+- *Proved:* Their speech and their `END` are refused, and a caller can only speak under the name that they signed in with. The student and the examiner get no notice when a second marker is attached, is recalled, skips or hangs up. `WHO` shows a second marker as `free` to everyone but them and the managers.
 - *Tested:* In generated scenes of the whole relay, the student and the examiner are sent the same lines with a second marker as without one, and get the same answers to `WHO` as if that examiner were only in line.
 - *Not hidden:* A student may guess afterward that there was one, since a second mark can be what gets theirs adjusted.
 
 **2. A second marker never sees the first mark before giving their own.**
-- *Proved:* Until an interview's second mark is saved, its first mark makes no difference to the scale, or to the answer or refusal that another examiner gets from the gradebook (src/secrecy.stet). A call has no other way to read the gradebook. Until the closing `BYE`, an examiner is sent only mail from the outboxes, the answer to `WHO`, `OK` or a refusal's name, and the function that saves a mark doesn't pass it to the state from which the mail and that answer come.
+- *Proved:* Until an interview's second mark is saved, its first mark makes no difference to the scale, or to any answer or refusal that another examiner gets from the gradebook (src/secrecy.stet). Between `WELCOME` and `BYE`, an examiner is sent only notices, speech, the answer to `WHO`, `OK` and `ERR` with a reason. Saving a mark doesn't pass it to the part of the relay that makes notices or answers `WHO`.
 - *Proved:* No mark is due while its interview can be heard, whoever owes a mark is in no interview's audience, and a second marker who has lost their turn never gets it back.
 - *Tested:* Those are separate proofs, and not one about a whole run. That every line to a second marker, whether a notice, a reply or a refusal, is the same for two different first marks is tested on generated scenes.
 
@@ -158,30 +162,30 @@ The numbers are those of the rules in NOTES.md. The proofs take the store and th
 - *Tested:* The fit's arithmetic, which works out strictness and evidence, is compared with plain models. That the scale catches up after each mark, and what `SCALE` lists, are tested too.
 
 **4. No student waits for the sake of a second marker.**
-- *Proved:* No student is in line while an examiner is, second markers stay in line, and a student who gets in line starts at once if any examiner is there. The examiner's mark is due as soon as the interview ends, and a student's results include every first mark that belongs on that page, whether or not it has a second.
+- *Proved:* No student is in line while an examiner is, second markers stay in line, and a student who gets in line starts at once if any examiner is in line. The examiner's mark is due as soon as the interview ends, and a student's results include every first mark that belongs on that page, whether or not it has a second.
 - *Tested:* The order of the line and of recalls, that results are sent promptly, and that a second marker who stops reading holds nobody up. So is that a recalled examiner can talk to their new student at once, even if the disk has stalled on their second mark, or they had fallen behind in listening.
 - *Not covered:* They still have to read any speech that had already left the relay, such as what a TLS tunnel holds.
 
 **5. Nobody hears an interview, or sees a mark, who isn't meant to.**
 - *Proved:* Speech is posted only to the speaker's partner and whoever is listening to that interview. Results are given to students alone, and each is the saved mark of the student who signed in on that connection, with any correction of it. The scale, the lists of marks and histories are given to managers alone.
-- *Tested:* Signing in, that losing a place on the roster is the same as hanging up, apart from rule 8, that an outbox reaches only its owner's latest call, and the wording of each line.
+- *Tested:* Signing in, that losing a place on the roster is the same as hanging up, apart from rule 8, that what's posted to someone reaches only their latest call, and the wording of each line.
 
 **6. No mark as given, and no confirmed change, is ever lost or altered.**
-- *Proved:* Nothing that's saved edits or removes a mark as given or a manager's change, which is also checked on every save. A change gets `OK` only after the store has accepted that very change, or found that it would change nothing. After a restart, interviews are numbered from above every saved interview and mark.
-- *Tested:* First marks, second marks and corrections survive crashes, power cuts and disk faults.
+- *Proved:* Nothing that's saved edits or removes a mark as given or a manager's change, which is also checked on every save. A change gets `OK` only after the store has accepted that very change, or found that it would change nothing. At a restart, the relay finds a number that no saved interview or mark is above.
+- *Tested:* That new interviews are numbered on from there, so that none clashes with a saved one. First marks, second marks and corrections survive crashes, power cuts and disk faults.
 
 **7. Every interview has one outcome, which its student can look up.**
 - *Proved:* A page lists a student's outcomes once each and in order, and leaves one out only if it belongs on another page. It never says `UNMARKED` of an interview that has a saved first mark, or that the relay says is still open. Nothing that's saved drops an interview that has no first mark.
 - *Tested:* That the relay knows which interviews have begun and which are open, that it saves them, and that outcomes are sent. So it's only tested that a student is never told both over time, among new calls, roster changes, restarts and disk faults.
-- *Not covered:* A restart can forget an interview, as "Running it" says. And if the disk reports that a mark's save failed, but keeps it and then loses power before the store has undone it, that mark can appear after `UNMARKED`.
+- *Not covered:* A restart can forget an interview, as "Running it" says. And a mark can appear after `UNMARKED`, if the disk says that its save failed but keeps it, and the relay stops before the store has undone it. That needs no power cut: an ordinary restart can do it, even 40 seconds after the disk has recovered (REVIEWS.md).
 
 **8. Only an examiner can mark an interview.**
-- *Proved:* `MARK` only saves a mark that's due from its caller, and a new roster leaves no first mark due from anyone it doesn't list as an examiner.
-- *Tested:* That only examiners come to owe a mark, how the roster's roles are read, and that a new token leaves a mark due.
+- *Proved:* The switchboard only says that a mark is due from someone who owes it, and `MARK` saves a mark under its caller's own name. A new roster leaves no first mark due from anyone it doesn't list as an examiner.
+- *Tested:* That `MARK` goes by the switchboard's answer, and so refuses anyone who doesn't owe that interview's mark. Also that only examiners come to owe a mark, how the roster's roles are read, and that a new token leaves a mark due.
 
 **9. `MARK` gets `OK` only if that very mark was saved.**
-- *Proved:* What's sent in answer to a `MARK` is the reply to that very request, or `ERR try_again` if the examiner was recalled during the save. It's `OK` only after the store has accepted that examiner's mark, as given, for that interview.
-- *Tested:* Reading the request's line, telling when an examiner has been recalled, and that the mark is there after a power cut.
+- *Proved:* What's sent in answer to a `MARK` is the reply to that very request, or `ERR try_again` if the examiner was recalled during the save. It's `OK` only after the store has accepted that examiner's mark, as given.
+- *Tested:* Reading the request's line, that the mark is filed under the interview that it names, telling when an examiner has been recalled, and that the mark is there after a power cut.
 
 **10. Nobody who is off the roster keeps a call.**
 - *Proved:* A call is only set up if the roster that's then in force admits its caller, even if an earlier one accepted their `HELLO`.
