@@ -1,7 +1,7 @@
 # Notes
 
 ## Open questions
-- **Is it right that `WHO` hides a second marker's `marking`?** The ticket's words for `marking` and for `free` both fit a second marker who has been asked for a mark. Showing `marking` would tell the student and the examiner that they had one, against rule 1. So only managers and the second marker see `marking`, and everyone else sees `free`. That includes people outside the interview, who could pass it on, or work out that this examiner hadn't been listening to their own.
+None.
 
 ## Rules that must always hold
 1. **A second marker is never heard.** Nothing that they say reaches the student or the examiner, who aren't told when they come or go.
