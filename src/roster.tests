@@ -5,6 +5,8 @@ import ./scenes {
   with_server,
 }
 
+import ./terms { Role }
+
 with scenarios
 
 const other_token = "another-0123456789abcdef"
@@ -66,5 +68,77 @@ test "the relay doesn't start on a roster that repeats a name" {
     name = each("sam", "eve")
     log = refusal_of(scenes.roster() + "{name} 1 {other_token}\n")
     expect log.contains(name) and not log.contains("0123456789abcdef")
+  })
+}
+
+// ## Any roster
+
+type Person = sam | eve | sal
+type RoleNumber = Int where 0 <= it <= 4
+
+// The ways to write a line. NAME, ROLE and TOKEN stand for its three parts.
+table Layout | pattern: Str              | is_entry: Bool {
+  plain      | "NAME ROLE TOKEN\n"       | true
+  spaced     | " \tNAME\t ROLE  TOKEN\n" | true
+  windows    | "NAME ROLE TOKEN\r\n"     | true
+  comment    | "#NAME ROLE TOKEN\n"      | false
+  remark     | "  # NAME ROLE TOKEN\n"   | false
+  blank      | " \r\n"                   | false
+}
+
+// A person has two tokens to choose from, so one line may repeat all of another.
+data Line { person: Person, role: RoleNumber, is_new_token: Bool, layout: Layout }
+
+type Lines = List<Line> where it.size <= 4
+
+fn Line.token(self) -> Text {
+  token_of(if @is_new_token { "new-{@person}" } else { @person.name })
+}
+
+fn Line.text(self) -> Text {
+  @layout.pattern
+    .replace("NAME", @person.name)
+    .replace("ROLE", "{@role}")
+    .replace("TOKEN", @token())
+}
+
+// What this line's token gets from a relay whose roster has these entries.
+fn Line.greeting(self, entries: [Line]) -> Text {
+  entry = entries.first_where(it => it.token() == @token()) else return "BYE denied"
+  role = Role.all.first_where(it => it.number == entry.role) else return "BYE denied"
+  "WELCOME {entry.person.name} {role.name}"
+}
+
+test "a roster takes effect just if no name is on two lines, and otherwise the log gives the name" (
+  lines: Lines,
+  has_byte_order_mark: Bool,
+) {
+  text = (if has_byte_order_mark { "\u{feff}" } else { "" })
+    + lines.map(Line.text).join("")
+    + roster_line("max", 3)
+  entries = lines.filter(line => line.layout.is_entry)
+  repeated = Person.all.filter(person => entries.count(entry => entry.person == person) > 1)
+  is_good = repeated.is_empty()
+  first_entries = [(Person.sam, 1), (Person.eve, 2)].map(((person, role)) => Line {
+    person,
+    role,
+    is_new_token: false,
+    layout: :plain,
+  })
+
+  with_server(() => {
+    dial_in(["sue"])
+    log = log_after(text)
+    expect send("sue", "PING") == if is_good { "BYE denied" } else { "OK" }
+    in_force = if is_good { entries } else { first_entries }
+    for at, line in lines {
+      expect send("call {at}", "HELLO {line.token()}") == line.greeting(in_force)
+    }
+
+    if is_good { return }
+    for said in [log, refusal_of(text)] {
+      expect repeated.any(person => said.contains(person.name))
+      expect not said.contains("0123456789abcdef")
+    }
   })
 }
