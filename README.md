@@ -10,7 +10,11 @@ Build it with `stet build`. Then list who may dial in, with a name, a role and a
     done > roster
     tmp/main --listen 127.0.0.1:7000 --roster roster --data data
 
-Changes to the roster apply within a few seconds, even to open calls. Once it no longer lets someone dial in as an examiner, an interview whose mark they owe is unmarked for good, unless that mark was already being saved and the save succeeds. A new token alone leaves the mark due. To change the roster, write a new file and rename that over it, since a half-written roster would end the calls, and give up the marks, of everyone who isn't in it yet. A roster that's empty or has a bad line is ignored, and the log says so. Connections aren't encrypted, so keep the relay on the center's own network, or behind a TLS tunnel.
+Changes to the roster apply within a few seconds, even to open calls. Once it no longer lets someone dial in as an examiner, an interview whose mark they owe is unmarked for good, unless that mark was already being saved and the save succeeds. A new token alone leaves the mark due. To change the roster, write a new file and rename that over it, since a half-written roster would end the calls, and give up the marks, of everyone who isn't in it yet.
+
+A roster is bad if it's empty, has a bad line, or has a name on more than one line, whatever their roles and tokens. So a caller has one token at a time. A running relay ignores all of a bad roster and keeps the last good one, and at the start it's refused with exit code 2. Either way the log says why, with the name that's repeated, and never a token.
+
+Connections aren't encrypted, so keep the relay on the center's own network, or behind a TLS tunnel.
 
 Interviews, marks and managers' changes are saved in the data folder. After a restart, each interview that was under way or awaiting its first mark is unmarked, and no number is used twice. There's a limit to that, since starting, ending and skipping an interview don't wait for the disk: a crash may forget an interview that began in its last second, and any restart may forget one that a slow or full disk hadn't managed to take. A forgotten interview isn't listed, and its number may be used again. Nor are unmarked interviews listed from before the relay began to save them.
 

@@ -94,7 +94,8 @@ test "a student's token doesn't make them the examiner of the same name" {
   with_server(() => {
     write_file("roster", roster() + "sam 2 another-0123456789abcdef\n")
     wait(3s)
-    expect hello("sam") == "BYE denied"
+    expect hello("sam") == "WELCOME sam student"
+    expect send("other", "HELLO another-0123456789abcdef") == "BYE denied"
   })
 }
 
@@ -190,7 +191,7 @@ table Action | line: Str {
 }
 
 type Actions = List<(Person, Action)> where it.size <= 6
-type Loss = removed | new_token | new_role | second_role
+type Loss = removed | new_token | new_role | no_role
 
 fn roster_after(loss: Loss, person: Person) -> Text {
   line = roster_line(person.name, person.role)
@@ -198,7 +199,7 @@ fn roster_after(loss: Loss, person: Person) -> Text {
     :removed => ""
     :new_token => "{person.name} {person.role} another-0123456789abcdef\n"
     :new_role => roster_line(person.name, 3)
-    :second_role => line + "{person.name} 3 another-0123456789abcdef\n"
+    :no_role => roster_line(person.name, 4)
   })
 }
 

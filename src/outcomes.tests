@@ -279,7 +279,7 @@ table Listing | lines: Str                 | is_examiner: Bool {
   student     | "NAME 1 OLD\n"             | false
   manager     | "NAME 3 OLD\n"             | false
   no_role     | "NAME 4 OLD\n"             | false
-  two_roles   | "NAME 2 OLD\nNAME 1 NEW\n" | false
+  two_roles   | "NAME 2 OLD\nNAME 1 NEW\n" | true  // This roster is ignored.
   new_token   | "NAME 2 NEW\n"             | true
 }
 

@@ -71,6 +71,14 @@ test "the relay doesn't start on a roster that repeats a name" {
   })
 }
 
+test "a bad line that begins with a token doesn't put it in the log, even if it's repeated" {
+  with_server(() => {
+    line = other_token + each("\n", " sam 1\n")
+    log = log_after(scenes.roster() + line + line)
+    expect log.contains("reload: failed") and not log.contains(other_token)
+  })
+}
+
 // ## Any roster
 
 type Person = sam | eve | sal
