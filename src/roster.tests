@@ -50,14 +50,23 @@ test "a roster with a second Sam is ignored until he's renamed" {
   })
 }
 
-test "a roster with a student called Eve costs Sam no mark" {
+test "a roster with a student called Eve, or with nobody, costs Sam no mark" {
   with_server(() => {
     dial_in(["sam", "eve"])
     begin(1, "sam", "eve")
     end(1, "sam", "eve")
-    log = log_after(scenes.roster() + "eve 1 {other_token}\n")
-    expect log.contains("reload: failed") and log.contains("eve")
-    expect receive("sam") == "" and receive("eve") == ""
+    slips: List<(Text, Text)> = [
+      (scenes.roster() + "eve 1 {other_token}\n", "ignored, since eve"),
+      ("\n", "ignored, since it lists nobody"),
+      ("# spring term\n", "ignored, since it lists nobody"),
+    ]
+
+    for (text, complaint) in slips {
+      log = log_after(text)
+      expect receive("sam") == "" and receive("eve") == ""
+      expect log.contains("reload: failed") and log.contains(complaint)
+    }
+
     expect send("eve", "MARK 1 70") == "OK"
     expect receive("sam") == "RESULT 1 eve raw 70"
   })
@@ -68,6 +77,15 @@ test "the relay doesn't start on a roster that repeats a name" {
     name = each("sam", "eve")
     log = refusal_of(scenes.roster() + "{name} 1 {other_token}\n")
     expect log.contains(name) and not log.contains("0123456789abcdef")
+  })
+}
+
+test "the relay doesn't start on a roster that lists nobody, but one caller is enough" {
+  with_server(() => {
+    expect refusal_of(each("", "\n", "# spring term\n")).contains("lists nobody")
+    write_file("roster", "# spring term\n\n" + roster_line("max", 3))
+    start([])
+    dial_in(["max"])
   })
 }
 
