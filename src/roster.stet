@@ -9,6 +9,8 @@ import server/credentials
 import ./terms { Caller, Name, Role }
 
 pub type Roster { tokens: config.Tokens, roles: Map<Name, Role> }
+  // **No roster shuts everyone out.**
+  claim not @roles.is_empty()
 
 pub type Denial = denied | try_later
 

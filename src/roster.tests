@@ -135,16 +135,14 @@ fn Line.greeting(self, entries: [Line]) -> Text {
   "WELCOME {entry.person.name} {role.name}"
 }
 
-test "a roster takes effect just if no name is on two lines, and otherwise the log gives the name" (
+test "a roster takes effect just if it lists someone, and nobody twice, and else the log says why" (
   lines: Lines,
   has_byte_order_mark: Bool,
 ) {
-  text = (if has_byte_order_mark { "\u{feff}" } else { "" })
-    + lines.map(Line.text).join("")
-    + roster_line("max", 3)
+  text = (if has_byte_order_mark { "\u{feff}" } else { "" }) + lines.map(Line.text).join("")
   entries = lines.filter(line => line.layout.is_entry)
   repeated = Person.all.filter(person => entries.count(entry => entry.person == person) > 1)
-  is_good = repeated.is_empty()
+  is_good = repeated.is_empty() and entries.any(entry => 1 <= entry.role <= 3)
   first_entries = [(Person.sam, 1), (Person.eve, 2)].map(((person, role)) => Line {
     person,
     role,
@@ -163,7 +161,12 @@ test "a roster takes effect just if no name is on two lines, and otherwise the l
 
     if is_good { return }
     for said in [log, refusal_of(text)] {
-      expect repeated.any(person => said.contains(person.name))
+      expect if repeated.is_empty() {
+        said.contains(if text.is_empty() and said == log { "is empty" } else { "lists nobody" })
+      } else {
+        repeated.any(person => said.contains(person.name))
+      }
+
       expect not said.contains("0123456789abcdef")
     }
   })
