@@ -20,7 +20,7 @@ None.
 14. **No interview waits for a manager's request.**
 15. **Asking `WHO` changes nothing:** nobody loses their place in line, and no interview waits for it.
 16. **`WHO` shows a student's name to managers alone.**
-17. **A roster that repeats a name never takes effect.**
+17. **A roster that repeats a name or lists nobody never takes effect.**
 
 ## Other rules
 - No student or other examiner is told of a second marker, though a student may guess.
@@ -47,7 +47,7 @@ None.
 - A change that got `ERR try_again` may have been saved. From a failed sync until the disk works again, even one that would change nothing gets `ERR try_again`, since the disk may hold a change that it would undo.
 - A reason is kept just as it was typed, from after the one space that comes before it. It's blank if it has only spaces of any kind, including no-break and zero-width ones.
 - An examiner who is taken off the roster while their mark is being saved gets its reply before `BYE denied`.
-- A caller has one call at a time, and a new one replaces the old. A token whose role isn't 1, 2 or 3 can't dial in.
+- A caller has one call at a time, and a new one replaces the old. A token whose role isn't 1, 2 or 3 can't dial in, and a roster that has only such lines lists nobody.
 - Names are compared byte for byte, so `Sam` and `sam` are two people. If a roster repeats several names, the log gives the first.
 - A line that isn't a request ends the call, as does a `SAY` or a reason with a control character (even a tab) or a line break in it. A `CORRECT` with no mark at all, or a `GAPS` with no points, isn't a request.
 - A caller who sends over 64 KB a second is slowed down, and one who falls 512 KB behind in reading is cut off.

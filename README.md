@@ -12,7 +12,7 @@ Build it with `stet build`. Then list who may dial in, with a name, a role and a
 
 Changes to the roster apply within a few seconds, even to open calls. Once it no longer lets someone dial in as an examiner, an interview whose mark they owe is unmarked for good, unless that mark was already being saved and the save succeeds. A new token alone leaves the mark due. To change the roster, write a new file and rename that over it, since a half-written roster would end the calls, and give up the marks, of everyone who isn't in it yet.
 
-A roster is bad if it's empty, has a bad line, or has a name on more than one line, whatever their roles and tokens. So a caller has one token at a time. A running relay ignores all of a bad roster and keeps the last good one, and at the start it's refused with exit code 2. Either way the log says why, with the name that's repeated, and never a token.
+A roster is bad if it lists nobody, has a bad line, or has a name on more than one line, whatever their roles and tokens. So a caller has one token at a time. A running relay ignores all of a bad roster and keeps the last good one, and at the start it's refused with exit code 2. Either way the log says why, with the name that's repeated, and never a token.
 
 Connections aren't encrypted, so keep the relay on the center's own network, or behind a TLS tunnel.
 

@@ -1,4 +1,5 @@
 // Who may dial in. The roster is a file of tokens, which is read again whenever it changes.
+import error
 import io
 import net
 import system
@@ -23,14 +24,19 @@ pub fn load(file: Path) -> Roster {
     fail config.invalid("roster", "ignored, since {name} is on more than one line")
   }
 
+  // The library would refuse an empty file too, but with the advice to add a comment.
+  if bytes.is_empty() { fail lists_nobody() }
   tokens = with Fs = AlreadyRead { bytes } { config.tokens_from_file(file) }
   var roles = Map<Name, Role>()
   for role in Role.all {
     for name in tokens.names_with(role.number) { roles[name] = role }
   }
 
+  if roles.is_empty() { fail lists_nobody() }
   Roster { tokens, roles }
 }
+
+fn lists_nobody() -> error.Error { config.invalid("roster", "ignored, since it lists nobody") }
 
 // Calls and marks go by name alone. The library lets a name have several tokens, and doesn't say
 // when one does, so this looks at the text.
