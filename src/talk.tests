@@ -1,4 +1,5 @@
 // Scenes about marks.
+import fake_net
 import server/scenarios { close, power_loss, set_disk_fault, start }
 import ./scenes {
   begin, dial_in, end, hello, receive, relist, roster_line, send, token_of, with_server,
@@ -241,5 +242,43 @@ test "whatever came before, a MARK gets OK only if that very mark was saved" (
     if reply == "OK" {
       expect welcome == "WELCOME sam student\nRESULT 1 eve raw {mark}"
     }
+  })
+}
+
+// ## Dead links
+// When the system gives up on a link, the relay finds the connection broken, as after a reset.
+// slow/links.py tests how soon the system does that.
+
+// What keeps a call's task from reading or writing.
+type Holdup = first_mark | second_mark | skip | queued_speech
+
+test "a call ends soon after its link has broken, whatever the relay is doing for it" {
+  with_server(() => {
+    dial_in(["sam", "eve", "eli"])
+    for examiner in ["eve", "eli"] { expect send(examiner, "READY") == "OK" }
+    expect send("sam", "READY") == "OK\nINTERVIEW 1 eve"
+    holdup = each(Holdup.all)
+    if holdup is not :queued_speech {
+      expect send("sam", "END 1") == "OK\nENDED 1"
+      set_disk_fault(:slow(2m))
+    }
+
+    match holdup {
+      :first_mark => _ = send("eve", "MARK 1 60")
+      :second_mark => _ = send("eli", "MARK 1 60")
+      :skip => for attempt in [Attempt.mark_60, Attempt.redial, Attempt.skip] { make(attempt) }
+      :queued_speech => _ = send("eve", "SAY 1 a\n".repeat(7_000) + "PING")
+    }
+
+    fake_net.reset_connections()
+    scenarios.wait(5s)
+    dial_in(["max"])
+    expect send("max", "WHO") == "DUTY eve away 1 sam\nWAITING 0\nOK"
+
+    // As after hanging up, a mark that was on its way to the disk is still saved.
+    set_disk_fault(:ok, optional: true)
+    scenarios.wait(3m)
+    result = if holdup is :first_mark | :skip { "\nRESULT 1 eve raw 60" } else { "" }
+    expect send("again", "HELLO {token_of("sam")}") == "WELCOME sam student{result}"
   })
 }
