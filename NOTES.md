@@ -21,11 +21,12 @@ None.
 15. **Asking `WHO` changes nothing:** nobody loses their place in line, and no interview waits for it.
 16. **`WHO` shows a student's name to managers alone.**
 17. **A roster that repeats a name or lists nobody never takes effect.**
+18. **A call ends within 90 seconds of its link dying.**
 
 ## Other rules
 - No student or other examiner is told of a second marker, though a student may guess.
 - In `WHO`, a second marker who is listening is `free` to everyone, since they're still in line. One who hangs up owes nothing, so is never `away`.
-- In `WHO`, a mark is owed until it's saved. A call is over as soon as the relay cuts it off or sees it close, which may not be until a save that the caller is waiting for has ended.
+- In `WHO`, a mark is owed until it's saved. A call is over as soon as the relay cuts it off or sees it close. An ordinary close may not be seen until a save that the caller is waiting for has ended, but a dead link is.
 - Dialing in means a TCP connection.
 - Marks are whole numbers, out of 100.
 - Four shared interviews are enough evidence, and evidence doesn't fade with time. It falls only when a manager excludes an interview.
@@ -52,4 +53,4 @@ None.
 - A line that isn't a request ends the call, as does a `SAY` or a reason with a control character (even a tab) or a line break in it. A `CORRECT` with no mark at all, or a `GAPS` with no points, isn't a request.
 - A caller who sends over 64 KB a second is slowed down, and one who falls 512 KB behind in reading is cut off.
 - A caller who is behind when an interview of theirs begins misses the rest of the speech from the one before.
-- A caller has 30 seconds to begin `HELLO`, and can then be silent for any time.
+- A caller has 30 seconds to begin `HELLO`, and may pause for as long in the middle of a line.

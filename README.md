@@ -16,6 +16,8 @@ A roster is bad if it lists nobody, has a bad line, or has a name on more than o
 
 Connections aren't encrypted, so keep the relay on the center's own network, or behind a TLS tunnel.
 
+A call ends within 90 seconds of its link dying, just as if the caller had hung up. A link that's back within 10 seconds keeps its call, and a caller on a good link may be silent for any time. A caller who stops reading is cut off once their system has had no room for more for 35 seconds. Neither they nor a caller whose link has died get a `BYE`. The relay can only watch its own connections, so a tunnel has to notice its callers' dead links itself.
+
 Interviews, marks and managers' changes are saved in the data folder. After a restart, each interview that was under way or awaiting its first mark is unmarked, and no number is used twice. There's a limit to that, since starting, ending and skipping an interview don't wait for the disk: a crash may forget an interview that began in its last second, and any restart may forget one that a slow or full disk hadn't managed to take. A forgotten interview isn't listed, and its number may be used again. Nor are unmarked interviews listed from before the relay began to save them.
 
 ## The center's duties

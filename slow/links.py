@@ -34,7 +34,8 @@ def expect_end(id, partner, died):
 
 
 def expect_talk(id, caller, partner):
-    for speaker, listener in [(caller, partner), (partner, caller)]:
+    # A caller who is behind has to catch up first, or they'd have stopped reading.
+    for speaker, listener in [(partner, caller), (caller, partner)]:
         speaker.send(f"SAY {id} Still here")
         while (line := listener.lines.readline()).startswith("VOICE"):
             pass
@@ -86,12 +87,24 @@ def drops_out(id, caller, partner, after, is_spoken_to):
 
 
 def stops_reading_for_30_s(id, caller, partner):
-    until = time.monotonic() + 30
+    for _ in range(3):
+        until = time.monotonic() + 30
+        for _ in range(40):
+            partner.send(f"VOICE {id} {FRAME}")
+        time.sleep(until - time.monotonic())
+        for _ in range(40):
+            caller.expect("VOICE")
+    return expect_talk(id, caller, partner)
+
+
+def reads_slowly(id, caller, partner):
+    """Stays far behind for two minutes."""
     for _ in range(40):
         partner.send(f"VOICE {id} {FRAME}")
-    time.sleep(until - time.monotonic())
-    for _ in range(40):
+    for _ in range(120):
+        time.sleep(1)
         caller.expect("VOICE")
+        partner.send(f"VOICE {id} {FRAME}")
     return expect_talk(id, caller, partner)
 
 
@@ -107,6 +120,7 @@ TRIALS = [
     (dies_with_speech_queued,),
     *[(drops_out, after, is_spoken_to) for after in range(15) for is_spoken_to in [False, True]],
     (stops_reading_for_30_s,),
+    (reads_slowly,),
     (is_silent_for_5_minutes,),
 ]
 

@@ -34,9 +34,22 @@ const line_overhead = 128
 // It's enough for a healthy disk, and too short for their new student to notice.
 const recall_grace = 200ms
 
+// How long a caller's system may leave data or probes unanswered, or have no room for more. A dead
+// link can last twice this, since the count starts again if the relay then has something to send.
+const link_timeout = 35s
+
+// A silent caller's system is probed, often enough that a link which drops out for 10 s has several
+// more chances to answer.
+const link_options: List<(sockets.SocketOption, Duration)> = [
+  (:user_timeout, link_timeout),
+  (:keepalive_idle, 10s),
+  (:keepalive_interval, 5s),
+]
+
 pub const options: listener.Options = listener.Options {
   idle_timeout: 30s,
   read_timeout: 30s,
+  write_timeout: link_timeout,
   shutdown_timeout: 4s,
   files_per_connection: 0,
   memory_per_connection: 3 * relay.max_outbox_size,
@@ -74,8 +87,13 @@ pub fn handle_connection(edit connection: listener.Connection) {
     return connection.send("BYE {denial.name}\n")
   }
 
-  // A caller may wait in silence. TCP keepalive drops a dead one.
+  // A caller may wait in silence, so it's the system that has to tell when their link is dead.
   connection.idle_timeout = forever
+  for (option, time) in link_options {
+    if Sockets.set_option(connection.socket, option, :time(time)) is :failed(e) {
+      Log.line("can't set {option.name}, so a dead link may be noticed late: {e}")
+    }
+  }
 
   // Otherwise the system may take megabytes from the outbox of a caller who is behind. The call
   // works without this, so it goes ahead on a system that lacks the option.
@@ -110,14 +128,34 @@ fn serve_call(edit connection: listener.Connection, pass: Pass) -> never {
 
   open = OpenCall { call: shared_state.change(Shared, (state, tx) => state.dial_in(edit tx, pass)) }
 
+  socket = copy connection.socket
+  tasks.cancel_when(
+    () => answer_requests(edit connection, open.call),
+    () => watch_link(socket, open.call),
+  )
+  panic("a call only ends by failing")
+}
+
+fn answer_requests(edit connection: listener.Connection, call: Call) -> never {
   var session = Session { allowance: Bucket.full(pace, Clock.monotonic()), feed: Feed() }
   loop {
-    request = next_request(edit connection, edit session, open.call, _ => false) else continue
+    request = next_request(edit connection, edit session, call, _ => false) else continue
     if request is :mark(_, _) {
-      answer_mark(edit connection, edit session, open.call, request)
+      answer_mark(edit connection, edit session, call, request)
     } else {
-      answer(edit connection, open.call, request)
+      answer(edit connection, call, request)
     }
+  }
+}
+
+// A call's own task can't see that its link has broken while it waits for the disk, or still has
+// lines to read. This runs until it's canceled, so as not to interrupt a save.
+fn watch_link(socket: net.Conn, call: Call) {
+  _ = Net.wait_for_close(socket)
+
+  // A caller who has only stopped sending is still owed their replies.
+  while tasks.sleep(1s) is :woke {
+    if Net.peek(socket) is :broken { hang_up(call) }
   }
 }
 
