@@ -1,6 +1,8 @@
 // Scenes about a first mark whose save failed, and which the disk may hold all the same.
-import server/scenarios { close, kill, main_host, power_loss, send_sigterm, start, wait }
-import ./scenes { begin, dial_in, end, hello, receive, relist, send, with_server }
+import server/scenarios {
+  close, kill, main_host, power_loss, send_sigterm, set_disk_fault, start, wait,
+}
+import ./scenes { begin, dial_in, end, hello, receive, relist, roster_line, send, with_server }
 
 with scenarios
 
@@ -20,7 +22,14 @@ fn break_disk(good: Int = 1, bad: Size = 10_000) {
   main_host().edit_disk(disk => { disk.failing_changes = failures })
 }
 
-fn mend_disk() { break_disk(bad: 0) }
+fn mend_disk() {
+  main_host().edit_disk(disk => {
+    disk.failing_changes = []
+    disk.false_sync_failures = 0
+  })
+
+  set_disk_fault(:ok, optional: true)
+}
 
 type Stop = signal | crash | power_cut
 
@@ -78,5 +87,108 @@ test "a removed examiner's student has no outcome while the disk may hold her ma
     wait(9s)
     expect receive("sam") == "UNMARKED 1"
     expect restart(each(Stop.all)) == "WELCOME sam student\nUNMARKED 1"
+  })
+}
+
+// ## Any failure, and any stop
+
+type Count = Int where 0 <= it <= 4
+
+type Fault =
+  | fails(good: Count, bad: Count)
+  | dies(good: Count)
+  | syncs_fail(keeps_data: Bool)  // A sync that fails may have saved its data all the same.
+  | full
+  | slow
+
+type Step =
+  | mark(is_high: Bool)
+  | skip
+  | redial
+  | lose_place  // She's taken off the roster, and then put back.
+  | fault(Fault)
+  | mend
+  | stop(Stop)
+
+type Steps = List<Step> where it.size <= 6
+
+fn cause(fault: Fault) {
+  match fault {
+    :fails(good, bad) => break_disk(good, bad)
+    :dies(good) => break_disk(good)
+    :syncs_fail(keeps_data) => {
+      if keeps_data {
+        main_host().edit_disk(disk => { disk.false_sync_failures = 10_000 })
+      }
+
+      set_disk_fault(:error, optional: true)
+    }
+    :full => set_disk_fault(:full, optional: true)
+    :slow => set_disk_fault(:slow(2s), optional: true)
+  }
+}
+
+// Returns all that Sam is sent, and what he then finds in his results.
+fn play(step: Step) -> Text {
+  var told = ""
+  match step {
+    :mark(is_high) => _ = send("eve", if is_high { "MARK 1 70" } else { "MARK 1 7" })
+    :skip => _ = send("eve", "SKIP 1")
+    :redial => {
+      close("eve")
+      dial_in(["eve"])
+    }
+    :lose_place => {
+      for line in ["", roster_line("eve", 2)] { relist("eve", line) }
+      return play(:redial)
+    }
+    :fault(fault) => cause(fault)
+    :mend => mend_disk()
+    :stop(stop) => {
+      told = restart(stop) + "\n"
+      dial_in(["eve"])
+    }
+  }
+
+  told + send("sam", "RESULTS")
+}
+
+test "whatever save fails, and however the relay is stopped, a student is told just one outcome" (
+  fault: Fault,
+  is_removed: Bool,
+  steps: Steps,
+  stops: (Stop, Stop),
+) {
+  with_mark_due(() => {
+    // Random steps seldom give up a mark that has just failed.
+    opening: List<Step> = [
+      :fault(fault),
+      :mark(false),
+      if is_removed { :lose_place } else { :skip },
+    ]
+    closing: List<Step> = [:stop(stops.0), :stop(stops.1)]
+    told = (opening + steps + closing).map(play).join("\n")
+    outcomes = told.lines().filter(line => line != "OK" and not line.starts_with("WELCOME"))
+    expect outcomes.first() is some("UNMARKED 1" | "RESULT 1 eve raw 7" | "RESULT 1 eve raw 70")
+    expect outcomes.all(outcome => outcome == outcomes[0])
+  })
+}
+
+test "whatever save fails, a mark that's given up has its outcome soon after the disk works again" (
+  faults: (Fault, Fault),
+  is_removed: Bool,
+) {
+  with_mark_due(() => {
+    for fault in [faults.0, faults.1] {
+      cause(fault)
+      _ = send("eve", "MARK 1 7")
+    }
+
+    if is_removed { relist("eve", "") }
+    wait(1m)
+    mend_disk()
+    wait(8s)
+    if not is_removed { _ = send("eve", "SKIP 1") }
+    expect receive("sam") is "UNMARKED 1" | "RESULT 1 eve raw 7"
   })
 }
