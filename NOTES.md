@@ -10,7 +10,7 @@ None.
 4. **I'm never kept waiting just to provide a second marker,** either for my interview or for my mark.
 5. **Nobody hears my interview, or sees my marks, who isn't meant to.**
 6. **No mark as given, and no confirmed change, is ever lost or altered.**
-7. **Once my interview's mark is no longer due, I can look up its one outcome,** a result or `UNMARKED`, and I'm never told both.
+7. **Once my interview's mark is no longer due, I can look up its one outcome,** a result or `UNMARKED`, and I'm never told both, whatever save fails and however the relay is then stopped. So it waits while the disk may hold a first mark whose save failed.
 8. **Only an examiner can mark my interview.**
 9. **If my `MARK` gets `OK`, that very mark was saved.**
 10. **Nobody who is off the roster keeps a call.**
@@ -38,6 +38,7 @@ None.
 - Marks are taken only after the interview has ended, when the second marker can no longer hear it.
 - No examiner is ever shown another's mark, or their own strictness. The second mark counts only toward strictness.
 - An examiner has to mark or skip an interview before their next one. If they hang up first, they're asked again when they dial in. If that interview's mark is still being saved, `SKIP` waits for that, and is refused if it's saved.
+- A first mark that the disk may hold only holds up its own examiner's `SKIP`, and not the second marker's. A mark that the store refused outright, as it does when the disk is full or has already failed, holds up nothing.
 - A restart ends all calls, and forgets the line and the marks that are still due. A relay that's stopped by a signal first waits for a slow disk to take its last interviews.
 - An adjusted mark is rounded and kept within 0 to 100. It can move as evidence comes in, and `RESULTS` gives the latest. It's withdrawn if exclusions leave too little evidence.
 - An outcome is sent to a student who is on a call however old its interview is, and so is a result whose first mark is corrected. One that gains or loses its adjustment is sent only while it's among their last 100 outcomes.

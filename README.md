@@ -10,7 +10,7 @@ Build it with `stet build`. Then list who may dial in, with a name, a role and a
     done > roster
     tmp/main --listen 127.0.0.1:7000 --roster roster --data data
 
-Changes to the roster apply within a few seconds, even to open calls. Once it no longer lets someone dial in as an examiner, an interview whose mark they owe is unmarked for good, unless that mark was already being saved and the save succeeds. A new token alone leaves the mark due. To change the roster, write a new file and rename that over it, since a half-written roster would end the calls, and give up the marks, of everyone who isn't in it yet.
+Changes to the roster apply within a few seconds, even to open calls. Once it no longer lets someone dial in as an examiner, an interview whose mark they owe is unmarked for good, unless that mark was already on its way to the disk and is kept there. A new token alone leaves the mark due. To change the roster, write a new file and rename that over it, since a half-written roster would end the calls, and give up the marks, of everyone who isn't in it yet.
 
 A roster is bad if it lists nobody, has a bad line, or has a name on more than one line, whatever their roles and tokens. So a caller has one token at a time. A running relay ignores all of a bad roster and keeps the last good one, and at the start it's refused with exit code 2. Either way the log says why, with the name that's repeated, and never a token.
 
@@ -19,6 +19,8 @@ Connections aren't encrypted, so keep the relay on the center's own network, or 
 A call ends within 90 seconds of its link dying, just as if the caller had hung up. A link that's back within 10 seconds keeps its call, and a caller on a good link may be silent for any time. A caller who stops reading is cut off once their system has had no room for more for 35 seconds. Neither they nor a caller whose link has died get a `BYE`. The relay can only watch its own connections, so a tunnel has to notice its callers' dead links itself.
 
 Interviews, marks and managers' changes are saved in the data folder. After a restart, each interview that was under way or awaiting its first mark is unmarked, and no number is used twice. There's a limit to that, since starting, ending and skipping an interview don't wait for the disk: a crash may forget an interview that began in its last second, and any restart may forget one that a slow or full disk hadn't managed to take. A forgotten interview isn't listed, and its number may be used again. Nor are unmarked interviews listed from before the relay began to save them.
+
+If a first mark's save fails, the disk may hold it all the same. Until that's ruled out, its examiner's `SKIP` gets `ERR try_again`, and its student is neither sent nor listed `UNMARKED`, even if the examiner is off the roster. The relay sees to that by itself, within ten seconds of the disk working again. If it's stopped before then, the student may have either outcome after the restart. No other `UNMARKED` waits for the disk.
 
 ## The center's duties
 The relay can't see to these itself.
@@ -117,8 +119,8 @@ Lines are UTF-8. A caller's may have up to 8,192 bytes, and the relay's a few mo
 | `WHO` | anyone | Lists `DUTY name state` for each examiner on duty, with `id student` for a manager if there's an interview to name. Then comes `WAITING count`, with `place number` for a student in line |
 | `SAY id words`, `VOICE id base64` | an interview's student or examiner | Passes on typed words, or a frame of sound in whatever format the clients share |
 | `END id` | the same | Ends the interview, as hanging up also does |
-| `MARK id mark`, `SKIP id` | an examiner who got `ASSESS` | Gives a mark from 0 to 100, or none. After `ERR try_again`, send the same mark again, unless you're then recalled |
-| `RESULTS`, `RESULTS id` | a student | Lists their last 100 outcomes, or the last 100 before that interview. Each is a `RESULT` or an `UNMARKED` line, in order of id. An interview isn't listed while it's under way, or its mark is due or being saved |
+| `MARK id mark`, `SKIP id` | an examiner who got `ASSESS` | Gives a mark from 0 to 100, or none. After `ERR try_again`, send the same request again, unless you're then recalled |
+| `RESULTS`, `RESULTS id` | a student | Lists their last 100 outcomes, or the last 100 before that interview. Each is a `RESULT` or an `UNMARKED` line, in order of id. An interview isn't listed while it's under way, or its mark is due, is being saved or may be on the disk |
 | `SCALE` | a manager | Lists `EXAMINER name shared count`, followed by `strictness points panel name` once that's known. A positive strictness is strict |
 | `MARKS name`, `MARKS name id` | a manager | Lists the last 100 marked interviews in which that person was the student or gave a mark, or the last 100 before that one, in order of id. Each is `MARKED id student examiner mark`, then `second name mark` if that's saved, then `excluded` if it is. The marks are those that now count |
 | `GAPS points`, `GAPS points id` | a manager | Lists, likewise, the shared interviews that aren't excluded and whose marks differ by at least that much |
@@ -183,7 +185,7 @@ Two gaps apply throughout:
 **7. Every interview has one outcome, which its student can look up.**
 - *Proved:* A page lists a student's outcomes once each and in order, and leaves one out only if it belongs on another page. It never says `UNMARKED` of an interview that has a saved first mark, or that the relay says is still open. Nothing that's saved drops an interview that has no first mark.
 - *Tested:* That the relay knows which interviews have begun and which are open, that it saves them, and that outcomes are sent. So it's only tested that a student is never told both over time, among new calls, roster changes, restarts and disk faults.
-- *Not covered:* A restart can forget an interview, as "Running it" says. And a mark can appear after `UNMARKED`, if the disk says that its save failed but keeps it, and the relay stops before the store has undone it. That needs no power cut: an ordinary restart can do it, even 40 seconds after the disk has recovered (REVIEWS.md).
+- *Not covered:* A restart can forget an interview, as "Running it" says.
 
 **8. Only an examiner can mark an interview.**
 - *Proved:* The switchboard only says that a mark is due from someone who owes it, and `MARK` saves a mark under its caller's own name. A new roster leaves no first mark due from anyone it doesn't list as an examiner.

@@ -11,6 +11,7 @@ import tasks
 import server/listener
 import server/saved_state
 import ./changes
+import ./doubts
 import ./gradebook { database }
 import ./outbox
 import ./refit
@@ -120,6 +121,7 @@ fn main() {
           _ = tasks.all(
             () => refit.follow_gradebook(change_count),
             register.follow_relay,
+            doubts.follow_relay,
             () => follow_roster(roster_file),
           )
         })

@@ -221,6 +221,14 @@ test "a mark that's being saved when its examiner is taken off the roster counts
     fails_to_save = is_behind and each(false, true)
     if fails_to_save { set_disk_fault(:error) }
     wait(1m)
+
+    // After a failed sync, the disk may hold the mark until it works again.
+    if fails_to_save {
+      expect send("sam", "RESULTS") == "OK"
+      set_disk_fault(:ok)
+      wait(9s)
+    }
+
     outcome = if fails_to_save { "UNMARKED 1" } else { "RESULT 1 eve raw 60" }
     expect receive("sam") == outcome
     expect send("sam", "RESULTS") == "{outcome}\nOK"

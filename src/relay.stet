@@ -15,6 +15,7 @@ import ./who { Report }
 pub const max_outbox_size = 512 << 10  // A caller who falls further behind is cut off.
 const line_changed = tasks.Notify.new()
 pub const interview_begun = tasks.Notify.new()
+pub const doubt_raised = tasks.Notify.new()
 
 pub shared port Shared = SharedState<Relay>
 
@@ -49,6 +50,7 @@ pub type Relay {
   saves: Table<Int, Saving> = Table(),
   save_count: Int = 0,
   unsaved: Queue<Interview> = Queue(),  // those that have begun, until the gradebook has them
+  doubts: List<Interview> = [],         // one for each failed first mark that the disk may hold
 
   // These are frozen so that only the changes that edit them have to copy them.
   board: Frozen<Switchboard>,
@@ -256,10 +258,20 @@ pub fn Relay.skip(edit self, edit tx: Tx, call: Call, id: InterviewId) {
 
   claim never uses Relay.post
 
-  @settle(edit tx, call.caller.name, @mark_due(call, id))
+  // **An examiner can't skip a first mark that the disk may hold.**
+  claim before Relay.settle(_, _, examiner, skipped) {
+    examiner != skipped.examiner or not (old @doubts).has(skipped)
+  }
+
+  interview = @mark_due(call, id)
+  if call.caller.name == interview.examiner and @doubts.has(interview) { fail Refusal.try_again }
+  @settle(edit tx, call.caller.name, interview)
 }
 
 pub fn Relay.progress_of(self, student: Name) -> Progress {
+  // **An interview that's in doubt is open,** so it isn't called unmarked.
+  claim every doubt in @doubts { doubt.student != student or result.open.has(doubt.id) }
+
   var unsaved = List<InterviewId>()
   @unsaved.each(interview => {
     if interview.student == student { unsaved.push(interview.id) }
@@ -270,6 +282,8 @@ pub fn Relay.progress_of(self, student: Name) -> Progress {
   @saves.each((_, save) => {
     if save.is_first_mark() and save.interview.student == student { open.push(save.interview.id) }
   })
+
+  open += @doubts.filter(doubt => doubt.student == student).map(doubt => doubt.id)
 
   Progress { unsaved, open }
 }
@@ -299,13 +313,17 @@ pub fn Relay.begin_save(edit self, call: Call, interview: Interview) -> Int {
 }
 
 // It's safe to repeat this.
-pub fn Relay.end_save(edit self, edit tx: Tx, number: Int) {
+pub fn Relay.end_save(edit self, edit tx: Tx, number: Int, is_in_doubt: Bool) {
   save = copy @saves.get(number) else return
   tx.wake_all(wake_key(save.call.caller.name))
   @saves.remove(number)
 
-  // This save may have been all that kept the interview open.
-  if save.is_first_mark() {
+  if not save.is_first_mark() { return }
+  if is_in_doubt {
+    @doubts.push(save.interview)
+    tx.wake_all(doubt_raised)
+  } else {
+    // This save may have been all that kept the interview open.
     @flag_results(edit tx, save.interview.student, save.interview.id)
   }
 }
@@ -314,6 +332,17 @@ pub fn Relay.is_saving(self, call: Call) -> Bool { @saves.any((_, save) => save.
 
 pub fn Relay.is_saving_first_mark(self, id: InterviewId) -> Bool {
   @saves.any((_, save) => save.is_first_mark() and save.interview.id == id)
+}
+
+// ## Interviews that are in doubt
+// See doubts.stet.
+
+pub fn Relay.doubt_count(self) -> Size { @doubts.size }
+
+pub fn Relay.clear_doubts(edit self, edit tx: Tx, count: Size) {
+  cleared = copy @doubts[..count]
+  @doubts.remove_range(0, count)
+  for interview in cleared { @flag_results(edit tx, interview.student, interview.id) }
 }
 
 // ## Outboxes

@@ -455,16 +455,18 @@ fn give_mark(call: Call, id: InterviewId, mark: Mark) {
   claim if succeeds { settle.calls.size == 1 }
 
   interview = interview_to_mark(call, id)
-  _save = begin_save(call, interview)
+  save = begin_save(call, interview)
   database.change(
     rules.no_caller(),
     (book, _) => book.add_mark(interview, call.caller.name, mark),
   ) catch error.Error(e) {
     Log.line("can't save a mark: {e}")
+    end_save(save.number, is_in_doubt: not e.had_no_effect())
     fail Refusal.try_again
   }
 
   settle(call, interview)
+  end_save(save.number, is_in_doubt: false)
 }
 
 fn save_change(change: Change) {
@@ -497,15 +499,15 @@ fn skip(call: Call, id: InterviewId) {
   shared_state.change(Shared, (state, tx) => state.skip(edit tx, call, id))
 }
 
-// A save is under way until this is dropped.
-unique type Save { number: Int } cleanup end_save(number)
+// If a save hasn't ended by the time that this is dropped, as in a panic, it ends in doubt.
+unique type Save { number: Int } cleanup end_save(number, is_in_doubt: true)
 
 fn begin_save(call: Call, interview: Interview) -> Save {
   Save { number: shared_state.change(Shared, (state, _) => state.begin_save(call, interview)) }
 }
 
-fn end_save(number: Int) {
-  shared_state.change(Shared, (state, tx) => state.end_save(edit tx, number))
+fn end_save(number: Int, is_in_doubt: Bool) {
+  shared_state.change(Shared, (state, tx) => state.end_save(edit tx, number, is_in_doubt))
 }
 
 fn interview_to_mark(call: Call, id: InterviewId) -> Interview {

@@ -79,8 +79,17 @@ test "a second try at a mark that's being saved is only confirmed if it's the sa
 
 test "an examiner can skip a mark that can't be saved, and go on to her next interview" {
   with_mark_due(() => {
-    set_disk_fault(each(:full, :error))
+    fault = each(scenarios.DiskFault.full, scenarios.DiskFault.error)
+    set_disk_fault(fault)
     expect send("eve", "MARK 1 60") == "ERR try_again"
+
+    // After a failed sync, the disk may hold the mark until it works again.
+    if fault is :error {
+      expect send("eve", "SKIP 1") == "ERR try_again"
+      set_disk_fault(:ok)
+      scenarios.wait(10s)
+    }
+
     expect send("eve", "SKIP 1\nREADY") == "OK\nOK"
     expect receive("sam") == "UNMARKED 1"
   })

@@ -37,4 +37,4 @@ pub type Refusal =
   | bad_reason      // The reason is missing, blank or too long.
   | no_mark         // The interview has no saved first mark, or none from that examiner.
   | not_shared      // The interview has no second mark.
-  | try_again       // The mark or the change may not have been saved.
+  | try_again       // The disk may or may not have the mark or the change.

@@ -1,4 +1,5 @@
 // Scenes about a first mark whose save failed, and which the disk may hold all the same.
+import tasks
 import server/scenarios {
   close, kill, main_host, power_loss, send_sigterm, set_disk_fault, start, wait,
 }
@@ -87,6 +88,66 @@ test "a removed examiner's student has no outcome while the disk may hold her ma
     wait(9s)
     expect receive("sam") == "UNMARKED 1"
     expect restart(each(Stop.all)) == "WELCOME sam student\nUNMARKED 1"
+  })
+}
+
+test "a mark that's in doubt can be given again" {
+  with_mark_due(() => {
+    break_disk()
+    for _ in 0..2 {
+      expect send("eve", "MARK 1 7\nSKIP 1") == "ERR try_again\nERR try_again"
+    }
+
+    mend_disk()
+    expect send("eve", "MARK 1 70") == "OK"
+    wait(10s)
+    expect receive("sam") == "RESULT 1 eve raw 70"
+    expect restart(each(Stop.all)) == "WELCOME sam student\nRESULT 1 eve raw 70"
+  })
+}
+
+test "an interview that's in doubt holds up no other, even one whose mark the store has refused" {
+  with_mark_due(() => {
+    break_disk()
+    expect send("eve", "MARK 1 7") == "ERR try_again"
+    dial_in(["eli"])
+    begin(2, "sam", "eli")
+    end(2, "sam", "eli")
+    if each(false, true) { expect send("eli", "MARK 2 60") == "ERR try_again" }
+    if each(false, true) { relist("eli", "") } else { expect send("eli", "SKIP 2") == "OK" }
+    expect receive("sam") == "UNMARKED 2"
+    expect send("sam", "RESULTS") == "UNMARKED 2\nOK"
+  })
+}
+
+test "a second marker can skip whichever mark has failed, and only a first mark holds up its examiner" {
+  with_server(() => {
+    dial_in(["sam", "eve", "eli"])
+    for examiner in ["eve", "eli"] { expect send(examiner, "READY") == "OK" }
+    expect send("sam", "READY\nEND 1").ends_with("ENDED 1")
+    for examiner in ["eve", "eli"] { expect receive(examiner).ends_with("ASSESS 1 sam") }
+    break_disk()
+    (marker, reply) = each(("eve", "ERR try_again"), ("eli", "OK"))
+    expect send(marker, "MARK 1 7") == "ERR try_again"
+    expect send("eli", "SKIP 1") == "OK"
+    expect send("eve", "SKIP 1") == reply
+  })
+}
+
+test "two examiners may mark and skip at once on a failing disk" {
+  with_mark_due(() => {
+    dial_in(["eli"])
+    begin(2, "sam", "eli")
+    end(2, "sam", "eli")
+    break_disk(good: each(1, 2), bad: each(3, 10_000))
+    markers = [("eve", 1), ("eli", 2)]
+    _ = simulate(only: [], () => {
+      tasks.map(markers, ((name, id)) => send(name, "MARK {id} 7\nSKIP {id}"))
+    })
+
+    told = receive("sam").lines().map(line => Text(line))
+    outcomes = restart(:crash).lines().map(line => Text(line))
+    expect outcomes.size == 3 and told.all(line => outcomes.has(line))
   })
 }
 
