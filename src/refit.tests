@@ -28,6 +28,40 @@ test "a student is sent their adjusted mark once there's enough evidence, and it
   })
 }
 
+test "two marks that are both exactly 61.5 on the scale are both adjusted to 62" {
+  with_server(() => {
+    dial_in(["sam", "sue", "sid", "eve", "eli", "max"])
+    for (id, student, examiner, mark) in [(1, "sue", "eve", 70), (2, "sid", "eli", 53)] {
+      begin(id, student, examiner)
+      end(id, student, examiner)
+      expect send(examiner, "MARK {id} {mark}") == "OK"
+    }
+
+    for id in 3..=7 { share(id, "eve", 70, "eli", 53) }
+    for student in ["sue", "sid"] { _ = receive(student) }
+    expect send("sue", "RESULTS") == "RESULT 1 eve raw 70 adjusted 62 among 2\nOK"
+    expect send("sid", "RESULTS") == "RESULT 2 eli raw 53 adjusted 62 among 2\nOK"
+
+    // They're now 61.6 and 61.4.
+    expect send("max", "CORRECT 7 eli 54 Slip") == "OK"
+    expect send("sue", "RESULTS") == "RESULT 1 eve raw 70 adjusted 62 among 2\nOK"
+    expect send("sid", "RESULTS") == "RESULT 2 eli raw 53 adjusted 61 among 2\nOK"
+  })
+}
+
+test "a half goes up whichever examiner went first" {
+  with_server(() => {
+    dial_in(["sam", "eve", "eli"])
+    for id in 1..=6 by 2 {
+      share(id, "eve", 30, "eli", 23)
+      share(id + 1, "eli", 23, "eve", 30)
+    }
+
+    _ = receive("sam")
+    expect send("sam", "RESULTS").count("adjusted 27 among 2") == 6
+  })
+}
+
 test "a mark by an examiner with no chain to the others stays raw" {
   with_server(() => {
     dial_in(["sam", "sue", "eve", "eli", "ed"])
