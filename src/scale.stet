@@ -156,7 +156,14 @@ pub spec fn Scale.is_adjustment(self, examiner: Name, raw: Mark, adjusted: Adjus
   adjusted is some(Adjusted { mark, among })
     and @numbers.get(examiner) is some(number)
     and among == @panel(number).size
-    and mark == (F64(raw) + @strictness_on_panel(number)).round().to_int_clamped(0, 100)
+    and is_rounding(F64(raw) + @strictness_on_panel(number), mark)
+}
+
+// The nearest mark. **A half goes up,** even if the fit has left it a ten-millionth short, and
+// nothing does that's over a millionth short. No mark is nearest to NaN, so that gets 0.
+spec fn is_rounding(value: F64, mark: Mark) -> Bool {
+  (mark == 0 or value >= F64(mark) - 0.5 - 1e-6)
+    and (mark == 100 or not (value >= F64(mark) + 0.5 - 1e-7))
 }
 
 // ## Making and using a scale

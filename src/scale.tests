@@ -133,3 +133,52 @@ test "four interviews are enough at the far end of a long, thin chain, and three
   adjusted = Scale(chain + shared(count, "e300", "last", 10)).adjust("last", 50)
   expect adjusted == if count == 4 { Adjusted { mark: 55, among: 2 } } else { none }
 }
+
+// ## Halves
+
+type Gap = Int where -20 <= it <= 20
+type Enough = Int where 4 <= it <= 10
+
+// One step of a chain: `count` shared interviews, whose gap is `gap` in all but one.
+data ChainStep { count: Enough, gap: Gap, odd_gap: Gap?, is_reversed: Bool }
+
+type Chain = List<ChainStep> where 1 <= it.size <= 5
+
+test "an adjusted mark is the exact one, rounded with halves going up" (chain: Chain) {
+  // Along a chain, each step in strictness is that pair's average gap. Every count divides `unit`,
+  // so in those units it's a whole number.
+  unit = 2_520
+  var interviews = List<SharedInterview>(), strictness: List<Int> = [0]
+  for at, step in chain {
+    (a, b) = ("e{at}", "e{at + 1}")
+    gaps = List.filled(step.count - 1, Int(step.gap)) + [step.odd_gap else step.gap]
+    for gap in gaps {
+      interviews += if step.is_reversed { shared(1, b, a, -gap) } else { shared(1, a, b, gap) }
+    }
+
+    strictness.push(strictness[at] + gaps.sum() * unit / step.count)
+  }
+
+  scale = Scale(interviews)
+  size = strictness.size
+  for at, own in strictness {
+    for raw in 0..=100 {
+      exact = (raw * unit + own) * size - strictness.sum()  // in parts of `unit * size`
+      rounded = (2 * exact + unit * size).floor_div(2 * unit * size)
+      expect scale.adjust("e{at}", raw)?.mark == rounded.clamp(0, 100)
+    }
+  }
+}
+
+test "a half goes up on a large panel, and after very many interviews" {
+  (size, count) = each((300, 5), (2, 199_999))
+  var chain = List<SharedInterview>()
+  for at in 1..size {
+    chain += shared(count, "e{at - 1}", "e{at}", if at % 2 == 1 { 17 } else { -17 })
+  }
+
+  scale = Scale(chain)
+  for at in 0..size {
+    expect scale.adjust("e{at}", if at % 2 == 0 { 70 } else { 53 })?.mark == 62
+  }
+}
