@@ -22,6 +22,7 @@ None.
 16. **`WHO` shows a student's name to managers alone.**
 17. **A roster that repeats a name or lists nobody never takes effect.**
 18. **A call ends within 90 seconds of its link dying.**
+19. **Two marks that are equal on one panel's scale get the same adjusted mark.**
 
 ## Other rules
 - No student or other examiner is told of a second marker, though a student may guess.
@@ -40,7 +41,7 @@ None.
 - An examiner has to mark or skip an interview before their next one. If they hang up first, they're asked again when they dial in. If that interview's mark is still being saved, `SKIP` waits for that, and is refused if it's saved.
 - A first mark that the disk may hold only holds up its own examiner's `SKIP`, and not the second marker's. A mark that the store refused outright, as it does when the disk is full or has already failed, holds up nothing.
 - A restart ends all calls, and forgets the line and the marks that are still due. A relay that's stopped by a signal first waits for a slow disk to take its last interviews.
-- An adjusted mark is rounded and kept within 0 to 100. It can move as evidence comes in, and `RESULTS` gives the latest. It's withdrawn if exclusions leave too little evidence.
+- An adjusted mark can move as evidence comes in, and `RESULTS` gives the latest. It's withdrawn if exclusions leave too little evidence.
 - An outcome is sent to a student who is on a call however old its interview is, and so is a result whose first mark is corrected. One that gains or loses its adjustment is sent only while it's among their last 100 outcomes.
 - A corrected result is sent once the scale has caught up, so that it has its new adjustment. Corrections that come faster than that may be sent as one. `RESULTS` shows a correction as soon as it's saved.
 - An interview without a saved first mark isn't listed to a manager and can't be changed, so `UNMARKED` stays final.

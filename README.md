@@ -146,6 +146,7 @@ All of this goes by the marks that count, and ignores excluded interviews.
 - **Strictness** is fitted by least squares to the gaps between two marks for the same interview, so an examiner who gets the weaker students doesn't look strict.
 - **Evidence** about two examiners is counted in shared interviews, and chains count for less. If Eve and Ed have each shared 8 with Eli, that's worth 4 between Eve and Ed.
 - **A panel** is examiners who are joined by steps that are each worth at least 4. A mark is adjusted to what its examiner's panel would give on average, and `among` is the size of that panel. Panels merge as evidence grows, and until they do, their marks aren't on one scale. An exclusion can split a panel, and withdraw an adjustment.
+- **An adjusted mark** is rounded, and kept within 0 to 100. An exact half goes up, as does anything up to half a millionth below one.
 - **The second marker** is an idle examiner who has no chain to the first, or else has never shared an interview with them, and in any case the one with least evidence. Two who have shared an interview, and have evidence worth 12, only get a spot check of one interview in ten.
 
 ## What's proved, and what's tested

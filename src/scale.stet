@@ -13,6 +13,9 @@ import ./terms { Mark, max_mark, Name }
 // In shared interviews. The margin keeps rounding errors from making exactly four too few.
 const enough_evidence = 4.0 - 1e-6
 
+// In points. This keeps rounding errors from sending an exact half down.
+const half_margin = 5e-7
+
 pub data SharedInterview { examiner: Name, mark: Mark, second_marker: Name, second_mark: Mark }
   where examiner != second_marker
 
@@ -332,9 +335,14 @@ pub fn Scale.adjust(self, examiner: Name, raw: Mark) -> Adjusted? {
   spec other = if measure.panel[0] == number { measure.panel[1] } else { measure.panel[0] }
   proof chained_is_joined(self, examiner, @numbers.entry_list()[other].key, number, other)
 
-  // Like a raw mark, an adjusted one stops at the ends of the range.
-  mark = (F64(raw) + measure.strictness).round().to_int_clamped(0, max_mark)
-  Adjusted { mark, among: measure.panel.size }
+  Adjusted { mark: nearest_mark(F64(raw) + measure.strictness), among: measure.panel.size }
+}
+
+// Like a raw mark, an adjusted one stops at the ends of the range.
+fn nearest_mark(value: F64) -> Mark {
+  claim is_rounding(value, result)
+
+  (value + 0.5 + half_margin).floor().to_int_clamped(0, max_mark)
 }
 
 // Lists each examiner who has shared an interview, by name.
