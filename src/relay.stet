@@ -340,6 +340,9 @@ pub fn Relay.is_saving_first_mark(self, id: InterviewId) -> Bool {
 pub fn Relay.doubt_count(self) -> Size { @doubts.size }
 
 pub fn Relay.clear_doubts(edit self, edit tx: Tx, count: Size) {
+  // Any doubt that came later stays.
+  claim @doubts == (old @doubts)[count..]
+
   cleared = copy @doubts[..count]
   @doubts.remove_range(0, count)
   for interview in cleared { @flag_results(edit tx, interview.student, interview.id) }
