@@ -1,7 +1,7 @@
 # Notes
 
 ## Open questions
-None.
+- **May a second marker skip while the disk may hold that interview's first mark?** The ticket says that "`SKIP` for that interview" gets `ERR try_again`. The relay only refuses the examiner's, since a second marker's `SKIP` has no bearing on the student's outcome.
 
 ## Rules that must always hold
 1. **A second marker is never heard.** Nothing that they say reaches the student or the examiner, who aren't told when they come or go.
@@ -39,7 +39,7 @@ None.
 - Marks are taken only after the interview has ended, when the second marker can no longer hear it.
 - No examiner is ever shown another's mark, or their own strictness. The second mark counts only toward strictness.
 - An examiner has to mark or skip an interview before their next one. If they hang up first, they're asked again when they dial in. If that interview's mark is still being saved, `SKIP` waits for that, and is refused if it's saved.
-- A first mark that the disk may hold only holds up its own examiner's `SKIP`, and not the second marker's. A mark that the store refused outright, as it does when the disk is full or has already failed, holds up nothing.
+- A first mark that the store refused outright, as it does when the disk is full or has already failed, can be skipped at once.
 - A restart ends all calls, and forgets the line and the marks that are still due. A relay that's stopped by a signal first waits for a slow disk to take its last interviews.
 - An adjusted mark can move as evidence comes in, and `RESULTS` gives the latest. It's withdrawn if exclusions leave too little evidence.
 - An outcome is sent to a student who is on a call however old its interview is, and so is a result whose first mark is corrected. One that gains or loses its adjustment is sent only while it's among their last 100 outcomes.

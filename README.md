@@ -185,7 +185,8 @@ Two gaps apply throughout:
 
 **7. Every interview has one outcome, which its student can look up.**
 - *Proved:* A page lists a student's outcomes once each and in order, and leaves one out only if it belongs on another page. It never says `UNMARKED` of an interview that has a saved first mark, or that the relay says is still open. Nothing that's saved drops an interview that has no first mark.
-- *Tested:* That the relay knows which interviews have begun and which are open, that it saves them, and that outcomes are sent. So it's only tested that a student is never told both over time, among new calls, roster changes, restarts and disk faults.
+- *Proved:* While the relay has it on record that the disk may hold a failed first mark, it says that the interview is open, and its examiner can't skip it. The task that clears such records only does so once the store has accepted a later change.
+- *Tested:* That the relay knows which interviews have begun, which are open and which failed marks the disk may hold, that it saves the interviews, and that outcomes are sent. So it's only tested that a student is never told both over time, among new calls, roster changes, restarts and disk faults, and that the outcome follows soon after the disk works again.
 - *Not covered:* A restart can forget an interview, as "Running it" says.
 
 **8. Only an examiner can mark an interview.**
@@ -225,6 +226,18 @@ Two gaps apply throughout:
 **16. `WHO` shows a student's name to managers alone.**
 - *Proved:* What it reports has an interview, and so its student, only for a caller who signed in as a manager. Given which examiners are on a call, it lists just those and the ones who owe a first mark. A manager is shown the interview for which each first mark is owed.
 - *Tested:* Which examiners are on a call, and the order and wording of the lines. The states, the count and the place are compared with a plain model.
+
+**17. A roster that repeats a name or lists nobody never takes effect.**
+- *Proved:* Every roster that's loaded has at least one student, examiner or manager.
+- *Tested:* Finding a repeated name, what's logged, and that a bad roster is ignored or refused, on generated rosters.
+
+**18. A call ends within 90 seconds of its link dying.**
+- *Tested:* The system times a link, so test/dead_link.py and slow/links.py drop packets to the built relay's callers, on Linux. The slowest call to end took 70 seconds. The second script also checks who keeps their call. Scenes check that a broken link ends a call that's waiting for the disk.
+
+**19. Marks that are equal on one panel's scale get the same adjusted mark.**
+- *Proved:* An adjusted mark is the nearest to what the fit gives. A half goes up even if the fit has left it a ten-millionth short.
+- *Tested:* That the fit is that close, by comparing adjusted marks with exact arithmetic.
+- *Not covered:* The fit's own errors could still part two equal marks that lie almost exactly half a millionth below a half.
 
 **The choice of second marker.**
 - *Proved:* When an interview begins, and some idle examiner has never shared one with its examiner, one such is attached. Of the idle examiners, one who has no chain to the examiner is chosen first. Both go by the latest scale, which doesn't count interviews that are excluded or still to be marked.
