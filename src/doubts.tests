@@ -120,7 +120,7 @@ test "an interview that's in doubt holds up no other, even one whose mark the st
   })
 }
 
-test "a second marker can skip whichever mark has failed, and only a first mark holds up its examiner" {
+test "a second marker can always skip, and a failed second mark holds up nobody" {
   with_server(() => {
     dial_in(["sam", "eve", "eli"])
     for examiner in ["eve", "eli"] { expect send(examiner, "READY") == "OK" }

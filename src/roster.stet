@@ -10,7 +10,7 @@ import server/credentials
 import ./terms { Caller, Name, Role }
 
 pub type Roster { tokens: config.Tokens, roles: Map<Name, Role> }
-  // **No roster shuts everyone out.**
+  // **Every roster lists a student, an examiner or a manager.**
   claim not @roles.is_empty()
 
 pub type Denial = denied | try_later
