@@ -110,7 +110,7 @@ Here Eve has typed 7 for 70, and Max is a manager.
 A correction, an exclusion or an inclusion is a *change*. It needs a reason, which is words as in `SAY`, from 1 to 200 bytes and not all spaces. It gets `OK` once it's saved, and else `ERR try_again`. One that would change nothing gets `OK` and isn't recorded, so it's safe to repeat. An interview without a saved first mark isn't listed and can't be changed. The refusals, in the order that they're checked, are `forbidden`, `bad_mark`, `bad_reason`, `no_mark` and `not_shared`.
 
 ## The protocol
-Lines are UTF-8. A caller's may have up to 8,192 bytes, and the relay's a few more, since it adds the speaker's role to speech. The first is `HELLO token`, which gets `WELCOME name role`. Each request after that gets `OK` or `ERR reason`, except that speech gets no `OK`. src/terms.stet explains the reasons.
+Lines are UTF-8. A caller's may have up to 8,192 bytes, and the relay's a few more, since it adds the speaker's role to speech. The first is `HELLO token`, which gets `WELCOME name role`. Each request after that gets `OK` or `ERR reason`, except that speech gets no `OK`. A caller has 30 seconds to begin `HELLO`, and has one call at a time.
 
 | Request | From | What it does |
 |-|-|-|
@@ -139,7 +139,34 @@ Lines are UTF-8. A caller's may have up to 8,192 bytes, and the relay's a few mo
 | `ASSESS id student` | Give your mark |
 | `RESULT id examiner raw mark`, perhaps with `adjusted mark among count`, and then perhaps `was mark` | A student's result. `raw` is the mark that counts, and `was` is the mark given, while that's different. It's sent when it's marked or corrected, and when it gains or loses its adjustment. A student's last 100 outcomes are also sent on dialing in |
 | `UNMARKED id` | The other outcome: this interview has no mark, and won't get one |
-| `BYE reason` | The call is over: `goodbye`, `denied`, `try_later`, `bad_line`, `replaced`, `too_slow`, `full` or `shutdown` |
+| `BYE reason` | The call is over |
+
+An `ERR` refuses one request, and the call goes on.
+
+| `ERR` reason | Meaning |
+|-|-|
+| `forbidden` | Your role doesn't allow that request |
+| `busy` | You're already in line or in an interview, or you have to mark or skip your last one first |
+| `not_in_line` | You aren't in line, so there's nothing to cancel |
+| `not_speaking` | You aren't that interview's student or examiner, or it's over |
+| `no_mark_due` | You don't owe a mark for that interview. None is owed until it has ended |
+| `bad_mark` | The mark or the points isn't a whole number from 0 to 100 |
+| `already_marked` | A different mark of yours has been saved for that interview |
+| `bad_reason` | The reason is missing, blank or longer than 200 bytes |
+| `no_mark` | The interview has no saved first mark, or no mark from that examiner |
+| `not_shared` | The interview has no second mark |
+| `try_again` | The disk may or may not have the mark or the change, so send the same request again |
+
+| `BYE` reason | Meaning |
+|-|-|
+| `goodbye` | You sent `BYE` |
+| `denied` | The roster doesn't let your token in, or no longer does |
+| `try_later` | There have been too many wrong tokens, so wait before you dial in again |
+| `bad_line` | Your line was too long, or wasn't a request |
+| `replaced` | You dialed in again, and the new call replaces this one |
+| `too_slow` | You fell too far behind in reading |
+| `full` | The relay has no room for another call |
+| `shutdown` | The relay is stopping |
 
 ## How marks are adjusted
 All of this goes by the marks that count, and ignores excluded interviews.
@@ -175,13 +202,20 @@ Two gaps apply throughout:
 - *Tested:* The order of the line and of recalls, that results are sent promptly, and that a second marker who stops reading holds nobody up. So is that a recalled examiner can talk to their new student at once, even if the disk has stalled on their second mark, or they had fallen behind in listening.
 - *Not covered:* They still have to read any speech that had already left the relay, such as what a TLS tunnel holds.
 
-**5. Nobody hears an interview, or sees a mark, who isn't meant to.**
+**5. Nobody hears an interview, or sees a mark or a name, who isn't meant to.**
 - *Proved:* Speech is posted only to the speaker's partner and whoever is listening to that interview. Results are given to students alone, and each is the saved mark of the student who signed in on that connection, with any correction of it. The scale, the lists of marks and histories are given to managers alone.
 - *Tested:* Signing in, that losing a place on the roster is the same as hanging up, apart from rule 8, that what's posted to someone reaches only their latest call, and the wording of each line.
+- *Proved:* `MARKS`, `GAPS` and `HISTORY` are refused to anyone but a manager. An examiner gets the same answer or refusal from the gradebook whether or not a change was made (src/secrecy.stet).
+- *Tested:* That examiners are sent nothing when a change is made, and the wording of a student's result.
+- *Not hidden:* An exclusion can affect who is chosen as second marker, and correcting a second mark can move a student's adjusted one.
+- *Proved:* What it reports has an interview, and so its student, only for a caller who signed in as a manager. Given which examiners are on a call, it lists just those and the ones who owe a first mark. A manager is shown the interview for which each first mark is owed.
+- *Tested:* Which examiners are on a call, and the order and wording of the lines. The states, the count and the place are compared with a plain model.
 
 **6. No mark as given, and no confirmed change, is ever lost or altered.**
 - *Proved:* Nothing that's saved edits or removes a mark as given or a manager's change, which is also checked on every save. A change gets `OK` only after the store has accepted that very change, or found that it would change nothing. At a restart, the relay finds a number that no saved interview or mark is above.
 - *Tested:* That new interviews are numbered on from there, so that none clashes with a saved one. First marks, second marks and corrections survive crashes, power cuts and disk faults.
+- *Proved:* What's sent in answer to a `MARK` is the reply to that very request, or `ERR try_again` if the examiner was recalled during the save. It's `OK` only after the store has accepted that examiner's mark, as given.
+- *Tested:* Reading the request's line, that the mark is filed under the interview that it names, telling when an examiner has been recalled, and that the mark is there after a power cut.
 
 **7. Every interview has one outcome, which its student can look up.**
 - *Proved:* A page lists a student's outcomes once each and in order, and leaves one out only if it belongs on another page. It never says `UNMARKED` of an interview that has a saved first mark, or that the relay says is still open. Nothing that's saved drops an interview that has no first mark.
@@ -193,51 +227,36 @@ Two gaps apply throughout:
 - *Proved:* The switchboard only says that a mark is due from someone who owes it, and `MARK` saves a mark under its caller's own name. A new roster leaves no first mark due from anyone it doesn't list as an examiner.
 - *Tested:* That `MARK` goes by the switchboard's answer, and so refuses anyone who doesn't owe that interview's mark. Also that only examiners come to owe a mark, how the roster's roles are read, and that a new token leaves a mark due.
 
-**9. `MARK` gets `OK` only if that very mark was saved.**
-- *Proved:* What's sent in answer to a `MARK` is the reply to that very request, or `ERR try_again` if the examiner was recalled during the save. It's `OK` only after the store has accepted that examiner's mark, as given.
-- *Tested:* Reading the request's line, that the mark is filed under the interview that it names, telling when an examiner has been recalled, and that the mark is there after a power cut.
+**9. Only a manager can make a change, and it's on record.**
+- *Proved:* A change can only be made by a caller who signed in as a manager, and it holds their name and their reason. It takes effect and is recorded, unless it's refused or would change nothing, and it touches no other mark or interview. What counts only moves by a change that's recorded in the same save, which is also checked on every save. An interview without a saved first mark can't be changed.
+- *Tested:* Reading the request's line, and what `MARKS`, `GAPS` and `HISTORY` list, which is compared with a plain model.
 
 **10. Nobody who is off the roster keeps a call.**
 - *Proved:* A call is only set up if the roster that's then in force admits its caller, even if an earlier one accepted their `HELLO`.
 - *Tested:* Whom a roster admits, and that a new one ends the calls that it wouldn't let in.
 
-**11. Only a manager can make a change, and it's on record.**
-- *Proved:* A change can only be made by a caller who signed in as a manager, and it holds their name and their reason. It takes effect and is recorded, unless it's refused or would change nothing, and it touches no other mark or interview. What counts only moves by a change that's recorded in the same save, which is also checked on every save. An interview without a saved first mark can't be changed.
-- *Tested:* Reading the request's line, and what `MARKS`, `GAPS` and `HISTORY` list, which is compared with a plain model.
+**11. A roster that repeats a name or lists nobody never takes effect.**
+- *Proved:* Every roster that's loaded has at least one student, examiner or manager.
+- *Tested:* Finding a repeated name, what's logged, and that a bad roster is ignored or refused, on generated rosters.
 
 **12. The scale goes by the marks that count.**
 - *Proved:* Each scale is made from just the shared interviews that weren't then excluded, with the marks that then counted. A result has the mark that counts and that mark's adjustment, and has the mark given just when that's different.
 - *Tested:* That the scale catches up after each change, and which results a student is then sent. Both are compared with a plain model.
 
-**13. Students never see a reason or a second mark, and examiners learn nothing of any change.**
-- *Proved:* `MARKS`, `GAPS` and `HISTORY` are refused to anyone but a manager. An examiner gets the same answer or refusal from the gradebook whether or not a change was made (src/secrecy.stet).
-- *Tested:* That examiners are sent nothing when a change is made, and the wording of a student's result.
-- *Not hidden:* An exclusion can affect who is chosen as second marker, and correcting a second mark can move a student's adjusted one.
+**13. Marks that are equal on one panel's scale get the same adjusted mark.**
+- *Proved:* An adjusted mark is the nearest to what the fit gives. A half goes up even if the fit has left it a ten-millionth short.
+- *Tested:* That the fit is that close, by comparing adjusted marks with exact arithmetic.
+- *Not covered:* The fit's own errors could still part two equal marks that lie almost exactly half a millionth below a half.
 
-**14. No interview waits for a manager's request.**
+**14. No interview waits for a manager's request or for `WHO`, which changes nothing.**
 - *Tested:* An interview starts, runs and ends while a change is stalled on the disk.
 - *Only measured:* `MARKS` and `GAPS` may read every marked interview, which takes about 50 ms for 200,000. Other calls carry on meanwhile, as they do during a long `HISTORY`.
-
-**15. Asking `WHO` changes nothing.**
 - *Proved:* The answer comes from one look at the calls and the line. Making it changes neither, and doesn't use the store.
 - *Tested:* In generated scenes, everyone is sent the same lines whether or not they all keep asking. `WHO` is answered while the disk is stalled, and interviews go on while its answers are unread.
 - *Only measured:* An answer takes under 1 ms for 400 examiners, and about 2 ms for 3,000. Other calls get a turn between answers. With 400 examiners, and 200 callers all asking as fast as they could, speech typically took 4 ms, and at worst 55 ms.
 
-**16. `WHO` shows a student's name to managers alone.**
-- *Proved:* What it reports has an interview, and so its student, only for a caller who signed in as a manager. Given which examiners are on a call, it lists just those and the ones who owe a first mark. A manager is shown the interview for which each first mark is owed.
-- *Tested:* Which examiners are on a call, and the order and wording of the lines. The states, the count and the place are compared with a plain model.
-
-**17. A roster that repeats a name or lists nobody never takes effect.**
-- *Proved:* Every roster that's loaded has at least one student, examiner or manager.
-- *Tested:* Finding a repeated name, what's logged, and that a bad roster is ignored or refused, on generated rosters.
-
-**18. A call ends within 90 seconds of its link dying.**
+**15. A call ends within 90 seconds of its link dying.**
 - *Tested:* The system times a link, so test/dead_link.py and slow/links.py drop packets to the built relay's callers, on Linux. The slowest call to end took 70 seconds. The second script also checks who keeps their call. Scenes check that a broken link ends a call that's waiting for the disk.
-
-**19. Marks that are equal on one panel's scale get the same adjusted mark.**
-- *Proved:* An adjusted mark is the nearest to what the fit gives. A half goes up even if the fit has left it a ten-millionth short.
-- *Tested:* That the fit is that close, by comparing adjusted marks with exact arithmetic.
-- *Not covered:* The fit's own errors could still part two equal marks that lie almost exactly half a millionth below a half.
 
 **The choice of second marker.**
 - *Proved:* When an interview begins, and some idle examiner has never shared one with its examiner, one such is attached. Of the idle examiners, one who has no chain to the examiner is chosen first. Both go by the latest scale, which doesn't count interviews that are excluded or still to be marked.
