@@ -2,8 +2,8 @@
 import tasks
 import server/scenarios { close, DiskFault, kill, power_loss, set_disk_fault, start, wait }
 import ./scenes {
-  begin, change_roster, dial_in, end, hello, mark_alone, receive, roster, roster_line, send, share,
-  token_of, with_server,
+  begin, change_roster, dial_in, end, hello, mark_alone, receive, results, roster, roster_line,
+  send, share, token_of, with_server,
 }
 
 with scenarios
@@ -80,9 +80,6 @@ test "a first mark can be corrected while the second is due" {
       == "GIVEN eve 7\nGIVEN eli 60\nCORRECTED eve 70 by max Typing slip\nOK"
   })
 }
-
-// The results of these interviews, which all end alike.
-fn results(ids: [Int], ending: Str) -> Text { ids.map(id => "RESULT {id} {ending}").join("\n") }
 
 test "the scale goes by corrected marks, and only the corrected result is sent" {
   with_server(() => {
@@ -192,7 +189,8 @@ test "students are told when one panel is lost just as another is formed" {
     change("EXCLUDE 8 Bad sound")
     expect receive("sue").ends_with(results([5, 6, 7, 8], "ed raw 50"))
 
-    // The last two wait behind the first, so they're saved together and fitted together.
+    // The last two wait behind the first, so they're saved together. They're still fitted one at a
+    // time, and refit.tests has them fitted together.
     add_managers(["meg", "mia"])
     set_disk_fault(:slow(10s))
     expect send("max", "CORRECT 1 eli 61 Typing slip") == ""

@@ -121,6 +121,14 @@ test "a caller may wait in silence, and a shutdown doesn't wait for them" {
   })
 }
 
+test "a second relay on the same data exits with 3, and the first carries on" {
+  with_server(() => {
+    second = scenarios.start_command("--listen 127.0.0.1:8091 --roster roster")
+    expect second.wait_for_exit(5m) == 3
+    expect hello("sam") == "WELCOME sam student"
+  })
+}
+
 // ## A roster that changes while a caller signs in
 
 // A call sets this option after its HELLO is accepted, and before it's given a line.

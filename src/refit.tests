@@ -1,6 +1,10 @@
 // Scenes about adjusted marks.
-import server/scenarios { power_loss, start }
-import ./scenes { begin, dial_in, end, receive, send, share, token_of, with_server }
+import server/saved_state
+import server/scenarios { power_loss, start, wait }
+import ./roster
+import ./scenes {
+  begin, dial_in, end, receive, results, roster_line, send, share, token_of, with_server,
+}
 
 with scenarios
 
@@ -114,5 +118,47 @@ test "two examiners who've been compared enough get a spot check of about one in
     }
 
     expect 8 <= spot_checks <= 35
+  })
+}
+
+// ## Several changes in one fit
+
+// A fit takes no time in a scene, so each change gets its own. This relay is like one whose fits
+// take a minute.
+fn main_with_slow_fits() -> u8 {
+  with saved_state.Store = database.open_in("data") {
+    with Shared = relay.new(0, Scale([]), roster.load("roster")) {
+      scenes.serve(() => {
+        var changes_fitted = 0
+        while tasks.sleep(1m) is :woke {
+          book = database.state()
+          refit(book, changes_fitted)
+          changes_fitted = book.change_count()
+        }
+      })
+    }
+  } catch _ {
+    return 1
+  }
+
+  0
+}
+
+test "students are told when one fit both loses a panel and forms another of the same size" {
+  listed = scenes.roster() + roster_line("meg", 3) + roster_line("mia", 3)
+  scenarios.run(main_with_slow_fits, files: [("roster", listed.bytes)], () => {
+    dial_in(["sam", "sue", "eve", "eli", "ed", "emma", "max", "meg", "mia"])
+    for id in 1..=4 { share(id, "eve", 70, "eli", 60) }
+    for id in 5..=8 { share(id, "ed", 50, "emma", 40, student: "sue") }
+    expect send("max", "EXCLUDE 8 Why") == "OK"
+    wait(1m)
+    expect receive("sam").ends_with(results([1, 2, 3, 4], "eve raw 70 adjusted 65 among 2"))
+    expect receive("sue").ends_with("RESULT 8 ed raw 50")
+
+    expect send("meg", "EXCLUDE 1 Why") == "OK" and send("mia", "INCLUDE 8 Why") == "OK"
+    expect receive("sam") == ""  // So no fit came between the two.
+    wait(1m)
+    expect receive("sam") == results([1, 2, 3, 4], "eve raw 70")
+    expect receive("sue") == results([5, 6, 7, 8], "ed raw 50 adjusted 45 among 2")
   })
 }

@@ -50,6 +50,17 @@ test "a roster with a second Sam is ignored until he's renamed" {
   })
 }
 
+test "names that differ only in case are two people" {
+  with_server(() => {
+    send_sigterm()
+    write_file("roster", scenes.roster() + roster_line("Sam", 1))
+    start([])
+    dial_in(["sam", "Sam", "eve"])
+    mark_alone(1, "eve", 70)
+    expect send("Sam", "RESULTS") == "OK"
+  })
+}
+
 test "a roster with a student called Eve, or with nobody, costs Sam no mark" {
   with_server(() => {
     dial_in(["sam", "eve"])

@@ -1,6 +1,8 @@
 // Helpers for scenes, which run the real main on a simulated network, disk and clock.
+import server/listener
 import server/scenarios { write_bytes }
 import ./main
+import ./talk
 
 pub fn token_of(name: Str) -> Text { "{name}-0123456789abcdef" }
 
@@ -29,6 +31,19 @@ pub fn with_server(scene: fn()) {
     settings: ["--listen", "127.0.0.1:8090", "--roster", "roster"],
     files: [("roster", roster().bytes)],
     scene,
+  )
+}
+
+// Takes calls as main does, for a scene that needs a main of its own.
+pub fn serve(background: concurrent fn()) {
+  expect listener.serve(
+    "127.0.0.1",
+    8090,
+    talk.options,
+    _ => {},
+    connection => talk.handle_connection(edit connection),
+    talk.send_goodbye,
+    background,
   )
 }
 
@@ -86,6 +101,9 @@ pub fn share(
   expect send(examiner, "MARK {id} {mark}") == "OK"
   expect send(second_marker, "MARK {id} {second_mark}\nCANCEL") == "OK\nOK"
 }
+
+// The results of these interviews, which all end alike.
+pub fn results(ids: [Int], ending: Str) -> Text { ids.map(id => "RESULT {id} {ending}").join("\n") }
 
 // A line that a caller sends. A bare "HELLO" dials in, after hanging up any earlier call. If the
 // name is "roster", the line is that file's new text.

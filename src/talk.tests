@@ -1,5 +1,6 @@
 // Scenes about marks.
 import fake_net
+import net
 import server/scenarios { close, power_loss, set_disk_fault, start }
 import ./scenes {
   begin, dial_in, end, hello, receive, relist, roster_line, send, token_of, with_server,
@@ -46,6 +47,20 @@ test "an examiner whose line drops is asked for the mark when she's back" {
     expect receive("sam") == "ENDED 1"
     expect hello("eve") == "WELCOME eve examiner\nASSESS 1 sam"
     expect send("eve", "MARK 1 60") == "OK"
+  })
+}
+
+test "a mark whose line is cut short isn't given" {
+  with_mark_due(() => {
+    expect scenarios.write_bytes("eve", "MARK 1 7", 1s).bytes().is_empty()
+    close("eve")
+    expect send("sam", "RESULTS") == "OK"
+    dial_in(["max"])
+    expect send("max", "WHO") == "DUTY eli resting\nDUTY eve away 1 sam\nWAITING 0\nOK"
+
+    expect hello("eve") == "WELCOME eve examiner\nASSESS 1 sam"
+    expect send("eve", "MARK 1 70") == "OK"
+    expect receive("sam") == "RESULT 1 eve raw 70"
   })
 }
 
@@ -289,5 +304,68 @@ test "a call ends soon after its link has broken, whatever the relay is doing fo
     scenarios.wait(3m)
     result = if holdup is :first_mark | :skip { "\nRESULT 1 eve raw 60" } else { "" }
     expect send("again", "HELLO {token_of("sam")}") == "WELCOME sam student{result}"
+  })
+}
+
+test "a caller who has only stopped sending gets all their replies, however slow the disk is" {
+  with_server(() => {
+    dial_in(["sam", "eve"])
+    scenes.mark_alone(1, "eve", 7)
+    set_disk_fault(:slow(5s))
+
+    // A scene's named connections can only be closed both ways.
+    socket = net.connect("127.0.0.1", 8090)
+    requests = "HELLO {token_of("max")}\nCORRECT 1 eve 70 Slip\nHISTORY 1\n"
+    expect Net.write(socket, requests) is :sent
+    Net.shutdown(socket)
+    var replies = List<u8>()
+    while Net.read(socket, edit replies, 1_000) is :ok(_) {}
+
+    expect replies.utf8_lossy().lines()
+      == ["WELCOME max manager", "OK", "GIVEN eve 7", "CORRECTED eve 70 by max Slip", "OK"]
+    expect receive("sam") == "RESULT 1 eve raw 70 was 7"
+  })
+}
+
+// ## Pauses and long lines
+
+test "a caller may pause for 25 seconds in the middle of a line, and at 30 is cut off with no BYE" {
+  with_server(() => {
+    dial_in(["sam", "eve"])
+    begin(1, "sam", "eve")
+    expect is_left_open("sam", "SAY 1 My town", 25s)
+    expect send("sam", " is small") == ""
+    expect receive("eve") == "SAY 1 student My town is small"
+
+    expect is_left_open("sam", "SAY 1 And", 29s)
+    ending = scenarios.write_bytes("sam", "", 2s)
+    expect ending.is_closed() and ending.bytes().is_empty()
+    expect receive("eve") == "ENDED 1\nASSESS 1 sam"
+  })
+}
+
+test "a connection that sends nothing is closed after 30 seconds" {
+  with_server(() => {
+    expect is_left_open("stranger", "", 29s)
+    ending = scenarios.write_bytes("stranger", "", 2s)
+    expect ending.is_closed() and ending.bytes().is_empty()
+  })
+}
+
+// Sends the text, and returns whether the relay then stays silent and connected for that long.
+fn is_left_open(connection: Str, text: Str, time: Duration) -> Bool {
+  reply = scenarios.write_bytes(connection, text, time)
+  reply.bytes().is_empty() and not reply.is_closed()
+}
+
+test "a line may have 8,192 bytes, and one more ends the call" {
+  with_server(() => {
+    dial_in(["sam", "eve"])
+    begin(1, "sam", "eve")
+    letters = "a".repeat(8_186)
+    expect send("sam", "SAY 1 {letters}") == ""
+    expect receive("eve") == "SAY 1 student {letters}"
+    expect send("sam", "SAY 1 {letters}a") == "BYE bad_line"
+    expect receive("eve") == "ENDED 1\nASSESS 1 sam"
   })
 }
