@@ -3,7 +3,6 @@
 import cores
 import error
 import net
-import rate_limit { Bucket, BucketLimit }
 import shared_state
 import sockets { Sockets }
 import tasks
@@ -19,37 +18,22 @@ import ./results { Feed, Outcome }
 import ./review { Search }
 import ./roster { Pass }
 import ./switchboard { Interview }
+import ./talk/link { OpenCall }
+import ./talk/pace { Pace }
 import ./terms { InterviewId, Mark, Refusal }
 import ./who
 
 const max_hello_size = 512
 const max_line_size = 8 << 10
 
-// A caller who sends more bytes than this is slowed down, so that they can't flood their listeners'
-// outboxes. Each line also costs `line_overhead`, which limits the number of short ones.
-const pace = BucketLimit { n: 64 << 10, per: 1s, burst: 128 << 10 }
-const line_overhead = 128
-
 // How much longer a second marker waits for their mark to be saved, once they've been recalled.
 // It's enough for a healthy disk, and too short for their new student to notice.
 const recall_grace = 200ms
 
-// How long a caller's system may leave data or probes unanswered, or have no room for more. A dead
-// link can last twice this, since the count starts again if the relay then has something to send.
-const link_timeout = 35s
-
-// A silent caller's system is probed, often enough that a link which drops out for 10 s has several
-// more chances to answer.
-const link_options: List<(sockets.SocketOption, Duration)> = [
-  (:user_timeout, link_timeout),
-  (:keepalive_idle, 10s),
-  (:keepalive_interval, 5s),
-]
-
 pub const options: listener.Options = listener.Options {
   idle_timeout: 30s,
   read_timeout: 30s,
-  write_timeout: link_timeout,
+  write_timeout: link.timeout,
   shutdown_timeout: 4s,
   files_per_connection: 0,
   memory_per_connection: 3 * relay.max_outbox_size,
@@ -60,14 +44,7 @@ pub const options: listener.Options = listener.Options {
 type Farewell = goodbye | bad_line
 
 // What a call's own task keeps between requests.
-data Session { allowance: Bucket, feed: Feed }
-
-// However the connection ends, even in a panic, this is dropped and the call is hung up.
-unique type OpenCall { call: Call } cleanup hang_up(call)
-
-fn hang_up(call: Call) {
-  shared_state.change(Shared, (state, tx) => state.hang_up(edit tx, call))
-}
+data Session { pace: Pace, feed: Feed }
 
 pub fn handle_connection(edit connection: listener.Connection) {
   // These are the only ways in which a call reaches a mark or a strictness. See secrecy.stet.
@@ -87,13 +64,8 @@ pub fn handle_connection(edit connection: listener.Connection) {
     return connection.send("BYE {denial.name}\n")
   }
 
-  // A caller may wait in silence, so it's the system that has to tell when their link is dead.
   connection.idle_timeout = forever
-  for (option, time) in link_options {
-    if Sockets.set_option(connection.socket, option, :time(time)) is :failed(e) {
-      Log.line("can't set {option.name}, so a dead link may be noticed late: {e}")
-    }
-  }
+  link.set_time_limits(connection.socket)
 
   // Otherwise the system may take megabytes from the outbox of a caller who is behind. The call
   // works without this, so it goes ahead on a system that lacks the option.
@@ -126,18 +98,18 @@ fn serve_call(edit connection: listener.Connection, pass: Pass) -> never {
   claim before answer(_, _, request) { last next_request returned some(request) }
   claim before answer_mark(_, _, _, request) { last next_request returned some(request) }
 
-  open = OpenCall { call: shared_state.change(Shared, (state, tx) => state.dial_in(edit tx, pass)) }
+  open = OpenCall(shared_state.change(Shared, (state, tx) => state.dial_in(edit tx, pass)))
 
   socket = copy connection.socket
   tasks.cancel_when(
     () => answer_requests(edit connection, open.call),
-    () => watch_link(socket, open.call),
+    () => link.watch_link(socket, open.call),
   )
   panic("a call only ends by failing")
 }
 
 fn answer_requests(edit connection: listener.Connection, call: Call) -> never {
-  var session = Session { allowance: Bucket.full(pace, Clock.monotonic()), feed: Feed() }
+  var session = Session { pace: Pace(), feed: Feed() }
   loop {
     request = next_request(edit connection, edit session, call, _ => false) else continue
     if request is :mark(_, _) {
@@ -145,17 +117,6 @@ fn answer_requests(edit connection: listener.Connection, call: Call) -> never {
     } else {
       answer(edit connection, call, request)
     }
-  }
-}
-
-// A call's own task can't see that its link has broken while it waits for the disk, or still has
-// lines to read. This runs until it's canceled, so as not to interrupt a save.
-fn watch_link(socket: net.Conn, call: Call) {
-  _ = Net.wait_for_close(socket)
-
-  // A caller who has only stopped sending is still owed their replies.
-  while tasks.sleep(1s) is :woke {
-    if Net.peek(socket) is :broken { hang_up(call) }
   }
 }
 
@@ -176,7 +137,7 @@ fn next_request(
   )
 
   request = protocol.parse(line) else fail Farewell.bad_line
-  keep_to_pace(edit connection, edit session.allowance, line.size + line_overhead)
+  session.pace.wait_for(edit connection, line.size)
   shared_state.read(Shared, state => state.check_connected(call))
   if request is :bye { fail Farewell.goodbye }
   request
@@ -278,7 +239,7 @@ fn carry_on_while_saving(edit connection: listener.Connection, edit session: Ses
   claim before answer(_, _, request) { last next_request returned some(request) }
 
   // If the call ends here, the student mustn't have to wait for the disk to hear of it.
-  open = OpenCall { call }
+  open = OpenCall(call)
   answer_mark_with(edit connection, "ERR try_again\n")
   while is_saving(call) {
     request = next_request(edit connection, edit session, call, state => not state.is_saving(call))
@@ -286,7 +247,7 @@ fn carry_on_while_saving(edit connection: listener.Connection, edit session: Ses
     answer(edit connection, call, request)
   }
 
-  open.cancel_cleanup()
+  open.leave_open()
 }
 
 fn reply_to(call: Call, request: Request) -> Text {
@@ -371,18 +332,6 @@ fn marked_lines(call: Call, search: Search, before: InterviewId?) -> Text {
   found = cores.compute(() => review.find(book, call.caller, search, before))
     else fail listener.EndReason.aborted
   found.map(marked => "{protocol.marked_line(marked)}\n").join("")
-}
-
-fn keep_to_pace(edit connection: listener.Connection, edit allowance: Bucket, cost: Int) {
-  loop {
-    decision = allowance.try_take_many(pace, Clock.monotonic(), cost) catch _ {
-      panic("the longest line fits in a burst")
-    }
-
-    :wait(delay) = decision else return
-    connection.flush()
-    if tasks.sleep(delay) is not :woke { fail listener.EndReason.aborted }
-  }
 }
 
 fn respond(call: Call, request: Request) -> Text {
