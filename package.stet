@@ -12,7 +12,7 @@ limits src/main.stet
   only src/review may use src/gradebook.Gradebook.given_marks, src/gradebook.Gradebook.changes_to
   only src/results may use src/gradebook.Gradebook.get_first_mark
   only src/results may use src/gradebook.Gradebook.amendment_of
-  only src/talk may use src/gradebook.Gradebook.is_already_so
+  only src/talk/managing may use src/gradebook.Gradebook.is_already_so
   only src/main, src/refit, src/secrecy may use src/gradebook.Gradebook.shared_interviews
 
   // Strictness is only shown through src/results, which checks the caller's role.

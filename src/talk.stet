@@ -1,13 +1,10 @@
 // Handles one connection: it signs the caller in, and then reads their lines and sends their
 // outbox.
-import cores
-import error
 import net
 import shared_state
 import sockets { Sockets }
 import tasks
 import server/listener
-import server/rules
 import server/saved_state
 import ./changes { Change }
 import ./gradebook { database }
@@ -17,8 +14,10 @@ import ./relay { Call, Cutoff, Relay, Shared }
 import ./results { Feed, Outcome }
 import ./review { Search }
 import ./roster { Pass }
-import ./switchboard { Interview }
 import ./talk/link { OpenCall }
+import ./talk/mail
+import ./talk/managing
+import ./talk/marking
 import ./talk/pace { Pace }
 import ./terms { InterviewId, Mark, Refusal }
 import ./who
@@ -49,13 +48,13 @@ data Session { pace: Pace, feed: Feed }
 pub fn handle_connection(edit connection: listener.Connection) {
   // These are the only ways in which a call reaches a mark or a strictness. See secrecy.stet.
   claim never uses saved_state.Store except [
-    read_results,
-    give_mark,
-    marked_lines,
-    answer_history,
-    save_change,
+    mail.read_results,
+    marking.give_mark,
+    managing.marked_lines,
+    managing.send_history,
+    managing.save_change,
   ]
-  claim never uses relay.current_scale except [read_results, standing_lines]
+  claim never uses relay.current_scale except [mail.read_results, managing.standing_lines]
 
   connection.mark_idle()
   hello = connection.read_line(max_hello_size)
@@ -94,7 +93,7 @@ fn serve_call(edit connection: listener.Connection, pass: Pass) -> never {
 
   // **A caller is sent their mail, and the replies to their own requests, and nothing else.**
   // Each of these three functions has a claim on what it sends.
-  claim never uses listener.Connection.send except [send_mail, answer, answer_mark]
+  claim never uses listener.Connection.send except [mail.send_mail, answer, answer_mark]
   claim before answer(_, _, request) { last next_request returned some(request) }
   claim before answer_mark(_, _, _, request) { last next_request returned some(request) }
 
@@ -128,7 +127,7 @@ fn next_request(
   call: Call,
   should_stop: concurrent nonblocking fn(Relay) -> Bool,
 ) -> Request? {
-  send_mail(edit connection, call, edit session.feed)
+  mail.send_mail(edit connection, call, edit session.feed)
   connection.mark_idle()
   line = try connection.read_line_or(
     max_line_size,
@@ -143,46 +142,14 @@ fn next_request(
   request
 }
 
-fn send_mail(edit connection: listener.Connection, call: Call, edit feed: Feed) {
-  claim before listener.Connection.send(_, bytes) {
-    last collect_mail returned mail and bytes == mail.bytes
-  }
-
-  connection.send(collect_mail(call, edit feed))
-}
-
 fn answer(edit connection: listener.Connection, call: Call, request: Request) {
   claim before listener.Connection.send(_, bytes) {
     (last reply_to(call, request) returned reply and bytes == reply.bytes)
-      or (request is :history(_) and is_for_managers_only(call, bytes))
+      or (request is :history(_) and managing.is_for_managers_only(call, bytes))
   }
 
-  if request is :history(id) { return answer_history(edit connection, call, id) }
+  if request is :history(id) { return managing.send_history(edit connection, call, id) }
   connection.send(reply_to(call, request))
-}
-
-spec fn is_for_managers_only(call: Call, bytes: [u8]) -> Bool {
-  call.caller.role is :manager or bytes == "ERR forbidden\n".bytes
-}
-
-// A history can outgrow a call's memory, so it's sent a page at a time, and other calls get a turn
-// between pages.
-fn answer_history(edit connection: listener.Connection, call: Call, id: InterviewId) {
-  claim before listener.Connection.send(_, bytes) { is_for_managers_only(call, bytes) }
-
-  book = database.state()
-  var cursor: Int? = none
-  loop {
-    page = review.history(book, call.caller, id, cursor) catch refusal {
-      return connection.send("ERR {refusal.name}\n")
-    }
-
-    lines = page.entries.map(entry => "{protocol.history_line(entry)}\n").join("")
-    if page.next is none { return connection.send(lines + "OK\n") }
-    connection.send(lines)
-    cursor = page.next
-    if not tasks.yield_now() { fail listener.EndReason.aborted }
-  }
 }
 
 // A save can't be canceled, so it gets a task of its own, in case a student needs this call before
@@ -235,7 +202,7 @@ fn is_recalled_while_saving(call: Call) -> Bool {
 }
 
 fn carry_on_while_saving(edit connection: listener.Connection, edit session: Session, call: Call) {
-  claim never uses listener.Connection.send except [answer_mark_with, send_mail, answer]
+  claim never uses listener.Connection.send except [answer_mark_with, mail.send_mail, answer]
   claim before answer(_, _, request) { last next_request returned some(request) }
 
   // If the call ends here, the student mustn't have to wait for the disk to hear of it.
@@ -259,54 +226,16 @@ fn reply_to(call: Call, request: Request) -> Text {
 
   // **If a mark gets OK, that very mark was saved.**
   claim if succeeds and result == "OK\n" and request is :mark(id, mark) {
-    mark is some(given) and give_mark(call, id, given) returned _
+    mark is some(given) and marking.give_mark(call, id, given) returned _
   }
 
   // **If a change gets OK, that very change was saved,** or was already so.
   claim if succeeds and result == "OK\n" and request is :change(id, action, reason) {
     last Change.new(call.caller, id, action, reason) returned change
-      and save_change(change) returned _
+      and managing.save_change(change) returned _
   }
 
   respond(call, request) catch Refusal(refusal) { "ERR {refusal.name}\n" }
-}
-
-fn collect_mail(call: Call, edit feed: Feed) -> Text {
-  // Only a student's mail has more than their outbox.
-  claim if succeeds and call.caller.role is not :student {
-    last relay.Relay.collect_mail returned mail and result == mail.text
-  }
-
-  mail = shared_state.change(Shared, (state, _) => state.collect_mail(call))
-  news = mail.news else return mail.text
-  latest = read_news(call, news) catch _ { panic("only a student's line has news") }
-  feed.forget(news.corrected)
-  mail.text + outcome_lines(feed.update(latest))
-}
-
-// A mark may be settled or corrected so late that its interview is no longer on the latest page.
-fn read_news(call: Call, news: relay.News) -> List<Outcome> {
-  latest = read_results(call, none)
-  var older = List<Outcome>()
-  for id in news.ids {
-    if latest.any(outcome => outcome.id() == id) { continue }
-    older += read_results(call, id + 1).filter(outcome => outcome.id() == id)
-  }
-
-  older + latest
-}
-
-fn read_results(call: Call, before: InterviewId?) -> List<Outcome> {
-  claim before results.page(_, _, caller, progress, _) {
-    last relay.Relay.progress_of(student: caller.name) returned progress
-  }
-
-  progress = shared_state.read(Shared, state => state.progress_of(call.caller.name))
-  results.page(database.state(), relay.current_scale(), call.caller, progress, before)
-}
-
-fn outcome_lines(outcomes: [Outcome]) -> Text {
-  outcomes.map(outcome => "{protocol.outcome_line(outcome)}\n").join("")
 }
 
 fn who_lines(call: Call) -> Text {
@@ -319,19 +248,6 @@ fn who_lines(call: Call) -> Text {
   }
 
   protocol.report_lines(shared_state.read(Shared, state => state.who(call)))
-}
-
-fn standing_lines(call: Call) -> Text {
-  standings = results.standings(relay.current_scale(), call.caller)
-  standings.map(standing => "{protocol.standing_line(standing)}\n").join("")
-}
-
-// A search may read the whole gradebook, so other calls carry on meanwhile.
-fn marked_lines(call: Call, search: Search, before: InterviewId?) -> Text {
-  book = database.state()
-  found = cores.compute(() => review.find(book, call.caller, search, before))
-    else fail listener.EndReason.aborted
-  found.map(marked => "{protocol.marked_line(marked)}\n").join("")
 }
 
 fn respond(call: Call, request: Request) -> Text {
@@ -353,13 +269,13 @@ fn respond(call: Call, request: Request) -> Text {
 
   // **A mark is only confirmed once it has been saved.**
   claim if succeeds and request is :mark(id, mark) {
-    mark is some(given) and give_mark(call, id, given) returned _
+    mark is some(given) and marking.give_mark(call, id, given) returned _
   }
 
   // **So is a change,** and it's the one that this caller asked for.
   claim if succeeds and request is :change(id, action, reason) {
     last Change.new(call.caller, id, action, reason) returned change
-      and save_change(change) returned _
+      and managing.save_change(change) returned _
   }
 
   match request {
@@ -372,99 +288,16 @@ fn respond(call: Call, request: Request) -> Text {
       return ""
     }
     :end(id) => shared_state.change(Shared, (state, tx) => state.end(edit tx, call, id))
-    :mark(id, mark) => give_mark(call, id, mark else fail Refusal.bad_mark)
-    :skip(id) => skip(call, id)
-    :results(before) => return outcome_lines(read_results(call, before)) + "OK\n"
-    :scale => return standing_lines(call) + "OK\n"
-    :find(search, before) => return marked_lines(call, search, before) + "OK\n"
+    :mark(id, mark) => marking.give_mark(call, id, mark else fail Refusal.bad_mark)
+    :skip(id) => marking.skip(call, id)
+    :results(before) => return mail.outcome_lines(mail.read_results(call, before)) + "OK\n"
+    :scale => return managing.standing_lines(call) + "OK\n"
+    :find(search, before) => return managing.marked_lines(call, search, before) + "OK\n"
     :history(_) => panic("`answer` sends a history by itself")
-    :change(id, action, reason) => save_change(Change(call.caller, id, action, reason))
+    :change(id, action, reason) => managing.save_change(Change(call.caller, id, action, reason))
   }
 
   "OK\n"
-}
-
-// The mark stays due until it's on disk, so the examiner can send it again after any failure.
-fn give_mark(call: Call, id: InterviewId, mark: Mark) {
-  // What's saved is this caller's mark, for the interview that they owe it for.
-  claim before gradebook.Gradebook.add_mark(_, interview, examiner, saved) {
-    examiner == call.caller.name
-      and saved == mark
-      and relay.Relay.mark_due(call: call, id: id) returned interview
-  }
-
-  claim if succeeds {
-    gradebook.Gradebook.add_mark returned _ and saved_state.Database.change returned _
-  }
-
-  claim before settle { saved_state.Database.change returned _ }
-
-  // **The mark isn't passed to the state that callers share,** from which their mail comes.
-  claim never uses Shared except [interview_to_mark, begin_save, end_save, settle]
-  claim if succeeds { settle.calls.size == 1 }
-
-  interview = interview_to_mark(call, id)
-  save = begin_save(call, interview)
-  database.change(
-    rules.no_caller(),
-    (book, _) => book.add_mark(interview, call.caller.name, mark),
-  ) catch error.Error(e) {
-    Log.line("can't save a mark: {e}")
-    end_save(save.number, is_in_doubt: not e.had_no_effect())
-    fail Refusal.try_again
-  }
-
-  settle(call, interview)
-  end_save(save.number, is_in_doubt: false)
-}
-
-fn save_change(change: Change) {
-  claim before gradebook.Gradebook.add_change(_, added) { added == change }
-  claim if succeeds {
-    gradebook.Gradebook.add_change returned _ and saved_state.Database.change returned _
-  }
-
-  // A refusal needn't wait for the disk. But a change that seems to be made already does, since
-  // another that undoes it may be on its way there, or have been left there by a failed sync.
-  _ = database.state().is_already_so(change)
-  database.change(rules.no_caller(), (book, _) => book.add_change(change)) catch error.Error(e) {
-    Log.line("can't save a change: {e}")
-    fail Refusal.try_again
-  }
-}
-
-// A mark stays due while it's being saved, perhaps by an earlier call. So this waits to see, or the
-// student could be told that there's no mark and then get one.
-fn skip(call: Call, id: InterviewId) {
-  name = call.caller.name
-  if interview_to_mark(call, id).examiner == name {
-    is_clear = relay.wake_key(name).wait_until(
-      forever,
-      () => shared_state.read(Shared, state => not state.is_saving_first_mark(id)),
-    )
-    if not is_clear { fail Refusal.try_again }
-  }
-
-  shared_state.change(Shared, (state, tx) => state.skip(edit tx, call, id))
-}
-
-// If a save hasn't ended by the time that this is dropped, as in a panic, it ends in doubt.
-unique type Save { number: Int } cleanup end_save(number, is_in_doubt: true)
-
-fn begin_save(call: Call, interview: Interview) -> Save {
-  Save { number: shared_state.change(Shared, (state, _) => state.begin_save(call, interview)) }
-}
-
-fn end_save(number: Int, is_in_doubt: Bool) {
-  shared_state.change(Shared, (state, tx) => state.end_save(edit tx, number, is_in_doubt))
-}
-
-fn interview_to_mark(call: Call, id: InterviewId) -> Interview {
-  shared_state.read(Shared, state => state.mark_due(call, id))
-}
-
-fn settle(call: Call, interview: Interview) {
-  shared_state.change(Shared, (state, tx) => state.settle(edit tx, call.caller.name, interview))
 }
 
 pub fn send_goodbye(socket: net.Conn, reason: listener.EndReason) {

@@ -1,0 +1,77 @@
+// What MARK and SKIP do.
+import error
+import shared_state
+import server/rules
+import server/saved_state
+import ../gradebook { database }
+import ../relay { Call, Shared }
+import ../switchboard { Interview }
+import ../terms { InterviewId, Mark, Refusal }
+
+// The mark stays due until it's on disk, so the examiner can send it again after any failure.
+pub fn give_mark(call: Call, id: InterviewId, mark: Mark) {
+  // What's saved is this caller's mark, for the interview that they owe it for.
+  claim before gradebook.Gradebook.add_mark(_, interview, examiner, saved) {
+    examiner == call.caller.name
+      and saved == mark
+      and relay.Relay.mark_due(call: call, id: id) returned interview
+  }
+
+  claim if succeeds {
+    gradebook.Gradebook.add_mark returned _ and saved_state.Database.change returned _
+  }
+
+  claim before settle { saved_state.Database.change returned _ }
+
+  // **The mark isn't passed to the state that callers share,** from which their mail comes.
+  claim never uses Shared except [interview_to_mark, begin_save, end_save, settle]
+  claim if succeeds { settle.calls.size == 1 }
+
+  interview = interview_to_mark(call, id)
+  save = begin_save(call, interview)
+  database.change(
+    rules.no_caller(),
+    (book, _) => book.add_mark(interview, call.caller.name, mark),
+  ) catch error.Error(e) {
+    Log.line("can't save a mark: {e}")
+    end_save(save.number, is_in_doubt: not e.had_no_effect())
+    fail Refusal.try_again
+  }
+
+  settle(call, interview)
+  end_save(save.number, is_in_doubt: false)
+}
+
+// A mark stays due while it's being saved, perhaps by an earlier call. So this waits to see, or the
+// student could be told that there's no mark and then get one.
+pub fn skip(call: Call, id: InterviewId) {
+  name = call.caller.name
+  if interview_to_mark(call, id).examiner == name {
+    is_clear = relay.wake_key(name).wait_until(
+      forever,
+      () => shared_state.read(Shared, state => not state.is_saving_first_mark(id)),
+    )
+    if not is_clear { fail Refusal.try_again }
+  }
+
+  shared_state.change(Shared, (state, tx) => state.skip(edit tx, call, id))
+}
+
+// If a save hasn't ended by the time that this is dropped, as in a panic, it ends in doubt.
+unique type Save { number: Int } cleanup end_save(number, is_in_doubt: true)
+
+fn begin_save(call: Call, interview: Interview) -> Save {
+  Save { number: shared_state.change(Shared, (state, _) => state.begin_save(call, interview)) }
+}
+
+fn end_save(number: Int, is_in_doubt: Bool) {
+  shared_state.change(Shared, (state, tx) => state.end_save(edit tx, number, is_in_doubt))
+}
+
+fn interview_to_mark(call: Call, id: InterviewId) -> Interview {
+  shared_state.read(Shared, state => state.mark_due(call, id))
+}
+
+fn settle(call: Call, interview: Interview) {
+  shared_state.change(Shared, (state, tx) => state.settle(edit tx, call.caller.name, interview))
+}
