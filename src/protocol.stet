@@ -6,7 +6,7 @@ import ./results { Outcome, Result }
 import ./review { Entry, Search }
 import ./scale { Standing }
 import ./switchboard { Event }
-import ./terms { InterviewId, Mark, Role }
+import ./terms { InterviewId, Mark, Refusal, Role }
 import ./who { Report }
 
 // Sound stays in base64, since it's only passed on.
@@ -98,6 +98,8 @@ fn cut_word(text: Str) -> (Str, Str)? {
   (word, rest) = text.trim_start().cut(' ')
   if word.is_empty() { none } else { (word, rest else "") }
 }
+
+pub fn refusal_line(refusal: Refusal) -> Text { "ERR {refusal.name}\n" }
 
 pub fn speech_line(id: InterviewId, speaker: Role, speech: Speech) -> Text {
   match speech {

@@ -38,3 +38,6 @@ pub type Refusal =
   | no_mark         // The interview has no saved first mark, or none from that examiner.
   | not_shared      // The interview has no second mark.
   | try_again       // The disk may or may not have the mark or the change.
+
+// Why the relay ends a call of its own accord. The caller gets "BYE" and the case's name.
+pub type Farewell = goodbye | bad_line

@@ -36,7 +36,7 @@ pub fn send_history(edit connection: listener.Connection, call: Call, id: Interv
   var cursor: Int? = none
   loop {
     page = review.history(book, call.caller, id, cursor) catch refusal {
-      return connection.send("ERR {refusal.name}\n")
+      return connection.send(protocol.refusal_line(refusal))
     }
 
     lines = page.entries.map(entry => "{protocol.history_line(entry)}\n").join("")

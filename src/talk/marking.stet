@@ -4,12 +4,25 @@ import shared_state
 import server/rules
 import server/saved_state
 import ../gradebook { database }
+import ../protocol
 import ../relay { Call, Shared }
 import ../switchboard { Interview }
 import ../terms { InterviewId, Mark, Refusal }
 
+// Returns the line that answers the mark, which is OK or a refusal.
+pub fn save_and_confirm(call: Call, id: InterviewId, mark: Mark) -> Text {
+  // **If a mark gets OK, that very mark was saved.**
+  claim if succeeds {
+    (result == "OK\n" and give_mark(call, id, mark) returned _)
+      or any give_mark failed Refusal(refusal) { result == "ERR {refusal.name}\n" }
+  }
+
+  give_mark(call, id, mark) catch Refusal(refusal) { return protocol.refusal_line(refusal) }
+  "OK\n"
+}
+
 // The mark stays due until it's on disk, so the examiner can send it again after any failure.
-pub fn give_mark(call: Call, id: InterviewId, mark: Mark) {
+fn give_mark(call: Call, id: InterviewId, mark: Mark) {
   // What's saved is this caller's mark, for the interview that they owe it for.
   claim before gradebook.Gradebook.add_mark(_, interview, examiner, saved) {
     examiner == call.caller.name
