@@ -154,7 +154,7 @@ pub fn Gradebook.add_mark(edit self, interview: Interview, examiner: Name, mark:
 
   claim if fails { fails :already_marked and identical(self, old self) }
 
-  if examiner == interview.examiner {
+  if interview.is_first_marker(examiner) {
     row = FirstMark { student: interview.student, examiner, mark }
     saved = @first_marks.get(interview.id) else {
       @unmarked.remove(interview.id)

@@ -4,6 +4,7 @@ import shared_state { Queue, SharedState, Table, Tx, Visitor }
 import tasks
 import ./outbox { Kind, Outbox }
 import ./overlaps
+import ./pending { Pending, Saving }
 import ./protocol { Speech }
 import ./results { Progress }
 import ./roster { Pass, Roster }
@@ -39,18 +40,11 @@ data Line {
   cutoff: Cutoff? = none,
 }
 
-// A mark that's on its way to the disk.
-data Saving { call: Call, interview: Interview }
-
-fn Saving.is_first_mark(self) -> Bool { @call.caller.name == @interview.examiner }
-
 pub type Relay {
   lines: Table<Name, Line> = Table(),
   call_count: Int = 0,
-  saves: Table<Int, Saving> = Table(),
-  save_count: Int = 0,
+  pending: Pending = Pending(),
   unsaved: Queue<Interview> = Queue(),  // those that have begun, until the gradebook has them
-  doubts: List<Interview> = [],         // one for each failed first mark that the disk may hold
 
   // These are frozen so that only the changes that edit them have to copy them.
   board: Frozen<Switchboard>,
@@ -62,7 +56,7 @@ fn Line.visit_tables(edit self, edit visitor: Visitor) { @outbox.visit_tables(ed
 
 fn Relay.visit_tables(edit self, edit visitor: Visitor) {
   @lines.visit_with_rows(edit visitor, Line.visit_tables)
-  @saves.visit(edit visitor)
+  @pending.visit_tables(edit visitor)
   @unsaved.visit(edit visitor)
 }
 
@@ -246,7 +240,7 @@ pub fn Relay.settle(edit self, edit tx: Tx, examiner: Name, interview: Interview
   }
 
   @board.edit_value(board => board.settle(examiner, interview.id))
-  if examiner == interview.examiner { @flag_results(edit tx, interview.student, interview.id) }
+  if interview.is_first_marker(examiner) { @flag_results(edit tx, interview.student, interview.id) }
 }
 
 // An examiner may give no mark, as when the line dropped in the first minute.
@@ -260,32 +254,28 @@ pub fn Relay.skip(edit self, edit tx: Tx, call: Call, id: InterviewId) {
 
   // **An examiner can't skip a first mark that the disk may hold.**
   claim before Relay.settle(_, _, examiner, skipped) {
-    examiner != skipped.examiner or not (old @doubts).has(skipped)
+    examiner != skipped.examiner or not (old @pending.doubts).has(skipped)
   }
 
   interview = @mark_due(call, id)
-  if call.caller.name == interview.examiner and @doubts.has(interview) { fail Refusal.try_again }
+  if @pending.skip_ruling(call.caller.name, interview) is not :allowed { fail Refusal.try_again }
   @settle(edit tx, call.caller.name, interview)
+}
+
+pub fn Relay.must_wait_to_skip(self, examiner: Name, interview: Interview) -> Bool {
+  @pending.skip_ruling(examiner, interview) is :wait
 }
 
 pub fn Relay.progress_of(self, student: Name) -> Progress {
   // **An interview that's in doubt is open,** so it isn't called unmarked.
-  claim every doubt in @doubts { doubt.student != student or result.open.has(doubt.id) }
+  claim every doubt in @pending.doubts { doubt.student != student or result.open.has(doubt.id) }
 
   var unsaved = List<InterviewId>()
   @unsaved.each(interview => {
     if interview.student == student { unsaved.push(interview.id) }
   })
 
-  // A mark that's being saved may no longer be due, but it counts if the save succeeds.
-  var open = @board.open_interviews(student)
-  @saves.each((_, save) => {
-    if save.is_first_mark() and save.interview.student == student { open.push(save.interview.id) }
-  })
-
-  open += @doubts.filter(doubt => doubt.student == student).map(doubt => doubt.id)
-
-  Progress { unsaved, open }
+  Progress { unsaved, open: @pending.open_interviews(@board, student) }
 }
 
 // ## Interviews that aren't saved yet
@@ -298,29 +288,21 @@ pub fn Relay.forget_unsaved(edit self, count: Size) {
   for _ in 0..count { @unsaved.pop_front() }
 }
 
-// ## Marks that are being saved
-// A save can outlast its call.
+// ## Marks that are being saved, or are in doubt
+// pending.stet keeps track of them, and these wake whoever is waiting for the answer.
 
 // Returns the save's number.
 pub fn Relay.begin_save(edit self, call: Call, interview: Interview) -> Int {
-  save = Saving { call, interview }
-
-  // A second marker who is carrying on beside one save couldn't be recalled from another.
-  if not save.is_first_mark() and @is_saving(call) { fail Refusal.try_again }
-  @save_count += 1
-  @saves.put(@save_count, save)
-  @save_count
+  @pending.begin_save(Saving { call, interview })
 }
 
 // It's safe to repeat this.
 pub fn Relay.end_save(edit self, edit tx: Tx, number: Int, is_in_doubt: Bool) {
-  save = copy @saves.get(number) else return
+  save = @pending.end_save(number, is_in_doubt) else return
   tx.wake_all(wake_key(save.call.caller.name))
-  @saves.remove(number)
 
   if not save.is_first_mark() { return }
   if is_in_doubt {
-    @doubts.push(save.interview)
     tx.wake_all(doubt_raised)
   } else {
     // This save may have been all that kept the interview open.
@@ -328,24 +310,17 @@ pub fn Relay.end_save(edit self, edit tx: Tx, number: Int, is_in_doubt: Bool) {
   }
 }
 
-pub fn Relay.is_saving(self, call: Call) -> Bool { @saves.any((_, save) => save.call == call) }
+pub fn Relay.is_saving(self, call: Call) -> Bool { @pending.is_saving(call) }
 
-pub fn Relay.is_saving_first_mark(self, id: InterviewId) -> Bool {
-  @saves.any((_, save) => save.is_first_mark() and save.interview.id == id)
-}
-
-// ## Interviews that are in doubt
-// See doubts.stet.
-
-pub fn Relay.doubt_count(self) -> Size { @doubts.size }
+pub fn Relay.doubt_count(self) -> Size { @pending.doubts.size }
 
 pub fn Relay.clear_doubts(edit self, edit tx: Tx, count: Size) {
   // Any doubt that came later stays.
-  claim @doubts == (old @doubts)[count..]
+  claim @pending.doubts == (old @pending.doubts)[count..]
 
-  cleared = copy @doubts[..count]
-  @doubts.remove_range(0, count)
-  for interview in cleared { @flag_results(edit tx, interview.student, interview.id) }
+  for interview in @pending.clear_doubts(count) {
+    @flag_results(edit tx, interview.student, interview.id)
+  }
 }
 
 // ## Outboxes

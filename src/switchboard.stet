@@ -7,6 +7,9 @@ import ./terms { Caller, InterviewId, Name, Refusal }
 
 pub data Interview { id: InterviewId, student: Name, examiner: Name } where student != examiner
 
+// Anyone else who marks the interview is its second marker.
+pub fn Interview.is_first_marker(self, name: Name) -> Bool { name == @examiner }
+
 // Everyone does one thing at a time. A caller who is doing nothing has no Activity.
 pub type Activity =
   | waiting      // a student who is in line
@@ -440,7 +443,7 @@ pub fn Switchboard.settle(edit self, name: Name, id: InterviewId) {
   }
 
   interview = @mark_due(name, id) else return
-  if name == interview.examiner {
+  if interview.is_first_marker(name) {
     release(edit @activities, name)
   } else {
     @activities[name] = :ready(:idle)

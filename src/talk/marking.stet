@@ -55,18 +55,17 @@ fn give_mark(call: Call, id: InterviewId, mark: Mark) {
   end_save(save.number, is_in_doubt: false)
 }
 
-// A mark stays due while it's being saved, perhaps by an earlier call. So this waits to see, or the
-// student could be told that there's no mark and then get one.
+// An earlier call may still be saving this mark, so a skip can have to wait and see.
 pub fn skip(call: Call, id: InterviewId) {
-  name = call.caller.name
-  if interview_to_mark(call, id).examiner == name {
-    is_clear = relay.wake_key(name).wait_until(
-      forever,
-      () => shared_state.read(Shared, state => not state.is_saving_first_mark(id)),
-    )
-    if not is_clear { fail Refusal.try_again }
-  }
-
+  interview = interview_to_mark(call, id)
+  has_ruling = relay.wake_key(call.caller.name).wait_until(
+    forever,
+    () => shared_state.read(
+      Shared,
+      state => not state.must_wait_to_skip(call.caller.name, interview),
+    ),
+  )
+  if not has_ruling { fail Refusal.try_again }
   shared_state.change(Shared, (state, tx) => state.skip(edit tx, call, id))
 }
 
