@@ -5,6 +5,7 @@ import shared_state
 import tasks
 import server/rules
 import server/saved_state
+import ./chores
 import ./gradebook { database }
 import ./relay { Shared }
 
@@ -12,11 +13,7 @@ const retry_delay = 1s
 
 // Runs until it's canceled.
 pub fn follow_relay() {
-  while relay.doubt_raised.wait_until(forever, () => doubt_count() > 0)
-      and not tasks.is_canceled() {
-    // The store logs what's wrong with the disk.
-    clear_doubts() catch _ { _ = tasks.sleep(retry_delay) }
-  }
+  chores.keep_up(relay.doubt_raised, retry_delay, () => doubt_count() > 0, clear_doubts)
 }
 
 fn doubt_count() -> Size { shared_state.read(Shared, state => state.doubt_count()) }

@@ -16,7 +16,9 @@ pub fn Saving.is_first_mark(self) -> Bool { @interview.is_first_marker(@call.cal
 pub type Pending {
   saves: Table<Int, Saving> = Table(),
   save_count: Int = 0,
-  pub readonly doubts: List<Interview> = [],  // one for each such failure, oldest first
+
+  // There's one for each failed first mark that the disk may hold, oldest first.
+  pub readonly doubts: List<Interview> = [],
 }
 
 pub fn Pending.new() -> Pending { Pending {} }

@@ -6,6 +6,7 @@ import shared_state
 import tasks
 import server/rules
 import server/saved_state
+import ./chores
 import ./gradebook { database }
 import ./relay { Shared }
 
@@ -14,10 +15,7 @@ const retry_delay = 500ms
 
 // Runs until it's canceled.
 pub fn follow_relay() {
-  while relay.interview_begun.wait_until(forever, has_unsaved) and not tasks.is_canceled() {
-    // The store logs what's wrong with the disk.
-    save_batch() catch _ { _ = tasks.sleep(retry_delay) }
-  }
+  chores.keep_up(relay.interview_begun, retry_delay, has_unsaved, save_batch)
 }
 
 // Call this once no more interviews can begin.

@@ -374,19 +374,27 @@ fn Relay.post(edit self, edit tx: Tx, name: Name, text: Str, kind: Kind) {
 }
 
 // Does nothing unless a student of that name has a line.
-fn Relay.flag_results(edit self, edit tx: Tx, name: Name, id: InterviewId?) {
+fn Relay.flag_results(
+  edit self,
+  edit tx: Tx,
+  name: Name,
+  id: InterviewId?,
+  is_corrected: Bool = false,
+) {
   edit line = @lines.get_to_edit(name) else return
   if line.pass.caller.role is not :student { return }
   var news = line.news.take() else News {}
-  if id is some(changed) { news.ids.add(changed) }
+  if id is some(changed) {
+    news.ids.add(changed)
+    if is_corrected { news.corrected.add(changed) }
+  }
+
   line.news = news
   tx.wake_all(wake_key(name))
 }
 
 pub fn Relay.flag_correction(edit self, edit tx: Tx, interview: Interview) {
-  @flag_results(edit tx, interview.student, interview.id)
-  edit line = @lines.get_to_edit(interview.student) else return
-  if edit line.news is some(news) { news.corrected.add(interview.id) }
+  @flag_results(edit tx, interview.student, interview.id, is_corrected: true)
 }
 
 pub fn Relay.needs_attention(self, call: Call) -> Bool {
