@@ -10,8 +10,7 @@ limits src/main.stet
   // second mark for the scale.
   only src/review may use src/gradebook.Gradebook.last_marked
   only src/review may use src/gradebook.Gradebook.given_marks, src/gradebook.Gradebook.changes_to
-  only src/results may use src/gradebook.Gradebook.get_first_mark
-  only src/results may use src/gradebook.Gradebook.amendment_of
+  only src/results may use src/gradebook.Gradebook.without_second_mark
   only src/talk/managing may use src/gradebook.Gradebook.is_already_so
   only src/main, src/refit, src/secrecy may use src/gradebook.Gradebook.shared_interviews
 

@@ -55,6 +55,10 @@ pub fn Amendment.after(take self, action: Action) -> Amendment {
   self
 }
 
-pub fn Amendment.mark_that_counts(self, examiner: Name, given: Mark) -> Mark {
-  @marks.get(examiner) else given
+// One examiner's mark for an interview. `counted` is its latest correction, or else the mark given.
+pub data Marking { examiner: Name, given: Mark, counted: Mark }
+
+pub fn Amendment.apply_to(self, take examiner: Name, given: Mark) -> Marking {
+  counted = @marks.get(examiner) else given
+  Marking { examiner, given, counted }
 }

@@ -1,11 +1,12 @@
 // All that's saved: the marks, the interviews that don't have one, and managers' changes.
 import server/saved_state
 import server/store
-import ./changes { Action, Amendment, Change }
+import ./changes { Action, Amendment, Change, Marking }
 import ./scale { SharedInterview }
 import ./switchboard { Interview }
 import ./terms { InterviewId, is_before, later, Mark, Name, Refusal }
 
+// These hold the marks as they were given.
 pub data FirstMark { student: Name, examiner: Name, mark: Mark }
 pub data SecondMark { examiner: Name, mark: Mark }
 data FirstMarkIndexes { student: store.Index<Name> }
@@ -28,12 +29,18 @@ ChangeIndexes is store.Indexes<Int, Change> {
   fn add_keys(edit self, _number: Int, change: Change) { @interview.add(change.id) }
 }
 
-// An interview that has its first mark, with the marks that now count.
-pub data Marked { id: InterviewId, first: FirstMark, second: SecondMark?, is_excluded: Bool }
+// An interview that has its first mark, as it stands after managers' changes.
+pub data Marked {
+  id: InterviewId,
+  student: Name,
+  first: Marking,
+  second: Marking?,
+  is_excluded: Bool,
+}
 
-fn Marked.mark_by(self, examiner: Name) -> Mark? {
-  if @first.examiner == examiner { return @first.mark }
-  if @second?.examiner == examiner { @second?.mark } else { none }
+fn Marked.counted_for(self, examiner: Name) -> Mark? {
+  if @first.examiner == examiner { return @first.counted }
+  if @second?.examiner == examiner { @second?.counted } else { none }
 }
 
 pub type Gradebook {
@@ -205,28 +212,38 @@ pub fn Gradebook.add_change(edit self, change: Change) fails Refusal {
 
 // Fails if the change can't be made.
 pub fn Gradebook.is_already_so(self, change: Change) -> Bool fails Refusal {
-  marked = @as_marked(change.id, @first_marks.get(change.id) else fail Refusal.no_mark)
+  first = @first_marks.get(change.id) else fail Refusal.no_mark
+  marked = @as_marked(change.id, first, @second_marks.get(change.id))
   match change.action {
-    :correct(examiner, mark) => mark == (marked.mark_by(examiner) else fail Refusal.no_mark)
+    :correct(examiner, mark) => mark == (marked.counted_for(examiner) else fail Refusal.no_mark)
     :exclude | :include if marked.second is none => fail Refusal.not_shared
     :exclude => marked.is_excluded
     :include => not marked.is_excluded
   }
 }
 
-pub fn Gradebook.amendment_of(self, id: InterviewId) -> Amendment {
+fn Gradebook.amendment_of(self, id: InterviewId) -> Amendment {
   @amendments.get(id) else Amendment {}
 }
 
-fn Gradebook.as_marked(self, id: InterviewId, take first: FirstMark) -> Marked {
+// Results, managers' lists and the scale all get the marks that count from here.
+fn Gradebook.as_marked(
+  self,
+  id: InterviewId,
+  take first: FirstMark,
+  take second: SecondMark?,
+) -> Marked {
   amendment = @amendment_of(id)
-  first.mark = amendment.mark_that_counts(first.examiner, first.mark)
-  second = @second_marks.get(id).map(given => SecondMark {
-    ..given,
-    mark: amendment.mark_that_counts(given.examiner, given.mark),
-  })
-
-  Marked { id, first, second, is_excluded: amendment.is_excluded }
+  Marked {
+    id,
+    student: take first.student,
+    first: amendment.apply_to(take first.examiner, first.mark),
+    second: match take second {
+      some(row) => amendment.apply_to(take row.examiner, row.mark)
+      none => none
+    },
+    is_excluded: amendment.is_excluded,
+  }
 }
 
 // Returns the highest id that has been saved, or 0.
@@ -270,10 +287,18 @@ pub fn Gradebook.last_of(self, student: Name, before: InterviewId?) -> Interview
   later(marked.limit(1).keys().first(), unmarked.limit(1).keys().first())
 }
 
-pub fn Gradebook.get_first_mark(self, id: InterviewId) -> FirstMark? {
-  claim result == @first_mark(id)
+// Returns an interview for its student's result, which has no use for the second mark.
+pub fn Gradebook.without_second_mark(self, id: InterviewId) -> Marked? {
+  claim match (result, @first_mark(id)) {
+    (some(marked), some(saved)) => (marked.student, marked.first.examiner, marked.first.given)
+        == (saved.student, saved.examiner, saved.mark)
+      and marked.first.counted == @counted(id, saved.examiner, saved.mark)
+      and marked.second is none
+    (none, none) => true
+    else => false
+  }
 
-  @first_marks.get(id)
+  @as_marked(id, try @first_marks.get(id), none)
 }
 
 // Returns the last `count` that are wanted, in order of id. It may have to look at every interview.
@@ -286,7 +311,7 @@ pub fn Gradebook.last_marked(
   var found = List<Marked>()
   for row in @first_marks.all().before(before).reversed() {
     if found.size == count { break }
-    marked = @as_marked(row.key(), row.value())
+    marked = @as_marked(row.key(), row.value(), @second_marks.get(row.key()))
     if is_wanted(marked) { found.push(marked) }
   }
 
@@ -330,15 +355,15 @@ pub fn Gradebook.shared_interviews(self) -> List<SharedInterview> {
   claim result
     == @second_marks.entries().filter_map(((id, second)) => @paired_with_first(id, second))
 
-  @second_marks.all().to_list().filter_map(((id, second)) => {
-    first = try @first_marks.get(id)
-    amendment = @amendment_of(id)
-    if amendment.is_excluded { return none }
+  @second_marks.all().to_list().filter_map(((id, row)) => {
+    marked = @as_marked(id, try @first_marks.get(id), row)
+    if marked.is_excluded { return none }
+    second = try take marked.second
     SharedInterview {
-      examiner: first.examiner,
-      mark: amendment.mark_that_counts(first.examiner, first.mark),
-      second_marker: second.examiner,
-      second_mark: amendment.mark_that_counts(second.examiner, second.mark),
+      examiner: take marked.first.examiner,
+      mark: marked.first.counted,
+      second_marker: take second.examiner,
+      second_mark: second.counted,
     }
   })
 }

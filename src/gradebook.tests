@@ -26,7 +26,7 @@ test "an interview that has only its second mark still keeps its id" {
 test "an interview's mark may be saved before the interview is" {
   var book = book_with_marks()
   book.add_interview(interview)
-  expect book.get_first_mark(7) == sams_mark and book.unmarked.size() == 0
+  expect book.first_marks.get(7) == sams_mark and book.unmarked.size() == 0
 }
 
 fn is_allowed(make_edit: fn(edit Gradebook)) -> Bool {

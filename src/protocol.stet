@@ -156,8 +156,8 @@ pub fn standing_line(standing: Standing) -> Text {
 }
 
 pub fn marked_line(marked: Marked) -> Text {
-  var line = "MARKED {marked.id} {marked.first.student} {marked.first.examiner} {marked.first.mark}"
-  if marked.second is some(second) { line.add(" second {second.examiner} {second.mark}") }
+  var line = "MARKED {marked.id} {marked.student} {marked.first.examiner} {marked.first.counted}"
+  if marked.second is some(second) { line.add(" second {second.examiner} {second.counted}") }
   if marked.is_excluded { line.add(" excluded") }
   line
 }

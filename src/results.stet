@@ -1,5 +1,6 @@
 // What a student is told about their marks, and a manager about the examiners. Apart from
 // review.stet, this is the only way that a mark, or anything worked out from one, leaves the relay.
+import ./changes { Marking }
 import ./gradebook { Gradebook }
 import ./scale { Adjusted, Scale, Standing }
 import ./terms { Caller, InterviewId, is_before, later, Mark, Name, Refusal }
@@ -142,17 +143,13 @@ fn outcome_of(
   student: Name,
   id: InterviewId,
 ) -> Outcome? {
-  row = book.get_first_mark(id) else return if progress.open.has(id) { none } else { :unmarked(id) }
-  if row.student != student { panic("an id is never shared by two interviews") }
-  raw = book.amendment_of(id).mark_that_counts(row.examiner, row.mark)
-  was: Mark? = if raw == row.mark { none } else { row.mark }
-  :marked(Result {
-    id,
-    examiner: row.examiner,
-    raw,
-    adjusted: scale.adjust(row.examiner, raw),
-    was,
-  })
+  marked = book.without_second_mark(id)
+    else return if progress.open.has(id) { none } else { :unmarked(id) }
+  if marked.student != student { panic("an id is never shared by two interviews") }
+  Marking { examiner, given, counted } = take marked.first
+  adjusted = scale.adjust(examiner, counted)
+  was: Mark? = if counted == given { none } else { given }
+  :marked(Result { id, examiner, raw: counted, adjusted, was })
 }
 
 // An examiner who knew their strictness would make up for it, and be adjusted twice.

@@ -21,12 +21,12 @@ pub fn find(book: Gradebook, caller: Caller, search: Search, before: InterviewId
 }
 
 fn involves(marked: Marked, name: Name) -> Bool {
-  marked.first.student == name or marked.first.examiner == name or marked.second?.examiner == name
+  marked.student == name or marked.first.examiner == name or marked.second?.examiner == name
 }
 
 fn has_gap(marked: Marked, points: Mark) -> Bool {
   second = marked.second else return false
-  not marked.is_excluded and (Int(marked.first.mark) - second.mark).abs() >= points
+  not marked.is_excluded and (Int(marked.first.counted) - second.counted).abs() >= points
 }
 
 pub type Entry = given(examiner: Name, mark: Mark) | changed(Change)
