@@ -1,21 +1,14 @@
 // Scenes about how a manager puts a mark right.
 import tasks
-import server/scenarios { close, DiskFault, kill, power_loss, set_disk_fault, start, wait }
+import server/scenarios { close, DiskFault, power_loss, set_disk_fault, start, wait }
 import ./scenes {
-  begin, change_roster, dial_in, end, hello, mark_alone, receive, results, roster, roster_line,
-  send, share, token_of, with_server,
+  begin, begin_shared, change_roster, dial_in, end, end_shared, hello, mark_alone, receive, restart,
+  results, roster, roster_line, send, share, token_of, with_both_marks_due, with_server,
 }
 
 with scenarios
 
 fn change(request: Str) { expect send("max", request) == "OK" }
-
-fn restart(callers: [Str]) {
-  kill()
-  for name in callers { close(name) }
-  start([])
-  dial_in(["max"])
-}
 
 fn add_managers(names: [Str]) {
   change_roster(roster() + names.map(name => roster_line(name, 3)).join(""))
@@ -41,7 +34,8 @@ test "a correction counts in place of the mark given, survives a restart, and ca
     change("CORRECT 1 eve 70 Typing slip")
     expect receive("sam") == ""
 
-    restart(["sam", "max"])
+    restart(:crash, ["sam", "max"])
+    dial_in(["max"])
     expect hello("sam") == "WELCOME sam student\nRESULT 1 eve raw 70 was 7"
     history = "GIVEN eve 7\nCORRECTED eve 70 by max Typing slip"
     expect send("max", "HISTORY 1") == "{history}\nOK"
@@ -64,11 +58,8 @@ test "a student isn't told that a second mark was corrected" {
 }
 
 test "a first mark can be corrected while the second is due" {
-  with_server(() => {
-    dial_in(["sam", "eve", "eli", "max"])
-    expect send("eve", "READY") == "OK" and send("eli", "READY") == "OK"
-    expect send("sam", "READY\nEND 1").ends_with("ENDED 1")
-    expect send("eve", "MARK 1 7").ends_with("OK") and receive("eli").ends_with("ASSESS 1 sam")
+  with_both_marks_due(["max"], () => {
+    expect send("eve", "MARK 1 7") == "OK" and receive("eli") == ""
     expect send("max", "EXCLUDE 1 Bad sound") == "ERR not_shared"
     expect send("max", "CORRECT 1 eli 50 Guess") == "ERR no_mark"
 
@@ -137,7 +128,8 @@ test "an exclusion can withdraw an adjustment, and including the interview again
     scale = "EXAMINER eli shared 3\nEXAMINER eve shared 3\nOK"
     expect send("max", "SCALE") == scale
 
-    restart(["sam", "max"])
+    restart(:crash, ["sam", "max"])
+    dial_in(["max"])
     expect send("max", "SCALE") == scale
     expect hello("sam") == "WELCOME sam student\n" + results([1, 2, 3, 4], "eve raw 70")
     kept = [1, 2, 3].map(id => "MARKED {id} sam eve 70 second eli 60\n").join("")
@@ -281,9 +273,9 @@ test "when managers correct a mark at once, each change is recorded once and the
 
 test "the scale catches up when a second mark and an exclusion come at once" {
   with_panel(() => {
-    expect send("eve", "READY") == "OK" and send("eli", "READY") == "OK"
-    expect send("sue", "READY\nEND 5").ends_with("ENDED 5")
-    expect send("eve", "MARK 5 70").ends_with("OK") and receive("eli").ends_with("ASSESS 5 sue")
+    begin_shared(5, "sue", "eve", "eli")
+    end_shared(5, "sue", "eve", "eli")
+    expect send("eve", "MARK 5 70") == "OK" and receive("eli") == ""
     replies = simulate(only: [], () => {
       tasks.all(() => send("eli", "MARK 5 20"), () => send("max", "EXCLUDE 4 Bad sound"))
     })

@@ -1,8 +1,8 @@
 // Compares the whole relay with a plain model, over any order of interviews, changes and restarts.
-import server/scenarios { close, power_loss, start }
+import server/scenarios
 import ./protocol
 import ./scale { Scale, SharedInterview }
-import ./scenes { dial_in, hello, receive, send, share, with_server }
+import ./scenes { dial_in, hello, receive, restart, send, share, with_server }
 import ./terms { Mark }
 
 with scenarios
@@ -101,9 +101,7 @@ fn Model.interview(edit self, markers: [(Examiner, Grade)]) {
 }
 
 fn Model.restart(self) {
-  power_loss()
-  for name in ["sam", "eve", "eli", "ed", "max"] { close(name) }
-  start([])
+  restart(:power_cut, ["sam", "eve", "eli", "ed", "max"])
   dial_in(["eve", "eli", "ed", "max"])
   expect hello("sam") == "WELCOME sam student\n" + @results().join("\n")
 }

@@ -1,21 +1,12 @@
 // Scenes about a first mark whose save failed, and which the disk may hold all the same.
 import tasks
-import server/scenarios {
-  close, kill, main_host, power_loss, send_sigterm, set_disk_fault, start, wait,
+import server/scenarios { close, main_host, set_disk_fault, wait }
+import ./scenes {
+  begin, dial_in, end, hello, mend_disk, receive, relist, restart, roster_line, send, Stop,
+  with_both_marks_due, with_mark_due,
 }
-import ./scenes { begin, dial_in, end, hello, receive, relist, roster_line, send, with_server }
 
 with scenarios
-
-// Runs the scene from the point at which Eve owes Sam the mark for interview 1.
-fn with_mark_due(scene: fn()) {
-  with_server(() => {
-    dial_in(["sam", "eve"])
-    begin(1, "sam", "eve")
-    end(1, "sam", "eve")
-    scene()
-  })
-}
 
 // The disk takes `good` more writes, syncs or truncates, and then fails `bad` of them.
 fn break_disk(good: Int = 1, bad: Size = 10_000) {
@@ -23,28 +14,9 @@ fn break_disk(good: Int = 1, bad: Size = 10_000) {
   main_host().edit_disk(disk => { disk.failing_changes = failures })
 }
 
-fn mend_disk() {
-  main_host().edit_disk(disk => {
-    disk.failing_changes = []
-    disk.false_sync_failures = 0
-  })
-
-  set_disk_fault(:ok, optional: true)
-}
-
-type Stop = signal | crash | power_cut
-
 // Returns what Sam is sent when he dials in again.
-fn restart(stop: Stop) -> Text {
-  match stop {
-    :signal => send_sigterm()
-    :crash => kill()
-    :power_cut => power_loss()
-  }
-
-  for name in ["sam", "eve"] { close(name) }
-  mend_disk()
-  start([])
+fn welcome_after(stop: Stop) -> Text {
+  restart(stop, ["sam", "eve"])
   hello("sam")
 }
 
@@ -56,7 +28,7 @@ test "a skipped mark doesn't come back at a restart, after a sync and a truncate
     expect send("eve", "SKIP 1") == "OK"
     expect receive("sam") == "UNMARKED 1"
     wait(10s)
-    expect restart(each(Stop.all)) == "WELCOME sam student\nUNMARKED 1"
+    expect welcome_after(each(Stop.all)) == "WELCOME sam student\nUNMARKED 1"
   })
 }
 
@@ -72,7 +44,7 @@ test "a mark that the disk may hold can't be skipped until the disk works again"
     wait(10s)
     expect send("eve", "SKIP 1") == "OK"
     expect receive("sam") == "UNMARKED 1"
-    expect restart(each(Stop.all)) == "WELCOME sam student\nUNMARKED 1"
+    expect welcome_after(each(Stop.all)) == "WELCOME sam student\nUNMARKED 1"
   })
 }
 
@@ -87,7 +59,7 @@ test "a removed examiner's student has no outcome while the disk may hold her ma
     mend_disk()
     wait(9s)
     expect receive("sam") == "UNMARKED 1"
-    expect restart(each(Stop.all)) == "WELCOME sam student\nUNMARKED 1"
+    expect welcome_after(each(Stop.all)) == "WELCOME sam student\nUNMARKED 1"
   })
 }
 
@@ -102,7 +74,7 @@ test "a mark that's in doubt can be given again" {
     expect send("eve", "MARK 1 70") == "OK"
     wait(10s)
     expect receive("sam") == "RESULT 1 eve raw 70"
-    expect restart(each(Stop.all)) == "WELCOME sam student\nRESULT 1 eve raw 70"
+    expect welcome_after(each(Stop.all)) == "WELCOME sam student\nRESULT 1 eve raw 70"
   })
 }
 
@@ -121,11 +93,7 @@ test "an interview that's in doubt holds up no other, even one whose mark the st
 }
 
 test "a second marker can always skip, and a failed second mark holds up nobody" {
-  with_server(() => {
-    dial_in(["sam", "eve", "eli"])
-    for examiner in ["eve", "eli"] { expect send(examiner, "READY") == "OK" }
-    expect send("sam", "READY\nEND 1").ends_with("ENDED 1")
-    for examiner in ["eve", "eli"] { expect receive(examiner).ends_with("ASSESS 1 sam") }
+  with_both_marks_due(() => {
     break_disk()
     (marker, reply) = each(("eve", "ERR try_again"), ("eli", "OK"))
     expect send(marker, "MARK 1 7") == "ERR try_again"
@@ -146,7 +114,7 @@ test "two examiners may mark and skip at once on a failing disk" {
     })
 
     told = receive("sam").lines().map(line => Text(line))
-    outcomes = restart(:crash).lines().map(line => Text(line))
+    outcomes = welcome_after(:crash).lines().map(line => Text(line))
     expect outcomes.size == 3 and told.all(line => outcomes.has(line))
   })
 }
@@ -206,7 +174,7 @@ fn play(step: Step) -> Text {
     :fault(fault) => cause(fault)
     :mend => mend_disk()
     :stop(stop) => {
-      told = restart(stop) + "\n"
+      told = welcome_after(stop) + "\n"
       dial_in(["eve"])
     }
   }

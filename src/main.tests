@@ -157,7 +157,7 @@ fn main_with_swap() -> u8 {
   with saved_state.Store = database.open_in("data") {
     with relay.Shared = relay.new(0, Scale([]), roster.load("roster")) {
       with sockets.Sockets = RosterSwap { next: Frozen.of(roster.load("next")) } {
-        serve(cli.read<Options>("relay").listen, listener.no_background)
+        scenes.serve(listener.no_background)
       }
     }
   } catch _ {
@@ -169,17 +169,11 @@ fn main_with_swap() -> u8 {
 
 test "a caller who loses the right to dial in while signing in gets no call" {
   next = roster_after(each(Loss.all), :eve)
-  settings: List<Str> = ["--listen", "127.0.0.1:8090", "--roster", "roster"]
-  scenarios.run(
-    main_with_swap,
-    settings: settings,
-    files: [("roster", roster().bytes), ("next", next.bytes)],
-    () => {
-      expect send("eve", "HELLO {token_of("eve")}\nREADY") == "BYE denied"
-      dial_in(["sam"])
-      expect send("sam", "READY") == "OK"
-    },
-  )
+  scenarios.run(main_with_swap, files: [("roster", roster().bytes), ("next", next.bytes)], () => {
+    expect send("eve", "HELLO {token_of("eve")}\nREADY") == "BYE denied"
+    dial_in(["sam"])
+    expect send("sam", "READY") == "OK"
+  })
 }
 
 // ## Losing the right to dial in

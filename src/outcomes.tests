@@ -1,8 +1,9 @@
 // Scenes about how students learn the outcome of an interview: a result, or UNMARKED.
 import tasks
-import server/scenarios { close, kill, power_loss, send_sigterm, set_disk_fault, start, wait }
+import server/scenarios { close, power_loss, send_sigterm, set_disk_fault, start, wait }
 import ./scenes {
-  begin, dial_in, end, hello, receive, relist, roster, roster_line, send, token_of, with_server,
+  begin, dial_in, end, hello, receive, relist, restart, roster, roster_line, send, Stop, token_of,
+  with_mark_due, with_second_marker, with_server,
 }
 
 with scenarios
@@ -24,9 +25,7 @@ fn mark_sams(id: Int, examiner: Str, mark: Int) {
 }
 
 test "unmarked interviews are listed among a student's results, even if he had hung up" {
-  with_server(() => {
-    dial_in(["sam", "sue", "eve"])
-    interview(1, "sam", "eve")
+  with_mark_due(["sue"], () => {
     mark_sams(1, "eve", 60)
     interview(2, "sam", "eve")
     close("sam")
@@ -43,9 +42,7 @@ test "unmarked interviews are listed among a student's results, even if he had h
 }
 
 test "unmarked interviews count toward a page's 100" {
-  with_server(() => {
-    dial_in(["sam", "eve"])
-    interview(1, "sam", "eve")
+  with_mark_due(() => {
     mark_sams(1, "eve", 60)
     for id in 2..=101 {
       interview(id, "sam", "eve")
@@ -61,9 +58,7 @@ test "unmarked interviews count toward a page's 100" {
 }
 
 test "a student is sent an outcome that comes too late for the latest page" {
-  with_server(() => {
-    dial_in(["sam", "eve", "eli"])
-    interview(1, "sam", "eve")
+  with_mark_due(["eli"], () => {
     for id in 2..=101 {
       interview(id, "sam", "eli")
       skip_sams(id, "eli")
@@ -77,27 +72,16 @@ test "a student is sent an outcome that comes too late for the latest page" {
 
 // ## Restarts
 
-type Stop = signal | crash | power_cut
-
-// A crash may forget an interview that began in its last second.
-fn restart(stop: Stop, callers: [Str]) {
+// A crash may forget an interview that began in its last second, so this lets that second pass.
+fn restart_when_saved(stop: Stop, callers: [Str]) {
   if stop is not :signal { wait(1s) }
-  match stop {
-    :signal => send_sigterm()
-    :crash => kill()
-    :power_cut => power_loss()
-  }
-
-  for name in callers { close(name) }
-  start([])
+  restart(stop, callers)
 }
 
 test "a restart leaves open interviews unmarked, and doesn't use their numbers again" {
-  with_server(() => {
-    dial_in(["sam", "sue", "eve", "eli"])
-    interview(1, "sam", "eve")
+  with_mark_due(["sue", "eli"], () => {
     begin(2, "sue", "eli")
-    restart(each(Stop.all), ["sam", "sue", "eve", "eli"])
+    restart_when_saved(each(Stop.all), ["sam", "sue", "eve", "eli"])
     expect hello("sam") == "WELCOME sam student\nUNMARKED 1"
     expect hello("sue") == "WELCOME sue student\nUNMARKED 2"
     expect hello("eve") == "WELCOME eve examiner"
@@ -119,7 +103,7 @@ test "interviews don't wait for a bad disk, and are kept once it's mended" {
     wait(each(1s, 5m))
     set_disk_fault(:ok, optional: true)
     wait(20s)
-    restart(:power_cut, ["sam", "eve"])
+    restart_when_saved(:power_cut, ["sam", "eve"])
     expect hello("sam") == "WELCOME sam student\nUNMARKED 1\nUNMARKED 2"
   })
 }
@@ -132,16 +116,14 @@ test "a signal waits for the interviews that the disk hasn't taken yet" {
     skip_sams(1, "eve")
     begin(2, "sam", "eve")
     set_disk_fault(:ok, optional: true)
-    restart(:signal, ["sam", "eve"])
+    restart_when_saved(:signal, ["sam", "eve"])
     expect hello("sam") == "WELCOME sam student\nUNMARKED 1\nUNMARKED 2"
   })
 }
 
 // This runs many times, with a crash, a power loss or a bad disk at each step in turn.
 test "whatever fails, an interview has one outcome after a restart, and it's the one that was told" {
-  with_server(() => {
-    dial_in(["sam", "eve"])
-    interview(1, "sam", "eve")
+  with_mark_due(() => {
     requests = each("SKIP 1", "MARK 1 60\nSKIP 1")
     (_, told) = simulate(() => (send("eve", requests), receive("sam")))
     power_loss()
@@ -157,9 +139,7 @@ test "whatever fails, an interview has one outcome after a restart, and it's the
 // ## The roster
 
 test "an examiner who is made a student no longer owes her mark, and can't give it" {
-  with_server(() => {
-    dial_in(["sam", "eve"])
-    interview(1, "sam", "eve")
+  with_mark_due(() => {
     close("eve")
     relist("eve", roster_line("eve", 1))
     expect receive("sam") == "UNMARKED 1"
@@ -170,9 +150,7 @@ test "an examiner who is made a student no longer owes her mark, and can't give 
 }
 
 test "an examiner who only gets a new token still owes her mark" {
-  with_server(() => {
-    dial_in(["sam", "eve"])
-    interview(1, "sam", "eve")
+  with_mark_due(() => {
     close("eve")
     relist("eve", "eve 2 {token_of("new")}\n")
     expect send("sam", "RESULTS") == "OK"
@@ -182,11 +160,7 @@ test "an examiner who only gets a new token still owes her mark" {
 }
 
 test "an interview whose examiner is taken off the roster is unmarked for good" {
-  with_server(() => {
-    dial_in(["sam", "eve", "eli"])
-    for examiner in ["eve", "eli"] { expect send(examiner, "READY") == "OK" }
-    expect send("sam", "READY") == "OK\nINTERVIEW 1 eve"
-    expect receive("eve") == "INTERVIEW 1 sam" and receive("eli") == "LISTEN 1 sam"
+  with_second_marker(() => {
     relist("eve", "")
     expect receive("eve") == "BYE denied"
     expect receive("sam") == "ENDED 1\nUNMARKED 1"
@@ -195,7 +169,7 @@ test "an interview whose examiner is taken off the roster is unmarked for good" 
     expect send("sam", "RESULTS") == "UNMARKED 1\nOK"
 
     if each(false, true) {
-      restart(:crash, ["sam", "eli"])
+      restart_when_saved(:crash, ["sam", "eli"])
       expect hello("sam") == "WELCOME sam student\nUNMARKED 1"
     }
 
@@ -234,15 +208,13 @@ test "a mark that's being saved when its examiner is taken off the roster counts
     expect send("sam", "RESULTS") == "{outcome}\nOK"
 
     set_disk_fault(:ok)
-    restart(:crash, ["sam"])
+    restart_when_saved(:crash, ["sam"])
     expect hello("sam") == "WELCOME sam student\n{outcome}"
   })
 }
 
 test "a signal that comes while a removed examiner's mark is being saved gives no second outcome" {
-  with_server(() => {
-    dial_in(["sam", "eve"])
-    interview(1, "sam", "eve")
+  with_mark_due(() => {
     set_disk_fault(:slow(20s))
     expect send("eve", "MARK 1 60") == ""
     relist("eve", "")
@@ -255,9 +227,7 @@ test "a signal that comes while a removed examiner's mark is being saved gives n
 }
 
 test "a mark, its examiner's removal and the student's question may come at once" {
-  with_server(() => {
-    dial_in(["sam", "eve"])
-    interview(1, "sam", "eve")
+  with_mark_due(() => {
     without_eve = roster().replace(roster_line("eve", 2), "")
     (reply, _, heard) = simulate(only: [], () => {
       tasks.all(
@@ -368,7 +338,7 @@ fn Model.play(edit self, step: Step) {
       @hear(student, hello(student.name))
     }
     :restart(stop) => {
-      restart(stop, @told.keys().map(student => student.name) + ["eve", "eli"])
+      restart_when_saved(stop, @told.keys().map(student => student.name) + ["eve", "eli"])
       @told = Map()
       for edit entry in @entries {
         if entry.stage is not :marked { entry.stage = :unmarked }

@@ -1,6 +1,6 @@
 // Scenes about how a manager finds a wrong mark.
 import server/scenarios
-import ./scenes { begin, dial_in, end, mark_alone, receive, send, share, with_server }
+import ./scenes { begin_shared, dial_in, end_shared, mark_alone, receive, send, share, with_server }
 
 with scenarios
 
@@ -49,9 +49,9 @@ fn with_skipped_interview(scene: fn()) {
   with_server(() => {
     dial_in(["sam", "eve", "eli", "max"])
     mark_alone(1, "eve", 60)
-    expect send("eve", "READY") == "OK" and send("eli", "READY") == "OK"
-    expect send("sam", "READY\nEND 2").ends_with("ENDED 2")
-    expect send("eve", "SKIP 2").ends_with("OK") and send("eli", "MARK 2 50").ends_with("OK")
+    begin_shared(2, "sam", "eve", "eli")
+    end_shared(2, "sam", "eve", "eli")
+    expect send("eve", "SKIP 2") == "OK" and send("eli", "MARK 2 50") == "OK"
     expect receive("sam") == "UNMARKED 2"
     scene()
   })

@@ -1,10 +1,9 @@
 // Scenes about which rosters take effect.
 import server/scenarios { checkpoint, send_sigterm, start, wait, write_file }
 import ./scenes {
-  begin, change_roster, dial_in, end, hello, mark_alone, receive, roster_line, send, token_of,
-  with_server,
+  begin, change_roster, dial_in, hello, mark_alone, receive, roster_line, send, token_of,
+  with_mark_due, with_server,
 }
-
 import ./terms { Role }
 
 with scenarios
@@ -62,10 +61,7 @@ test "names that differ only in case are two people" {
 }
 
 test "a roster with a student called Eve, or with nobody, costs Sam no mark" {
-  with_server(() => {
-    dial_in(["sam", "eve"])
-    begin(1, "sam", "eve")
-    end(1, "sam", "eve")
+  with_mark_due(() => {
     slips: List<(Text, Text)> = [
       (scenes.roster() + "eve 1 {other_token}\n", "ignored, since eve"),
       ("\n", "ignored, since it lists nobody"),

@@ -1,6 +1,6 @@
 // Helpers for scenes, which run the real main on a simulated network, disk and clock.
 import server/listener
-import server/scenarios { write_bytes }
+import server/scenarios { main_host, set_disk_fault, write_bytes }
 import ./main
 import ./talk
 
@@ -76,6 +76,49 @@ pub fn end(id: Int, student: Str, examiner: Str) {
   expect receive(student) == "ENDED {id}"
 }
 
+// Puts both examiners in line and then the student, which has to begin the interview with this id.
+pub fn begin_shared(id: Int, student: Str, examiner: Str, second_marker: Str) {
+  for name in [examiner, second_marker] { expect send(name, "READY") == "OK" }
+  expect send(student, "READY") == "OK\nINTERVIEW {id} {examiner}"
+  expect receive(examiner) == "INTERVIEW {id} {student}"
+  expect receive(second_marker) == "LISTEN {id} {student}"
+}
+
+// The examiner ends the interview, and then both owe a mark.
+pub fn end_shared(id: Int, student: Str, examiner: Str, second_marker: Str) {
+  end(id, student, examiner)
+  expect receive(second_marker) == "ENDED {id}\nASSESS {id} {student}"
+}
+
+// Runs the scene from the point at which Eve owes Sam the mark for interview 1.
+pub fn with_mark_due(bystanders: [Str] = [], scene: fn()) {
+  with_server(() => {
+    dial_in(["sam", "eve"])
+    dial_in(bystanders)
+    begin(1, "sam", "eve")
+    end(1, "sam", "eve")
+    scene()
+  })
+}
+
+// Runs the scene from the start of interview 1, between Sam and Eve, to which Eli is listening.
+pub fn with_second_marker(bystanders: [Str] = [], scene: fn()) {
+  with_server(() => {
+    dial_in(["sam", "eve", "eli"])
+    dial_in(bystanders)
+    begin_shared(1, "sam", "eve", "eli")
+    scene()
+  })
+}
+
+// The same, from the point at which Eve and Eli both owe a mark.
+pub fn with_both_marks_due(bystanders: [Str] = [], scene: fn()) {
+  with_second_marker(bystanders, () => {
+    end_shared(1, "sam", "eve", "eli")
+    scene()
+  })
+}
+
 // Runs a whole interview with Sam, which has no second marker.
 pub fn mark_alone(id: Int, examiner: Str, mark: Int) {
   begin(id, "sam", examiner)
@@ -84,8 +127,8 @@ pub fn mark_alone(id: Int, examiner: Str, mark: Int) {
   expect receive("sam") == "RESULT {id} {examiner} raw {mark}"
 }
 
-// Runs a whole interview, in which two examiners who aren't in line each give a mark. It leaves the
-// student's results unread.
+// Runs a whole interview, in which two examiners who aren't in line each give a mark. It discards
+// what the student hadn't read, and leaves their new results unread.
 pub fn share(
   id: Int,
   examiner: Str,
@@ -94,16 +137,39 @@ pub fn share(
   second_mark: Int,
   student: Str = "sam",
 ) {
-  for name in [examiner, second_marker] { expect send(name, "READY") == "OK" }
-  expect send(student, "READY\nEND {id}").contains("ENDED {id}")
-  expect receive(examiner).ends_with("ASSESS {id} {student}")
-  expect receive(second_marker) == "LISTEN {id} {student}\nENDED {id}\nASSESS {id} {student}"
+  _ = receive(student)
+  begin_shared(id, student, examiner, second_marker)
+  end_shared(id, student, examiner, second_marker)
   expect send(examiner, "MARK {id} {mark}") == "OK"
   expect send(second_marker, "MARK {id} {second_mark}\nCANCEL") == "OK\nOK"
 }
 
 // The results of these interviews, which all end alike.
 pub fn results(ids: [Int], ending: Str) -> Text { ids.map(id => "RESULT {id} {ending}").join("\n") }
+
+pub fn mend_disk() {
+  main_host().edit_disk(disk => {
+    disk.failing_changes = []
+    disk.false_sync_failures = 0
+  })
+
+  set_disk_fault(:ok, optional: true)
+}
+
+pub type Stop = signal | crash | power_cut
+
+// Stops the relay, hangs up those callers, and starts it again on a disk that works.
+pub fn restart(stop: Stop, callers: [Str]) {
+  match stop {
+    :signal => scenarios.send_sigterm()
+    :crash => scenarios.kill()
+    :power_cut => scenarios.power_loss()
+  }
+
+  for name in callers { scenarios.close(name) }
+  mend_disk()
+  scenarios.start([])
+}
 
 // A line that a caller sends. A bare "HELLO" dials in, after hanging up any earlier call. If the
 // name is "roster", the line is that file's new text.

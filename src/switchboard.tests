@@ -1,30 +1,18 @@
 // Scenes about second markers.
 import tasks
 import server/scenarios { close, power_loss, set_disk_fault, start }
-import ./scenes { Cue, dial_in, end, hello, receive, send, token_of, transcript, with_server }
 import ./protocol
+import ./scenes {
+  Cue, dial_in, end, end_shared, hello, receive, send, token_of, transcript, with_both_marks_due,
+  with_second_marker,
+}
 import ./terms { Mark }
 import ./who
 
-// Runs the scene from the start of interview 1, between Sam and Eve, to which Eli is listening.
-fn with_second_marker(scene: fn()) {
-  with_server(() => {
-    dial_in(["sam", "sue", "eve", "eli", "ed"])
-    for examiner in ["eve", "eli"] { expect send(examiner, "READY") == "OK" }
-    expect send("sam", "READY") == "OK\nINTERVIEW 1 eve"
-    expect receive("eve") == "INTERVIEW 1 sam"
-    expect receive("eli") == "LISTEN 1 sam"
-    scene()
-  })
-}
-
-fn end_for_all() {
-  end(1, "sam", "eve")
-  expect receive("eli") == "ENDED 1\nASSESS 1 sam"
-}
+const bystanders: List<Str> = ["sue", "ed"]
 
 test "a second marker hears both sides, and is never heard" with scenarios {
-  with_second_marker(() => {
+  with_second_marker(bystanders, () => {
     for request in ["SAY 1 Speak up", "VOICE 1 AAAA", "END 1"] {
       expect send("eli", request) == "ERR not_speaking"
     }
@@ -41,7 +29,7 @@ test "a second marker hears both sides, and is never heard" with scenarios {
 }
 
 test "a second marker who stops reading is cut off, and the interview goes on" with scenarios {
-  with_second_marker(() => {
+  with_second_marker(bystanders, () => {
     sound = "A".repeat(8_000)
     for _ in 0..100 {
       expect scenarios.write_bytes("sam", "VOICE 1 {sound}\n", 100ms).bytes().is_empty()
@@ -54,8 +42,7 @@ test "a second marker who stops reading is cut off, and the interview goes on" w
 }
 
 test "the student's mark doesn't wait for the second marker, who never sees it" with scenarios {
-  with_second_marker(() => {
-    end_for_all()
+  with_both_marks_due(bystanders, () => {
     expect send("eve", "MARK 1 60") == "OK"
     expect receive("sam") == "RESULT 1 eve raw 60"
     expect send("sam", "SAY 1 I got 60") == "ERR not_speaking"
@@ -66,14 +53,14 @@ test "the student's mark doesn't wait for the second marker, who never sees it" 
 }
 
 test "WHO shows that a second mark is due to managers and its marker alone" with scenarios {
-  with_second_marker(() => {
+  with_second_marker(bystanders, () => {
     dial_in(["max"])
     expect send("max", "WHO") == duties(eli: "free", eve: "busy 1 sam")
     for name in ["sam", "sue", "eve", "eli", "ed"] {
       expect send(name, "WHO") == duties(eli: "free", eve: "busy")
     }
 
-    end_for_all()
+    end_shared(1, "sam", "eve", "eli")
     expect send("max", "WHO") == duties(eli: "marking 1 sam", eve: "marking 1 sam")
     expect send("eli", "WHO") == duties(eli: "marking", eve: "marking")
     for name in ["sam", "sue", "eve", "ed"] {
@@ -90,8 +77,7 @@ fn duties(eli: Str, eve: Str) -> Text {
 }
 
 test "a second marker who hangs up isn't away, since he owes nothing" with scenarios {
-  with_second_marker(() => {
-    end_for_all()
+  with_both_marks_due(bystanders, () => {
     close("eli")
     dial_in(["max"])
     expect send("max", "WHO") == "DUTY ed resting\nDUTY eve marking 1 sam\nWAITING 0\nOK"
@@ -99,8 +85,7 @@ test "a second marker who hangs up isn't away, since he owes nothing" with scena
 }
 
 test "a second marker who hangs up can't come back and mark" with scenarios {
-  with_second_marker(() => {
-    end_for_all()
+  with_both_marks_due(bystanders, () => {
     close("eli")
     expect hello("eli") == "WELCOME eli examiner"
     expect send("eli", "MARK 1 50") == "ERR no_mark_due"
@@ -109,9 +94,9 @@ test "a second marker who hangs up can't come back and mark" with scenarios {
 
 test "a second marker loses their turn to a new call, even if the old one is still open"
     with scenarios {
-  with_second_marker(() => {
+  with_second_marker(bystanders, () => {
     is_over = each(false, true)
-    if is_over { end_for_all() }
+    if is_over { end_shared(1, "sam", "eve", "eli") }
     expect send("again", "HELLO {token_of("eli")}") == "WELCOME eli examiner"
     expect receive("eli") == "BYE replaced"
     if not is_over { end(1, "sam", "eve") }
@@ -120,8 +105,8 @@ test "a second marker loses their turn to a new call, even if the old one is sti
 }
 
 test "a second marker is recalled when a student needs an examiner" with scenarios {
-  with_second_marker(() => {
-    if each(false, true) { end_for_all() }
+  with_second_marker(bystanders, () => {
+    if each(false, true) { end_shared(1, "sam", "eve", "eli") }
     expect send("sue", "READY") == "OK\nINTERVIEW 2 eli"
     expect receive("eli") == "RECALLED 1\nINTERVIEW 2 sue"
 
@@ -132,7 +117,7 @@ test "a second marker is recalled when a student needs an examiner" with scenari
 }
 
 test "a second marker isn't recalled while another examiner is idle" with scenarios {
-  with_second_marker(() => {
+  with_second_marker(bystanders, () => {
     expect send("ed", "READY") == "OK"
     expect send("sue", "READY") == "OK\nINTERVIEW 2 ed"
     expect receive("eli") == ""
@@ -140,8 +125,7 @@ test "a second marker isn't recalled while another examiner is idle" with scenar
 }
 
 test "a student doesn't wait for a second mark to be saved" with scenarios {
-  with_second_marker(() => {
-    end_for_all()
+  with_both_marks_due(bystanders, () => {
     set_disk_fault(:slow(20s))
     expect send("eli", "MARK 1 50") == ""
     expect send("sue", "READY") == "OK\nINTERVIEW 2 eli"
@@ -162,8 +146,7 @@ test "a student doesn't wait for a second mark to be saved" with scenarios {
 
 test "a student is told at once if their examiner hangs up while a second mark is being saved"
     with scenarios {
-  with_second_marker(() => {
-    end_for_all()
+  with_both_marks_due(bystanders, () => {
     set_disk_fault(:slow(20s))
     expect send("eli", "MARK 1 50") == ""
     expect send("sue", "READY") == "OK\nINTERVIEW 2 eli"
@@ -176,8 +159,7 @@ test "a student is told at once if their examiner hangs up while a second mark i
 // Runs the scene from the end of interview 2, for which Eli was recalled. His second mark for 1 is
 // still being saved.
 fn with_second_mark_stalled(scene: fn()) {
-  with_second_marker(() => {
-    end_for_all()
+  with_both_marks_due(bystanders, () => {
     set_disk_fault(:slow(40s))
     expect send("eli", "MARK 1 50") == ""
     expect send("sue", "READY") == "OK\nINTERVIEW 2 eli"
@@ -224,8 +206,7 @@ test "an examiner whose last second mark is still being saved can be recalled fr
 
 test "a second marker who isn't recalled waits for a slow disk, and gets their replies in order"
     with scenarios {
-  with_second_marker(() => {
-    end_for_all()
+  with_both_marks_due(bystanders, () => {
     set_disk_fault(:slow(5s))
     expect send("eli", "MARK 1 50\nSKIP 1") == ""
     scenarios.wait(1m)
@@ -234,8 +215,7 @@ test "a second marker who isn't recalled waits for a slow disk, and gets their r
 }
 
 test "both marks and a new student may come at once" with scenarios {
-  with_second_marker(() => {
-    end_for_all()
+  with_both_marks_due(bystanders, () => {
     (first, second, student) = simulate(only: [], () => {
       tasks.all(
         () => send("eve", "MARK 1 60"),
@@ -253,8 +233,7 @@ test "both marks and a new student may come at once" with scenarios {
 
 // This runs many times, with a crash, a power loss or a bad disk at each step in turn.
 test "whatever fails, a second mark that was confirmed is kept" with scenarios {
-  with_second_marker(() => {
-    end_for_all()
+  with_both_marks_due(bystanders, () => {
     expect send("eve", "MARK 1 60") == "OK"
     reply = simulate(() => send("eli", "MARK 1 50"))
     power_loss()
@@ -436,7 +415,7 @@ test "whatever a second marker was doing, a student who needs them can talk to t
   delays: Delays,
   is_over: Bool,
 ) with scenarios {
-  with_second_marker(() => {
+  with_second_marker(bystanders, () => {
     sound = "A".repeat(8_000)
     for _ in 0..unread_frames {
       _ = scenarios.write_bytes("sam", "VOICE 1 {sound}\n", 100ms)

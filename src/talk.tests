@@ -3,25 +3,25 @@ import fake_net
 import net
 import server/scenarios { close, power_loss, set_disk_fault, start }
 import ./scenes {
-  begin, dial_in, end, hello, receive, relist, roster_line, send, token_of, with_server,
+  begin, dial_in, end, end_shared, hello, receive, relist, roster_line, send, token_of,
+  with_mark_due, with_second_marker, with_server,
 }
 import ./terms { Mark }
 
 with scenarios
 
-// Runs the scene from the point at which Eve owes Sam the mark for interview 1.
-fn with_mark_due(scene: fn()) {
+test "a mark isn't taken until the interview has ended" {
   with_server(() => {
-    dial_in(["sam", "eve", "eli"])
+    dial_in(["sam", "eve"])
     begin(1, "sam", "eve")
     expect send("eve", "MARK 1 60") == "ERR no_mark_due"
     end(1, "sam", "eve")
-    scene()
+    expect send("sam", "RESULTS") == "OK"
   })
 }
 
 test "only the examiner gives the mark, once, and before her next interview" {
-  with_mark_due(() => {
+  with_mark_due(["eli"], () => {
     for other in ["sam", "eli"] { expect send(other, "MARK 1 99") == "ERR no_mark_due" }
     for mark in ["101", "-1", "6.5"] { expect send("eve", "MARK 1 {mark}") == "ERR bad_mark" }
     expect send("eve", "READY") == "ERR busy"
@@ -56,7 +56,7 @@ test "a mark whose line is cut short isn't given" {
     close("eve")
     expect send("sam", "RESULTS") == "OK"
     dial_in(["max"])
-    expect send("max", "WHO") == "DUTY eli resting\nDUTY eve away 1 sam\nWAITING 0\nOK"
+    expect send("max", "WHO") == "DUTY eve away 1 sam\nWAITING 0\nOK"
 
     expect hello("eve") == "WELCOME eve examiner\nASSESS 1 sam"
     expect send("eve", "MARK 1 70") == "OK"
@@ -144,7 +144,7 @@ test "after a restart, ids carry on past those of interviews that were never mar
 }
 
 test "a student gets their mark at once or when they next dial in, and nobody else can ask for it" {
-  with_mark_due(() => {
+  with_mark_due(["eli"], () => {
     expect send("eve", "MARK 1 60") == "OK"
     expect receive("sam") == "RESULT 1 eve raw 60"
 
@@ -277,13 +277,10 @@ test "whatever came before, a MARK gets OK only if that very mark was saved" (
 type Holdup = first_mark | second_mark | skip | queued_speech
 
 test "a call ends soon after its link has broken, whatever the relay is doing for it" {
-  with_server(() => {
-    dial_in(["sam", "eve", "eli"])
-    for examiner in ["eve", "eli"] { expect send(examiner, "READY") == "OK" }
-    expect send("sam", "READY") == "OK\nINTERVIEW 1 eve"
+  with_second_marker(() => {
     holdup = each(Holdup.all)
     if holdup is not :queued_speech {
-      expect send("sam", "END 1") == "OK\nENDED 1"
+      end_shared(1, "sam", "eve", "eli")
       set_disk_fault(:slow(2m))
     }
 

@@ -2,8 +2,8 @@
 import tasks
 import server/scenarios { close, send_sigterm, set_disk_fault, start }
 import ./scenes {
-  begin, change_roster, Cue, dial_in, end, hello, receive, relist, roster_line, send, share,
-  token_of, transcript, with_server,
+  begin, change_roster, Cue, dial_in, hello, receive, relist, roster_line, send, share, token_of,
+  transcript, with_mark_due, with_server,
 }
 
 with scenarios
@@ -86,23 +86,13 @@ test "only a manager is shown whose interview it is, and nobody hears of another
   })
 }
 
-// Runs the scene from the point at which Eve owes Sam the mark for interview 1.
-fn with_mark_due(scene: fn()) {
-  with_callers(() => {
-    dial_in(["eve"])
-    begin(1, "sam", "eve")
-    end(1, "sam", "eve")
-    scene()
-  })
-}
-
 fn expect_marking() {
   expect_who(["sam", "eve"], "DUTY eve marking\nWAITING 0")
   expect_who(["max"], "DUTY eve marking 1 sam\nWAITING 0")
 }
 
 test "an examiner is marking until she gives the mark or skips it" {
-  with_mark_due(() => {
+  with_mark_due(["max"], () => {
     expect_marking()
     expect send("eve", "MARK 1 101") == "ERR bad_mark"
     expect_marking()
@@ -115,7 +105,7 @@ test "an examiner is marking until she gives the mark or skips it" {
 }
 
 test "a mark is owed until it's saved, and WHO doesn't wait for the disk" {
-  with_mark_due(() => {
+  with_mark_due(["max"], () => {
     set_disk_fault(:full)
     expect send("eve", "MARK 1 70") == "ERR try_again"
     expect_marking()
@@ -167,14 +157,14 @@ test "nothing that WHO shows outlasts a restart" {
 }
 
 test "an examiner whose call is replaced is listed once" {
-  with_mark_due(() => {
+  with_mark_due(["max"], () => {
     expect send("again", "HELLO {token_of("eve")}") == "WELCOME eve examiner\nASSESS 1 sam"
     expect_who(["again"], "DUTY eve marking\nWAITING 0")
   })
 }
 
 test "an examiner who is cut off isn't on a call, even while her connection is open" {
-  with_mark_due(() => {
+  with_mark_due(["max"], () => {
     set_disk_fault(:slow(1m))
     expect send("eve", "MARK 1 70") == ""
     (line, duty) = each(("", ""), ("eve 2 another-0123456789abcdef\n", "DUTY eve away 1 sam\n"))
