@@ -1,18 +1,13 @@
 // Scenes about a first mark whose save failed, and which the disk may hold all the same.
 import tasks
-import server/scenarios { close, main_host, set_disk_fault, wait }
+import server/scenarios { wait }
+import ./attempts { Attempt, Fault, make }
 import ./scenes {
-  begin, dial_in, end, hello, mend_disk, receive, relist, restart, roster_line, send, Stop,
+  begin, break_disk, dial_in, end, hello, mend_disk, receive, relist, restart, send, Stop,
   with_both_marks_due, with_mark_due,
 }
 
 with scenarios
-
-// The disk takes `good` more writes, syncs or truncates, and then fails `bad` of them.
-fn break_disk(good: Int = 1, bad: Size = 10_000) {
-  failures = List.filled_by(bad, at => if at == 0 { good } else { 0 })
-  main_host().edit_disk(disk => { disk.failing_changes = failures })
-}
 
 // Returns what Sam is sent when he dials in again.
 fn welcome_after(stop: Stop) -> Text {
@@ -121,82 +116,30 @@ test "two examiners may mark and skip at once on a failing disk" {
 
 // ## Any failure, and any stop
 
-type Count = Int where 0 <= it <= 4
+type Attempts = List<Attempt> where it.size <= 6
 
-type Fault =
-  | fails(good: Count, bad: Count)
-  | dies(good: Count)
-  | syncs_fail(keeps_data: Bool)  // A sync that fails may have saved its data all the same.
-  | full
-  | slow
-
-type Step =
-  | mark(is_high: Bool)
-  | skip
-  | redial
-  | lose_place  // She's taken off the roster, and then put back.
-  | fault(Fault)
-  | mend
-  | stop(Stop)
-
-type Steps = List<Step> where it.size <= 6
-
-fn cause(fault: Fault) {
-  match fault {
-    :fails(good, bad) => break_disk(good, bad)
-    :dies(good) => break_disk(good)
-    :syncs_fail(keeps_data) => {
-      if keeps_data {
-        main_host().edit_disk(disk => { disk.false_sync_failures = 10_000 })
-      }
-
-      set_disk_fault(:error, optional: true)
-    }
-    :full => set_disk_fault(:full, optional: true)
-    :slow => set_disk_fault(:slow(2s), optional: true)
-  }
-}
-
-// Returns all that Sam is sent, and what he then finds in his results.
-fn play(step: Step) -> Text {
-  var told = ""
-  match step {
-    :mark(is_high) => _ = send("eve", if is_high { "MARK 1 70" } else { "MARK 1 7" })
-    :skip => _ = send("eve", "SKIP 1")
-    :redial => {
-      close("eve")
-      dial_in(["eve"])
-    }
-    :lose_place => {
-      for line in ["", roster_line("eve", 2)] { relist("eve", line) }
-      return play(:redial)
-    }
-    :fault(fault) => cause(fault)
-    :mend => mend_disk()
-    :stop(stop) => {
-      told = welcome_after(stop) + "\n"
-      dial_in(["eve"])
-    }
-  }
-
-  told + send("sam", "RESULTS")
+// Returns all that Sam is sent after the attempt, and what he then finds in his results.
+fn told_after(attempt: Attempt) -> Text {
+  make(attempt)
+  welcome = if attempt is :stop(_) { hello("sam") + "\n" } else { "" }
+  welcome + send("sam", "RESULTS")
 }
 
 test "whatever save fails, and however the relay is stopped, a student is told just one outcome" (
   fault: Fault,
   is_removed: Bool,
-  steps: Steps,
+  attempts: Attempts,
   stops: (Stop, Stop),
 ) {
   with_mark_due(() => {
-    // Random steps seldom give up a mark that has just failed.
-    opening: List<Step> = [
+    // Random attempts seldom give up a mark that has just failed.
+    opening: List<Attempt> = [
       :fault(fault),
       :mark(false),
       if is_removed { :lose_place } else { :skip },
     ]
-    closing: List<Step> = [:stop(stops.0), :stop(stops.1)]
-    told = (opening + steps + closing).map(play).join("\n")
+    closing: List<Attempt> = [:stop(stops.0), :stop(stops.1)]
+    told = (opening + attempts + closing).map(told_after).join("\n")
     outcomes = told.lines().filter(line => line != "OK" and not line.starts_with("WELCOME"))
     expect outcomes.first() is some("UNMARKED 1" | "RESULT 1 eve raw 7" | "RESULT 1 eve raw 70")
     expect outcomes.all(outcome => outcome == outcomes[0])
@@ -209,7 +152,7 @@ test "whatever save fails, a mark that's given up has its outcome soon after the
 ) {
   with_mark_due(() => {
     for fault in [faults.0, faults.1] {
-      cause(fault)
+      make(:fault(fault))
       _ = send("eve", "MARK 1 7")
     }
 

@@ -147,6 +147,12 @@ pub fn share(
 // The results of these interviews, which all end alike.
 pub fn results(ids: [Int], ending: Str) -> Text { ids.map(id => "RESULT {id} {ending}").join("\n") }
 
+// The disk takes `good` more writes, syncs or truncates, and then fails `bad` of them.
+pub fn break_disk(good: Int = 1, bad: Size = 10_000) {
+  failures = List.filled_by(bad, at => if at == 0 { good } else { 0 })
+  main_host().edit_disk(disk => { disk.failing_changes = failures })
+}
+
 pub fn mend_disk() {
   main_host().edit_disk(disk => {
     disk.failing_changes = []

@@ -2,9 +2,10 @@
 import fake_net
 import net
 import server/scenarios { close, power_loss, set_disk_fault, start }
+import ./attempts { Attempt, make }
 import ./scenes {
-  begin, dial_in, end, end_shared, hello, receive, relist, roster_line, send, token_of,
-  with_mark_due, with_second_marker, with_server,
+  begin, dial_in, end, end_shared, hello, receive, send, token_of, with_mark_due,
+  with_second_marker, with_server,
 }
 import ./terms { Mark }
 
@@ -177,18 +178,9 @@ test "whatever fails, a mark that was confirmed or shown is kept" {
 
 // ## One outcome
 
-type Attempt =
-  | mark_60
-  | mark_70
-  | skip
-  | redial
-  | lose_place  // She's taken off the roster, and then put back.
-  | slow_disk
-  | full_disk
-  | bad_disk
-  | mend_disk
-
-type Attempts = List<Attempt> where it.size <= 8
+// These scenes keep to one run of the relay, and doubts.tests has one with restarts.
+type LiveAttempt = Attempt where it is not :stop(_)
+type Attempts = List<LiveAttempt> where it.size <= 8
 
 test "whatever the examiner tries, the student is told one outcome, and it's the one that's saved" (
   is_slow: Bool,
@@ -197,7 +189,12 @@ test "whatever the examiner tries, the student is told one outcome, and it's the
 ) {
   with_mark_due(() => {
     // Random attempts seldom leave a save running from an earlier call.
-    opening: List<Attempt> = if is_slow { [:slow_disk, :mark_60, :redial] } else { [] }
+    opening: List<LiveAttempt> = if is_slow {
+      [:fault(:stalled), :mark(false), :redial]
+    } else {
+      []
+    }
+
     var told = List<Text>(), listed = Set<Text>()
     for attempt in opening + attempts {
       make(attempt)
@@ -212,38 +209,18 @@ test "whatever the examiner tries, the student is told one outcome, and it's the
 
     // Once the disk is well, she skips whatever may still be due, if she's still an examiner.
     if is_removed { make(:lose_place) }
-    make(:mend_disk)
+    make(:mend)
     scenarios.wait(2m)
     if not is_removed { make(:skip) }
 
     told += receive("sam").lines().map(line => Text(line))
     outcome = told.join("\n")
-    expect outcome is "UNMARKED 1" | "RESULT 1 eve raw 60" | "RESULT 1 eve raw 70"
+    expect outcome is "UNMARKED 1" | "RESULT 1 eve raw 7" | "RESULT 1 eve raw 70"
     expect send("sam", "RESULTS") == "{outcome}\nOK"
     expect listed.all(line => line == outcome)
 
     expect send("eve", "READY") == "OK"
   })
-}
-
-fn make(attempt: Attempt) {
-  match attempt {
-    :mark_60 => _ = send("eve", "MARK 1 60")
-    :mark_70 => _ = send("eve", "MARK 1 70")
-    :skip => _ = send("eve", "SKIP 1")
-    :redial => {
-      close("eve")
-      dial_in(["eve"])
-    }
-    :lose_place => {
-      for line in ["", roster_line("eve", 2)] { relist("eve", line) }
-      make(:redial)
-    }
-    :slow_disk => set_disk_fault(:slow(10s), optional: true)
-    :full_disk => set_disk_fault(:full, optional: true)
-    :bad_disk => set_disk_fault(:error, optional: true)
-    :mend_disk => set_disk_fault(:ok, optional: true)
-  }
 }
 
 test "whatever came before, a MARK gets OK only if that very mark was saved" (
@@ -252,10 +229,10 @@ test "whatever came before, a MARK gets OK only if that very mark was saved" (
   mark: Mark,
 ) {
   with_mark_due(() => {
-    opening: List<Attempt> = if is_slow { [:slow_disk, :mark_60] } else { [] }
+    opening: List<LiveAttempt> = if is_slow { [:fault(:stalled), :mark(false)] } else { [] }
     for attempt in opening + attempts + [:redial] { make(attempt) }
     var reply = send("eve", "MARK 1 {mark}")
-    make(:mend_disk)
+    make(:mend)
     scenarios.wait(2m)
     reply += receive("eve")
     expect reply is "OK" | "ERR already_marked" | "ERR no_mark_due" | "ERR try_again"
@@ -285,9 +262,9 @@ test "a call ends soon after its link has broken, whatever the relay is doing fo
     }
 
     match holdup {
-      :first_mark => _ = send("eve", "MARK 1 60")
+      :first_mark => make(:mark(true))
       :second_mark => _ = send("eli", "MARK 1 60")
-      :skip => for attempt in [Attempt.mark_60, Attempt.redial, Attempt.skip] { make(attempt) }
+      :skip => for attempt in [Attempt.mark(true), Attempt.redial, Attempt.skip] { make(attempt) }
       :queued_speech => _ = send("eve", "SAY 1 a\n".repeat(7_000) + "PING")
     }
 
@@ -299,7 +276,7 @@ test "a call ends soon after its link has broken, whatever the relay is doing fo
     // As after hanging up, a mark that was on its way to the disk is still saved.
     set_disk_fault(:ok, optional: true)
     scenarios.wait(3m)
-    result = if holdup is :first_mark | :skip { "\nRESULT 1 eve raw 60" } else { "" }
+    result = if holdup is :first_mark | :skip { "\nRESULT 1 eve raw 70" } else { "" }
     expect send("again", "HELLO {token_of("sam")}") == "WELCOME sam student{result}"
   })
 }
