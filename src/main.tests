@@ -1,9 +1,8 @@
 // Scenes about dialing in and hanging up.
 import sockets
 import server/scenarios { checkpoint, send_sigterm, wait, write_bytes, write_file }
-import ./scenes {
-  Cue, dial_in, hello, receive, roster, roster_line, send, token_of, transcript, with_server,
-}
+import ./cues { Action, all_send, Cue, cue_of, opening_cues, Person, transcript }
+import ./scenes { dial_in, hello, receive, roster, roster_line, send, token_of, with_server }
 
 with scenarios
 
@@ -178,21 +177,11 @@ test "a caller who loses the right to dial in while signing in gets no call" {
 
 // ## Losing the right to dial in
 
-table Person | role: Int {
-  sam        | 1
-  sue        | 1
-  eve        | 2
-  eli        | 2
-}
-
-table Action | line: Str {
-  ready      | "READY"
-  speak      | "SAY 1 Hi"
-  end        | "END 1"
-  mark       | "MARK 1 50"
-}
-
-type Actions = List<(Person, Action)> where it.size <= 6
+// With few callers and few actions, they often meet. SKIP is left out, so that only the roster can
+// leave an interview unmarked.
+type Party = Person where it is not :sid | :ed
+type Deed = Action where it is :ready | :speak | :end | :mark
+type Deeds = List<(Party, Deed)> where it.size <= 6
 type Loss = removed | new_token | new_role | no_role
 
 fn roster_after(loss: Loss, person: Person) -> Text {
@@ -205,24 +194,20 @@ fn roster_after(loss: Loss, person: Person) -> Text {
   })
 }
 
-fn cues_of(actions: [(Person, Action)]) -> List<Cue> {
-  actions.map(((person, action)) => Cue { name: person.name, line: action.line })
-}
-
 test "whatever a caller is doing, to lose the right to dial in is to hang up" (
-  person: Person,
+  person: Party,
   loss: Loss,
   has_interview: Bool,
-  actions: Actions,
+  deeds: Deeds,
 ) {
-  // Random actions seldom reach an interview with a second marker.
-  opening: List<Person> = if has_interview { [:eve, :eli, :sam] } else { [] }
-  before = Person.all.map(caller => Cue { name: caller.name, line: "HELLO" })
-    + opening.map(caller => Cue { name: caller.name, line: "READY" })
-    + cues_of(actions)
+  parties = Person.all.filter(party => Party.of(party) is not none)
+  before = all_send(parties.map(party => party.name), "HELLO")
+    + opening_cues(has_interview)
+    + deeds.map(((party, deed)) => cue_of(party, deed))
 
-  others = Person.all.filter(other => other != person)
-  after = cues_of(Action.all.flat_map(action => others.map(other => (other, action))))
+  others = parties.filter(other => other != person).map(other => other.name)
+  after =
+    Action.all.filter_map(action => Deed.of(action)).flat_map(deed => all_send(others, deed.line))
   denied = transcript(before + [Cue { name: "roster", line: roster_after(loss, person) }] + after)
   hung_up = transcript(before + [Cue { name: person.name, line: "BYE" }] + after)
   expected = hung_up.map(line => line.replace("BYE goodbye", "BYE denied"))

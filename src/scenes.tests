@@ -176,32 +176,3 @@ pub fn restart(stop: Stop, callers: [Str]) {
   mend_disk()
   scenarios.start([])
 }
-
-// A line that a caller sends. A bare "HELLO" dials in, after hanging up any earlier call. If the
-// name is "roster", the line is that file's new text.
-pub data Cue { name: Text, line: Text }
-
-// Plays the cues on a new server, and returns all that each caller is sent after each one.
-pub fn transcript(cues: [Cue]) -> List<Text> {
-  var lines = List<Text>(), connected = Set<Text>()
-  with_server(() => {
-    for Cue { name, line } in cues {
-      if line == "HELLO" and not connected.add(name) { scenarios.close(name) }
-      reply = if name == "roster" {
-        change_roster(line)
-        ""
-      } else if line == "HELLO" {
-        hello(name)
-      } else {
-        send(name, line)
-      }
-
-      for other in connected {
-        heard = if other == name { reply } else { receive(other) }
-        if not heard.is_empty() { lines.push("{other} < {heard}") }
-      }
-    }
-  })
-
-  lines
-}

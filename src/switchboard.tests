@@ -1,10 +1,10 @@
 // Scenes about second markers.
 import tasks
 import server/scenarios { close, power_loss, set_disk_fault, start }
+import ./cues { all_send, Cue, Person, transcript }
 import ./protocol
 import ./scenes {
-  Cue, dial_in, end, end_shared, hello, receive, send, token_of, transcript, with_both_marks_due,
-  with_second_marker,
+  dial_in, end, end_shared, hello, receive, send, token_of, with_both_marks_due, with_second_marker,
 }
 import ./terms { Mark }
 import ./who
@@ -316,7 +316,7 @@ type Moves = List<Move> where it.size <= 12
 
 // Plays an interview between Sam and Eve, to which Eli listens.
 fn interview_cues(id: Int, first_mark: Mark, second_mark: Mark, moves: [Move]) -> List<Cue> {
-  opening = ["eve", "eli", "sam"].map(name => Cue { name, line: "READY" })
+  opening = all_send(["eve", "eli", "sam"], "READY")
   opening + moves.map(move => Cue {
     name: move.caller,
     line: move.line
@@ -326,9 +326,7 @@ fn interview_cues(id: Int, first_mark: Mark, second_mark: Mark, moves: [Move]) -
   })
 }
 
-fn dialing_cues() -> List<Cue> {
-  ["sam", "sue", "eve", "eli"].map(name => Cue { name, line: "HELLO" })
-}
+fn dialing_cues() -> List<Cue> { all_send(["sam", "sue", "eve", "eli"], "HELLO") }
 
 fn sent_to(names: [Str], lines: [Text]) -> List<Text> {
   lines.filter(line => names.any(name => line.starts_with("{name} <")))
@@ -348,7 +346,7 @@ test "the student and the examiner can't tell that there's a second marker" (mov
 test "WHO doesn't tell a second marker from an examiner who is only in line" (moves: Moves)
     with scenarios {
   askers: List<Str> = ["sam", "sue", "eve"]
-  asking = askers.map(name => Cue { name, line: "WHO" })
+  asking = all_send(askers, "WHO")
   cues = interview_cues(1, 70, 60, moves + [:student_ends, :examiner_marks, :second_marks])
   rest = asking + cues[3..].flat_map(cue => [cue] + asking)
 
@@ -445,8 +443,6 @@ test "whatever a second marker was doing, a student who needs them can talk to t
 
 // ## Any order of events
 // A model that knows only what each caller has asked for and been told.
-
-type Person = sam | sue | sid | eve | eli | ed
 
 type Step =
   | join(Person)

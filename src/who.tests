@@ -1,9 +1,10 @@
 // Scenes about WHO.
 import tasks
 import server/scenarios { close, send_sigterm, set_disk_fault, start }
+import ./cues { Action, all_send, cue_of, opening_cues, Person, transcript }
 import ./scenes {
-  begin, change_roster, Cue, dial_in, hello, receive, relist, roster_line, send, share, token_of,
-  transcript, with_mark_due, with_server,
+  begin, change_roster, dial_in, hello, receive, relist, roster_line, send, share, token_of,
+  with_mark_due, with_server,
 }
 
 with scenarios
@@ -205,33 +206,21 @@ test "WHO shows one moment, even while an interview begins" {
 
 // ## Any order of events
 
-type Person = sam | sue | sid | eve | eli | ed
-
-table Action | line: Str {
-  ready      | "READY"
-  cancel     | "CANCEL"
-  speak      | "SAY 1 Hi"
-  end        | "END 1"
-  mark       | "MARK 1 50"
-  skip       | "SKIP 1"
-  redial     | "HELLO"
-}
-
 type Actions = List<(Person, Action)> where it.size <= 8
 
 test "whatever callers do, they're told the same whether or not everyone keeps asking WHO" (
   has_interview: Bool,
   actions: Actions,
 ) {
-  names = Person.all.map(person => Text(person.name)) + ["max"]
-  dialing = names.map(name => Cue { name, line: "HELLO" })
-  asking = names.reversed().map(name => Cue { name, line: "WHO" })
+  people = Person.all.map(person => person.name)
+  names = people + ["max"]
+  dialing = all_send(names, "HELLO")
+  asking = all_send(names.reversed(), "WHO")
 
   // In the end everyone gets in line, which shows who was ahead.
-  opening: List<Person> = if has_interview { [:eve, :eli, :sam] } else { [] }
-  cues = opening.map(person => Cue { name: person.name, line: "READY" })
-    + actions.map(((person, action)) => Cue { name: person.name, line: action.line })
-    + Person.all.map(person => Cue { name: person.name, line: "READY" })
+  cues = opening_cues(has_interview)
+    + actions.map(((person, action)) => cue_of(person, action))
+    + all_send(people, "READY")
 
   asked = transcript(dialing + cues.flat_map(cue => asking + [cue]))
   expect asked.filter(text => not text.contains("WAITING")) == transcript(dialing + cues)
