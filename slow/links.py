@@ -16,8 +16,7 @@ os.environ.setdefault("PROGRAM", str(PROJECT / "tmp" / "main"))
 os.environ.setdefault("PORT", "7090")
 sys.path.append(str(PROJECT / "test"))
 
-from dead_link import LIMIT, cut_link, get_in_line, mend_link
-from run import Caller, start
+from helpers import LIMIT, Caller, cut_link, get_in_line, mend_link, start
 
 FRAME = "A" * 8000
 

@@ -2,66 +2,24 @@
 """Runs the built relay over real sockets, with 200 interviews at once and 600 callers."""
 import base64
 import os
-import socket
-import subprocess
 import time
 
-PORT = int(os.environ["PORT"])
+from helpers import MANAGERS, Caller, get_in_line, start
+
 ROOMS = 200
 LONGEST_LINE = 8192
 LONGEST_REASON = "r" * 200
-MANAGERS = ["max"] + [f"m{i}" for i in range(1, 50)]
-
-
-def token_of(name):
-    return f"{name}-0123456789abcdef"
-
-
-class Caller:
-    def __init__(self, name, receive_buffer=None):
-        self.name = name
-        self.socket = socket.socket()
-        self.socket.settimeout(60)
-        if receive_buffer:
-            self.socket.setsockopt(socket.SOL_SOCKET, socket.SO_RCVBUF, receive_buffer)
-        self.socket.connect(("127.0.0.1", PORT))
-        self.socket.setsockopt(socket.IPPROTO_TCP, socket.TCP_NODELAY, 1)
-        self.lines = self.socket.makefile("r", encoding="utf-8")
-        self.send(f"HELLO {token_of(name)}")
-        self.expect("WELCOME")
-
-    def send(self, line):
-        self.socket.sendall(f"{line}\n".encode())
-
-    def expect(self, word):
-        """Reads a line that has to begin with `word`, and returns its other words."""
-        words = self.lines.readline().split()
-        assert words[:1] == [word], f"{self.name} expected {word}, and got {words[:5]}"
-        return words[1:]
-
-
-def start(students, examiners):
-    with open("roster", "w") as roster:
-        for role, names in enumerate([students, examiners, MANAGERS], start=1):
-            roster.writelines(f"{name} {role} {token_of(name)}\n" for name in names)
-
-    command = [os.environ["PROGRAM"], "--listen", f"127.0.0.1:{PORT}", "--roster", "roster"]
-    relay = subprocess.Popen(command, stdout=subprocess.PIPE)
-    assert relay.stdout.readline().startswith(b"listening"), "the relay didn't start"
-    return relay
 
 
 def begin_interviews(students, examiners):
     """Returns each interview's id, student, examiner and second marker."""
     for examiner in examiners:
-        examiner.send("READY")
-        examiner.expect("OK")
+        get_in_line(examiner)
 
     # Nobody has been compared yet, so both jobs go to the examiners who are next in line.
     rooms = []
     for student, examiner, second in zip(students, examiners[::2], examiners[1::2]):
-        student.send("READY")
-        student.expect("OK")
+        get_in_line(student)
         id, partner = student.expect("INTERVIEW")
         assert partner == examiner.name
         assert examiner.expect("INTERVIEW") == second.expect("LISTEN") == [id, student.name]
@@ -129,8 +87,7 @@ def recall_from_behind():
             speaker.send(f"VOICE {id} {'A' * 8000}")
             partner.expect("VOICE")
 
-    next_student.send("READY")
-    next_student.expect("OK")
+    get_in_line(next_student)
     assert next_student.expect("INTERVIEW")[1] == second.name
 
     backlog = 0
