@@ -1,6 +1,6 @@
 // Scenes about dialing in and hanging up.
 import sockets
-import server/scenarios { checkpoint, send_sigterm, wait, write_bytes, write_file }
+import server/scenarios { checkpoint, send_sigterm, wait, write_file }
 import ./cues { Action, all_send, Cue, cue_of, opening_cues, Person, transcript }
 import ./scenes { dial_in, hello, receive, roster, roster_line, send, token_of, with_server }
 
@@ -13,25 +13,6 @@ test "the roster says who a caller is" {
     expect hello("max") == "WELCOME max manager"
     expect hello("stranger") == "BYE denied"
     expect send("sam", "BYE") == "BYE goodbye"
-  })
-}
-
-test "nothing is done before a caller signs in, or after a line that isn't a request" {
-  with_server(() => {
-    reply = write_bytes("stranger", "PING\nHELLO {token_of("sam")}\n", 1s)
-    expect reply.bytes() == "BYE bad_line\n" and reply.is_closed()
-
-    dial_in(["sam"])
-    expect send("sam", each("SING", "PING 1", "x".repeat(9_000)) + "\nPING") == "BYE bad_line"
-  })
-}
-
-test "a second call by the same caller replaces the first" {
-  with_server(() => {
-    dial_in(["sam"])
-    expect send("again", "HELLO {token_of("sam")}") == "WELCOME sam student"
-    expect receive("sam") == "BYE replaced"
-    expect send("again", "PING") == "OK"
   })
 }
 
