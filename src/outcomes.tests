@@ -257,7 +257,7 @@ table Listing | lines: Str                 | is_examiner: Bool {
   student     | "NAME 1 OLD\n"             | false
   manager     | "NAME 3 OLD\n"             | false
   no_role     | "NAME 4 OLD\n"             | false
-  two_roles   | "NAME 2 OLD\nNAME 1 NEW\n" | true  // This roster is ignored.
+  repeated    | "NAME 2 OLD\nNAME 1 NEW\n" | true  // This is ignored, so nothing changes.
   new_token   | "NAME 2 NEW\n"             | true
 }
 
