@@ -311,7 +311,8 @@ pub fn Gradebook.last_marked(
   var found = List<Marked>()
   for row in @first_marks.all().before(before).reversed() {
     if found.size == count { break }
-    marked = @as_marked(row.key(), row.value(), @second_marks.get(row.key()))
+    id = row.key()
+    marked = @as_marked(id, row.value(), @second_marks.get(id))
     if is_wanted(marked) { found.push(marked) }
   }
 
