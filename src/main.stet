@@ -23,8 +23,12 @@ import ./roster
 import ./scale { Scale }
 import ./secrecy
 import ./talk
+import ./talk/requests
 import ./terms { Caller }
 import ./who
+
+// **Each request is carried out for the caller who signed in on that connection.**
+claim before requests.dispatch(call, _) inside talk.handle_connection { is_signed_in(call.caller) }
 
 // **Results and the scale are only ever looked up for the caller who signed in on that
 // connection.**
